@@ -1,0 +1,42 @@
+// mod-inspector --listen HOST:PORT [--data DIR]
+//
+// Works out which mod wins each field of each record. README.md describes the protocol.
+import cli
+import cores
+import net
+import system
+import tasks
+import server/config
+import server/listener
+import server/saved_state
+import ./session
+import ./state { database }
+
+data Options is cli.Cli {
+  listen: net.Address,  // where organizers connect
+  data: cli.File?,      // the folder that holds the pack (data by default)
+}
+
+fn serve(address: net.Address) {
+  has_listened = listener.serve(
+    address.host,
+    address.port,
+    session.options,
+    port => Console.line("listening on {address.line_with_port(port)}"),
+    connection => session.run(edit connection),
+    session.send_goodbye,
+  )
+  if not has_listened { tasks.quit(1) }
+}
+
+// The exit code is 2 for a bad option, 3 if the data is in use, 4 if it's damaged, and 1 for any
+// other failure.
+fn main() {
+  system.private_file_modes()  // so that this machine's other users can't read what it saves
+  options = cli.read<Options>("mod-inspector")
+  address = options.listen
+  folder: Path = options.data?.path() else "data"
+  with saved_state.Store = database.open_in(folder) {
+    database.upkeep().run(() => cores.each(config.core_count(address.port), _ => serve(address)))
+  }
+}

@@ -1,0 +1,46 @@
+// Handles one connection.
+import net
+import server/listener
+import ./protocol { Call }
+import ./reply { Reply }
+import ./state { database }
+
+const max_line_size = 1 << 20
+
+pub const options: listener.Options = listener.Options {
+  idle_timeout: 10m,
+  request_read_timeout: 5m,
+  shutdown_timeout: 5s,
+  files_per_connection: 0,
+}
+
+pub fn run(edit connection: listener.Connection) {
+  loop {
+    connection.mark_idle()  // A shutdown doesn't wait for a connection that is between requests.
+    line = connection.read_line(max_line_size)
+    if line.trim().is_empty() { continue }
+
+    // The client may be speaking another protocol, so its later lines mustn't run as commands.
+    call =
+      protocol.parse_call(line) else return connection.send("* BYE expected a tag and a command\n")
+    var reply = Reply(call.tag)
+    _ = answer(call, edit reply) catch refusal { reply.refuse(refusal) }
+    connection.send(reply.text)
+  }
+}
+
+fn answer(call: Call, edit reply: Reply) {
+  match call.request() {
+    :list_mods => reply.list_mods(database.state())
+  }
+}
+
+pub fn send_goodbye(socket: net.Conn, reason: listener.EndReason) {
+  match reason {
+    :full => _ = Net.write(socket, "* BYE the server is full\n")
+    :idle => _ = Net.write(socket, "* BYE timed out\n")
+    :draining => _ = Net.write(socket, "* BYE the server is shutting down\n")
+    :too_long => _ = Net.write(socket, "* BYE the line is too long\n")
+    :stopped(_) | :closed | :aborted => {}
+  }
+}

@@ -1,5 +1,7 @@
 // These tests run the real main on a simulated network, disk and clock.
-import server/scenarios { checkpoint, send_sigterm, write_bytes }
+import server/scenarios {
+  checkpoint, close, power_loss, send_sigterm, set_disk_fault, start, write_bytes,
+}
 
 with scenarios
 
@@ -11,6 +13,10 @@ fn with_server(scenario: fn()) {
 // newline.
 fn send(connection: Str, lines: Str) -> Text {
   write_bytes(connection, "{lines}\n", 10s).bytes().utf8_lossy().trim_end()
+}
+
+fn upload(connection: Str, mod: Str, lines: [Str]) -> Text {
+  send(connection, "u UPLOAD {mod}\n{lines.join("\n")}\nEND")
 }
 
 // ## Connections
@@ -37,5 +43,71 @@ test "a shutdown doesn't wait for an idle client" {
     send_sigterm()
     expect since.exit_codes() == [0]
     expect checkpoint().at - since.at < 1000
+  })
+}
+
+// ## Uploads
+
+test "an upload replaces the whole mod of that name, and survives a power failure" {
+  with_server(() => {
+    expect upload("ann", "sharp", ["ADD axe", "SET bow range 5"]) == "u OK revision=1"
+    expect upload("ann", "sharp", [
+      "# a comment",
+      "SET sword damage 9",
+      "",
+      "APPEND sword tags keen",
+    ]) == "u OK revision=2"
+
+    power_loss()
+    start([])
+    expect send("bob", "m MODS") == "m MOD sharp records=1 changes=2\nm OK revision=2 mods=1"
+  })
+}
+
+test "a refused upload changes nothing, and its lines aren't run as calls" {
+  with_server(() => {
+    expect upload("ann", "sharp", ["ADD axe"]) == "u OK revision=1"
+    expect upload("ann", "sharp", ["ADD bow", "DELETE bow", "m MODS"])
+      == "u ERR bad line 2: it contradicts an earlier line about bow"
+    expect upload("ann", "two words", ["m MODS"])
+      == "u ERR bad usage: UPLOAD mod, then its lines, then END"
+    expect write_bytes("ann", concat(["u UPLOAD sharp\nSET a b ", [0xff], "\nEND\n"]), 1s).bytes()
+      == "u ERR bad line 1: it isn't UTF-8\n"
+    expect send("ann", "m MODS") == "m MOD sharp records=1 changes=1\nm OK revision=1 mods=1"
+  })
+}
+
+test "an upload that's cut off is discarded" {
+  with_server(() => {
+    expect send("ann", "u UPLOAD sharp\nADD axe") == ""
+    close("ann")
+    expect send("bob", "m MODS") == "m OK revision=0 mods=0"
+  })
+}
+
+test "an upload that can't be saved says so, and works once there's room" {
+  with_server(() => {
+    set_disk_fault(:full)
+    expect upload("ann", "sharp", ["ADD axe"]).starts_with("u ERR unsaved ")
+    expect send("ann", "m MODS") == "m OK revision=0 mods=0"
+
+    set_disk_fault(:ok)
+    expect upload("ann", "sharp", ["ADD axe"]) == "u OK revision=1"
+  })
+}
+
+test "large uploads that stall don't hold up a small one" {
+  with_server(() => {
+    large = "u UPLOAD large\nSET book text {"x".repeat(70_000)}"
+    for i in 0..3 {
+      expect write_bytes("stalled-{i}", "{large}\n", 1s).bytes() == ""
+    }
+
+    expect upload("ann", "sharp", ["ADD axe"]) == "u OK revision=1"
+    expect write_bytes("bob", "{large}\nEND\n", 3m).bytes()
+      == "u ERR busy too many large uploads are in progress\n"
+
+    expect send("stalled-0", "END") == "u OK revision=2"
+    expect send("bob", "{large}\nEND") == "u OK revision=3"
   })
 }

@@ -1,12 +1,15 @@
 // Parses a request line, which is a tag, a command and the command's arguments.
 import ./names { Name }
-import ./refusal { bad }
+import ./refusal { bad, parse_name }
 
-table Command | usage: Str {
-  mods        | "MODS"
+pub const max_line_size = 2 << 20  // Two of the longest orders fit in this.
+
+pub table Command | usage: Str {
+  mods            | "MODS"
+  upload          | "UPLOAD mod, then its lines, then END"
 }
 
-pub type Request = list_mods
+pub type Request = list_mods | upload(mod: Name)
 
 // The client chooses each call's tag, and every line of the reply begins with it.
 pub data Call { tag: Name, command: Command, arguments: List<Text> }
@@ -25,6 +28,7 @@ pub fn parse_call(line: [u8]) -> Call? {
 pub fn Call.request(self) -> Request {
   match (@command, @arguments[..]) {
     (:mods, []) => :list_mods
+    (:upload, [mod]) => :upload(parse_name(mod, "a mod"))
     else => fail bad("usage: {@command.usage}")
   }
 }

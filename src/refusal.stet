@@ -2,7 +2,11 @@
 import ./names { Name }
 
 pub type Code =
-  | bad  // The request is malformed.
+  | bad          // The request is malformed.
+  | limit        // It's over a limit on size.
+  | busy         // Others are using what it needs, so try again.
+  | unsaved      // The disk or the memory is full or has failed, and nothing was changed.
+  | unconfirmed  // The disk failed partway, so the write may or may not have been saved.
 
 // The client gets `ERR`, the code and the message.
 pub data Refusal { code: Code, message: Text }

@@ -22,7 +22,7 @@ pub fn Reply.refuse(edit self, refusal: Refusal) {
 
 pub fn Reply.list_mods(edit self, state: State) {
   for (name, summary) in state.mods.all().to_list() {
-    @line("MOD {name} records={summary.records} edits={summary.edits}")
+    @line("MOD {name} records={summary.records} changes={summary.changes}")
   }
 
   @ok(state.revision, "mods={state.mods.size()}")

@@ -1,0 +1,25 @@
+fn mod_of(lines: [Str]) -> Mod {
+  var mod = Mod()
+  for line in lines { mod.add_line(line) }
+  mod
+}
+
+test "a record's quota covers all mods, and a replaced mod gives its share back" {
+  half = mod_of(["SET a b {"x".repeat(max_record_bytes / 2 - 8)}"])
+  var state = State()
+  for name in ["one", "two", "two"] { state.upload(Name(name), half) }
+
+  var draft = copy state
+  expect draft.upload("three", mod_of(["ADD a"])) fails Refusal { code: :limit, .. }
+
+  state.upload("one", Mod())
+  state.upload("two", Mod())
+  expect state.records.size() == 0 and state.patches.size() == 0
+}
+
+test "a full pack's mods can still be replaced" {
+  var state = State()
+  for i in 0..max_mods { state.upload(Name("mod{i}"), Mod()) }
+  state.upload("mod0", mod_of(["ADD a"]))
+  expect state.upload("another", Mod()) fails Refusal { code: :limit, .. }
+}

@@ -1,5 +1,6 @@
 // Parses a request line, which is a tag, a command and the command's arguments.
 import ./names { Name }
+import ./orders { Choice }
 import ./refusal { bad, parse_name }
 
 pub const max_line_size = 2 << 20  // Two of the longest orders fit in this.
@@ -7,9 +8,17 @@ pub const max_line_size = 2 << 20  // Two of the longest orders fit in this.
 pub table Command | usage: Str {
   mods            | "MODS"
   upload          | "UPLOAD mod, then its lines, then END"
+  drop            | "DROP mod"
+  order           | "ORDER"
+  reorder         | "REORDER order [revision]"
 }
 
-pub type Request = list_mods | upload(mod: Name)
+pub type Request =
+  | list_mods
+  | upload(mod: Name)
+  | drop(mod: Name)
+  | show_order
+  | reorder(order: Choice, expected_revision: Int?)
 
 // The client chooses each call's tag, and every line of the reply begins with it.
 pub data Call { tag: Name, command: Command, arguments: List<Text> }
@@ -29,6 +38,12 @@ pub fn Call.request(self) -> Request {
   match (@command, @arguments[..]) {
     (:mods, []) => :list_mods
     (:upload, [mod]) => :upload(parse_name(mod, "a mod"))
+    (:drop, [mod]) => :drop(parse_name(mod, "a mod"))
+    (:order, []) => :show_order
+    (:reorder, [order]) => :reorder(orders.parse(order), none)
+    (:reorder, [order, revision]) => :reorder(orders.parse(order), parse_revision(revision))
     else => fail bad("usage: {@command.usage}")
   }
 }
+
+fn parse_revision(word: Str) -> Int { word.to_int() else fail bad("a revision is a whole number") }

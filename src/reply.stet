@@ -1,5 +1,6 @@
 // Writes the lines that a client is sent.
 import ./names { Name }
+import ./orders
 import ./refusal { Refusal }
 import ./state { State }
 
@@ -26,4 +27,8 @@ pub fn Reply.list_mods(edit self, state: State) {
   }
 
   @ok(state.revision, "mods={state.mods.size()}")
+}
+
+pub fn Reply.show_order(edit self, state: State) {
+  @ok(state.revision, "order={orders.spelling(state.saved_order)}")
 }

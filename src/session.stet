@@ -6,6 +6,7 @@ import ./refusal { Refusal }
 import ./reply { Reply }
 import ./state { database }
 import ./uploads
+import ./writes
 
 pub const options: listener.Options = listener.Options {
   idle_timeout: 10m,
@@ -38,6 +39,9 @@ fn answer(edit connection: listener.Connection, call: Call, edit reply: Reply) {
 
   match request {
     :upload(mod) => reply.ok(uploads.receive(edit connection, mod))
+    :drop(mod) => reply.ok(writes.save(state => state.drop(mod)))
+    :reorder(order, revision) => reply.ok(writes.save(state => state.reorder(order, revision)))
+    :show_order => reply.show_order(database.state())
     :list_mods => reply.list_mods(database.state())
   }
 }

@@ -4,6 +4,7 @@ import server/store
 import ./changes { Change }
 import ./mods { Mod }
 import ./names { Name }
+import ./orders { Choice }
 import ./refusal { Refusal }
 
 const max_mods = 4_000
@@ -28,6 +29,7 @@ data RecordSummary { bytes: Size = 0 }
 pub type State {
   // The number of writes so far. Each reply says which revision it describes.
   pub readonly revision: Int = 0,
+  pub readonly saved_order: List<Name> = [],
   pub readonly mods: store.Table<Name, ModSummary> = store.Table(),
   patches: store.Table<PatchKey, SavedPatch, store.InMemory, PatchIndexes> = store.Table(),
   records: store.Table<Name, RecordSummary> = store.Table(),
@@ -38,19 +40,40 @@ pub State is store.Tables
 pub const database = saved_state.Database<State>.new()
 
 pub State is saved_state.Stored {
-  fn rules(_before: State, _after: State, edit _tx: saved_state.Tx) {}
+  // This runs after every write, and nothing is saved if a rule is broken.
+  fn rules(_before: State, after: State, edit tx: saved_state.Tx) {
+    order = after.saved_order
+    tx.guard_rule("the saved order has only the pack's mods", order.all(mod => after.mods.has(mod)))
+    tx.guard_rule("the saved order has no mod twice", Set.of(order).size == order.size)
+  }
 }
 
 pub fn State.new() -> State { State {} }
 
+// ## Reads
+
+pub fn State.order(self, choice: Choice) -> List<Name> {
+  :proposed(order) = choice else return @saved_order
+  for mod in order { @check_has_mod(mod) }
+  order
+}
+
+fn State.check_has_mod(self, mod: Name) {
+  if not @mods.has(mod) {
+    fail Refusal { code: :unknown, message: "there's no mod named {mod}" }
+  }
+}
+
 // ## Writes
 
-// Adds a mod, or replaces all of the one that has its name.
+// Adds a mod at the end of the saved order, or replaces all of the one that has its name.
 pub fn State.upload(edit self, name: Name, mod: Mod) {
   if @mods.has(name) {
     @remove_patches(name)
   } else if @mods.size() >= max_mods {
     fail Refusal { code: :limit, message: "the pack has {max_mods} mods" }
+  } else {
+    @saved_order.push(name)
   }
 
   var change_count: Size = 0
@@ -61,6 +84,24 @@ pub fn State.upload(edit self, name: Name, mod: Mod) {
   }
 
   @mods.put(name, ModSummary { records: mod.patches.size, changes: change_count })
+  @revision += 1
+}
+
+pub fn State.drop(edit self, mod: Name) {
+  @check_has_mod(mod)
+  @remove_patches(mod)
+  @mods.remove(mod)
+  @saved_order.retain(other => other != mod)
+  @revision += 1
+}
+
+// With `expected_revision`, one organizer can't undo another's work without having seen it.
+pub fn State.reorder(edit self, choice: Choice, expected_revision: Int?) {
+  if expected_revision is some(expected) and expected != @revision {
+    fail Refusal { code: :stale, message: "the pack is at revision {@revision}" }
+  }
+
+  @saved_order = @order(choice)
   @revision += 1
 }
 

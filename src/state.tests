@@ -23,3 +23,13 @@ test "a full pack's mods can still be replaced" {
   state.upload("mod0", mod_of(["ADD a"]))
   expect state.upload("another", Mod()) fails Refusal { code: :limit, .. }
 }
+
+test "the rules refuse a saved order with an unknown or a repeated mod" {
+  var before = State()
+  before.upload("a", Mod())
+
+  var after = copy before, tx = saved_state.fake_tx("", Moment.epoch())
+  after.saved_order.push(each("a", "b"))
+  saved_state.run_rules(before, after, edit tx)
+  expect tx.broken_rule is not none
+}

@@ -1,0 +1,78 @@
+// Works out a record's final state from its history, which is the loaded mods' changes to it, in
+// the order that they load.
+import ./changes { Change, Slot }
+import ./names { Name }
+
+pub data Step { mod: Name, change: Change }
+
+// The last mod to add or delete a record decides whether it exists. If none does, it's the game's.
+pub type Status = original | added(by: Name) | deleted(by: Name)
+
+pub data Record {
+  status: Status = :original,
+  winners: Map<Slot, Step> = Map(),  // the change that each slot is left with
+}
+
+pub fn resolve(history: [Step]) -> Record {
+  claim result.status == status_after(history)
+  claim every slot: Slot { result.winners.get(slot) == winner_after(history, slot) }
+
+  var record = Record {}
+  for at, step in history {
+    invariant record.status == status_after(history[..at])
+    invariant every slot: Slot {
+      record.winners.get(slot) == winner_after(history[..at], slot)
+    }
+
+    if step.change.slot() is some(slot) {
+      if record.status is not :deleted(_) { record.winners[slot] = step }
+    } else {
+      record.status = if step.change is :add { :added(step.mod) } else { :deleted(step.mod) }
+      record.winners.clear()
+    }
+  }
+
+  record
+}
+
+// ## What's proved
+
+pub spec fn status_after(history: [Step]) -> Status {
+  last = history.last() else return :original
+  match last.change {
+    :add => :added(last.mod)
+    :delete => :deleted(last.mod)
+    :set(_, _) | :append(_, _) | :remove(_, _) => status_after(history[..history.size - 1])
+  }
+}
+
+// A slot is won by its last change since the record was added, and a deleted record has none.
+pub spec fn winner_after(history: [Step], slot: Slot) -> Step? {
+  last = history.last() else return none
+  if last.change is :add | :delete or status_after(history) is :deleted(_) { return none }
+  if touches(last.change, slot) { last } else { winner_after(history[..history.size - 1], slot) }
+}
+
+pub spec fn touches(change: Change, slot: Slot) -> Bool {
+  match change {
+    :add | :delete => false
+    :set(name, _) => slot is :field(field) and field == name
+    :append(name, value) | :remove(name, value) =>
+      slot is :item(list, item) and list == name and item == value
+  }
+}
+
+// Every final value names a mod that supplied exactly that value, and that no later mod overrode.
+pub proof fn winner_supplied_it(history: [Step], slot: Slot) {
+  claim if winner_after(history, slot) is some(winner) {
+    any at in 0..history.size {
+      history[at] == winner
+        and touches(winner.change, slot)
+        and every later in at + 1..history.size {
+          not touches(history[later].change, slot) and history[later].change is not :add | :delete
+        }
+    }
+  }
+
+  if history.size > 0 { winner_supplied_it(history[..history.size - 1], slot) }
+}

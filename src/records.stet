@@ -76,3 +76,33 @@ pub proof fn winner_supplied_it(history: [Step], slot: Slot) {
 
   if history.size > 0 { winner_supplied_it(history[..history.size - 1], slot) }
 }
+
+// The mod that's named as having added or deleted a record did so.
+pub proof fn status_has_a_source(history: [Step]) {
+  claim match status_after(history) {
+    :original => every step in history { step.change is not :add | :delete }
+    :added(by) => any step in history { step.mod == by and step.change is :add }
+    :deleted(by) => any step in history { step.mod == by and step.change is :delete }
+  }
+
+  if history.size > 0 { status_has_a_source(history[..history.size - 1]) }
+}
+
+// If a slot was changed and has no winner, the record is deleted, or was added after that change.
+pub proof fn only_a_reset_leaves_no_winner(history: [Step], slot: Slot, at: Size) {
+  require at < history.size, touches(history[at].change, slot)
+
+  claim if winner_after(history, slot) is none {
+    match status_after(history) {
+      :original => false
+      :added(by) => any later in at + 1..history.size {
+        history[later].mod == by and history[later].change is :add
+      }
+      :deleted(_) => true
+    }
+  }
+
+  if at < history.size - 1 {
+    only_a_reset_leaves_no_winner(history[..history.size - 1], slot, at)
+  }
+}

@@ -1,0 +1,87 @@
+// Decides whether a mod's change is lost. Only the outcome counts: a change is kept if the record
+// ends up as the mod asked, whichever mod had the last word.
+import ./changes { Change, Slot }
+import ./names { Name }
+import ./records { Record, Step, status_after, touches, winner_after }
+
+pub type Cause =
+  | overridden  // Another mod made the opposite change, or set another value.
+  | deleted     // Another mod deleted the record.
+  | replaced    // Another mod added the record afresh, without this change.
+
+pub data Loss { cause: Cause, by: Name }
+
+// `change` has to be from the history that `record` was resolved from.
+pub fn find(record: Record, change: Change) -> Loss? {
+  if change.slot() is some(slot) and record.winners.get(slot) is some(winner) {
+    return if winner.change == change { none } else { Loss { cause: :overridden, by: winner.mod } }
+  }
+
+  match (change, record.status) {
+    (_, :original) => panic("the change isn't from this record's history")
+    (:add, :added(_)) | (:delete, :deleted(_)) => none
+    (:remove(_, _), _) => none  // The item is gone, with the rest of the old record.
+    (:delete, :added(by)) => Loss { cause: :overridden, by }
+    (_, :added(by)) => Loss { cause: :replaced, by }
+    (_, :deleted(by)) => Loss { cause: :deleted, by }
+  }
+}
+
+// ## What's proved
+
+// A change is reported as lost exactly when the record doesn't end up as it asked.
+pub proof fn lost_unless_it_holds(history: [Step], at: Size) {
+  require at < history.size
+
+  spec change = history[at].change
+  claim if records.resolve(history) returns record {
+    (find(record, change) is none) == holds_after(history, change)
+  }
+
+  records.status_has_a_source(history)
+  if change.slot() is some(slot) {
+    records.winner_supplied_it(history, slot)
+    records.only_a_reset_leaves_no_winner(history, slot, at)
+  }
+}
+
+spec fn holds_after(history: [Step], change: Change) -> Bool {
+  match change {
+    :add => status_after(history) is :added(_)
+    :delete => status_after(history) is :deleted(_)
+    :set(field, value) =>
+      winner_after(history, :field(field))?.change is some(:set(_, final)) and final == value
+    :append(list, item) => winner_after(history, :item(list, item))?.change is some(:append(_, _))
+    :remove(list, item) =>
+      winner_after(history, :item(list, item))?.change is not some(:append(_, _))
+  }
+}
+
+// A change is never reported as lost to a mod that made the same change.
+pub proof fn agreeing_mods_never_conflict(history: [Step], ours: Size, theirs: Size) {
+  require ours < history.size, theirs < history.size, history[ours].change == history[theirs].change
+  require no_mod_contradicts_itself(history)
+
+  claim if find(records.resolve(history), history[ours].change) is some(loss) {
+    loss.by != history[theirs].mod
+  }
+
+  records.status_has_a_source(history)
+  if history[ours].change.slot() is some(slot) {
+    records.winner_supplied_it(history, slot)
+    records.only_a_reset_leaves_no_winner(history, slot, theirs)
+  }
+}
+
+// Each mod's patch is a lone DELETE, or changes each slot once, after its ADD if it has one.
+spec fn no_mod_contradicts_itself(history: [Step]) -> Bool {
+  every second in 0..history.size {
+    every first in 0..second {
+      if history[first].mod == history[second].mod {
+        history[first].change is not :delete
+          and history[second].change is not :add | :delete
+          and history[first].change.slot() != history[second].change.slot()
+      }
+    }
+  }
+}

@@ -25,6 +25,11 @@ pub fn Change.slot(self) -> Slot? {
   }
 }
 
+// Returns the record that this change leaves a reference to.
+pub fn Change.target(self) -> Name? {
+  if self is :set(_, :reference(record)) | :append(_, :reference(record)) { record } else { none }
+}
+
 // ## Reading
 
 // Parses a line of an upload, such as `SET sword damage 9`, into a record's name and its change.

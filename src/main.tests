@@ -162,3 +162,83 @@ test "an order that's saved while its mod is dropped doesn't keep that mod" {
     expect send("ann", "o ORDER") == "o OK revision={revision} order=a"
   })
 }
+
+// ## Explaining a record
+
+fn upload_sample_pack() {
+  _ = upload("setup", "arms", [
+    "ADD sword",
+    "SET sword damage 7",
+    "SET sword name Iron Sword",
+    "SET sword smith @bob",
+  ])
+  _ = upload("setup", "sharp", [
+    "SET sword damage 9",
+    "APPEND sword effects @bleed",
+    "SET axe damage 5",
+  ])
+  _ = upload("setup", "heavy", [
+    "SET sword damage 12",
+    "REMOVE sword effects @rust",
+    "SET axe damage 5",
+  ])
+  _ = upload("setup", "cull", ["DELETE bob", "DELETE rust"])
+}
+
+test "EXPLAIN gives each final value's mod, each change's fate and each dangling reference" {
+  with_server(() => {
+    upload_sample_pack()
+    expect send("ann", "e EXPLAIN sword") == """
+      e RECORD sword
+      e ADDED BY arms
+      e FIELD damage 12 FROM heavy
+      e FIELD name "Iron Sword" FROM arms
+      e FIELD smith @bob FROM arms
+      e ITEM effects @bleed FROM sharp
+      e REMOVED effects @rust BY heavy
+      e KEPT arms ADD
+      e LOST arms SET damage 7 OVERRIDDEN BY heavy
+      e KEPT arms SET name "Iron Sword"
+      e KEPT arms SET smith @bob
+      e LOST sharp SET damage 9 OVERRIDDEN BY heavy
+      e KEPT sharp APPEND effects @bleed
+      e KEPT heavy SET damage 12
+      e KEPT heavy REMOVE effects @rust
+      e DANGLING FIELD smith @bob FROM arms DELETED BY cull
+      e OK revision=4
+      """
+  })
+}
+
+test "EXPLAIN takes a proposed order, and a record that no loaded mod mentions" {
+  with_server(() => {
+    upload_sample_pack()
+    expect send("ann", "e EXPLAIN axe heavy,sharp") == """
+      e RECORD axe
+      e ORIGINAL
+      e FIELD damage 5 FROM sharp
+      e KEPT heavy SET damage 5
+      e KEPT sharp SET damage 5
+      e OK revision=4
+      """
+    expect send("ann", "e EXPLAIN bob arms") == "e RECORD bob\ne ORIGINAL\ne OK revision=4"
+    expect send("ann", "e EXPLAIN bob arms,legs") == "e ERR unknown there's no mod named legs"
+  })
+}
+
+test "a reference stops dangling once its record is no longer deleted" {
+  with_server(() => {
+    upload_sample_pack()
+    _ = send(
+      "ann",
+      each(
+        "u UPLOAD revive\nADD bob\nEND",
+        "u UPLOAD cull\nSET bob mood sad\nEND",
+        "d DROP cull",
+        "r REORDER arms",
+      ),
+    )
+    explanation = send("ann", "e EXPLAIN sword")
+    expect explanation.contains("FIELD smith @bob") and not explanation.contains("DANGLING")
+  })
+}

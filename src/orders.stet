@@ -1,9 +1,26 @@
 // Loading orders. Later mods load over earlier ones, and a mod that's left out isn't loaded.
 import ./names { Name }
+import ./records { Step }
 import ./refusal { bad, parse_name }
 
 // An order in a request.
 pub type Choice = saved | proposed(List<Name>)
+
+pub type Order { positions: Map<Name, Int> }
+
+pub fn Order.new(mods: [Name]) -> Order {
+  var positions = Map<Name, Int>()
+  for position, mod in mods { positions[mod] = position }
+  Order { positions }
+}
+
+// Drops the steps of the mods that aren't loaded, and puts the rest in this order. One mod's steps
+// stay in the order that they came.
+pub fn Order.arrange(self, take steps: List<Step>) -> List<Step> {
+  steps.retain(step => @positions.has(step.mod))
+  steps.sort_by_int(step => @positions[step.mod])
+  steps
+}
 
 // An order is mods' names with commas between them, `-` for no mods, or `*` for the saved order.
 pub fn parse(word: Str) -> Choice {

@@ -11,6 +11,7 @@ pub table Command | usage: Str {
   drop            | "DROP mod"
   order           | "ORDER"
   reorder         | "REORDER order [revision]"
+  explain         | "EXPLAIN record [order]"
 }
 
 pub type Request =
@@ -19,6 +20,7 @@ pub type Request =
   | drop(mod: Name)
   | show_order
   | reorder(order: Choice, expected_revision: Int?)
+  | explain(record: Name, order: Choice)
 
 // The client chooses each call's tag, and every line of the reply begins with it.
 pub data Call { tag: Name, command: Command, arguments: List<Text> }
@@ -42,6 +44,8 @@ pub fn Call.request(self) -> Request {
     (:order, []) => :show_order
     (:reorder, [order]) => :reorder(orders.parse(order), none)
     (:reorder, [order, revision]) => :reorder(orders.parse(order), parse_revision(revision))
+    (:explain, [record]) => :explain(parse_name(record, "a record"), :saved)
+    (:explain, [record, order]) => :explain(parse_name(record, "a record"), orders.parse(order))
     else => fail bad("usage: {@command.usage}")
   }
 }

@@ -1,6 +1,8 @@
 // Writes the lines that a client is sent.
+import ./findings { Dangling, Findings, Verdict }
 import ./names { Name }
 import ./orders
+import ./records { Status, Step }
 import ./refusal { Refusal }
 import ./state { State }
 
@@ -31,4 +33,42 @@ pub fn Reply.list_mods(edit self, state: State) {
 
 pub fn Reply.show_order(edit self, state: State) {
   @ok(state.revision, "order={orders.spelling(state.saved_order)}")
+}
+
+// ## Records
+
+pub fn Reply.explain(edit self, name: Name, found: Findings) {
+  @line("RECORD {name}")
+  @line(status_line(found.record.status))
+  for line in found.record.winners.map((_, step) => value_line(step)).sorted() { @line(line) }
+  for verdict in found.verdicts { @line(verdict_line(verdict)) }
+  for line in found.dangling.map(dangling_line).sorted() { @line(line) }
+}
+
+fn status_line(status: Status) -> Text {
+  match status {
+    :original => "ORIGINAL"
+    :added(by) => "ADDED BY {by}"
+    :deleted(by) => "DELETED BY {by}"
+  }
+}
+
+fn value_line(winner: Step) -> Text {
+  match winner.change {
+    :set(field, value) => "FIELD {field} {value.spelling()} FROM {winner.mod}"
+    :append(list, item) => "ITEM {list} {item.spelling()} FROM {winner.mod}"
+    :remove(list, item) => "REMOVED {list} {item.spelling()} BY {winner.mod}"
+    :add | :delete => panic("only a change to a slot can win it")
+  }
+}
+
+// A LOST line doesn't repeat the winning value, or one long value could be sent thousands of times.
+fn verdict_line(verdict: Verdict) -> Text {
+  change = "{verdict.step.mod} {verdict.step.change.spelling()}"
+  loss = verdict.loss else return "KEPT {change}"
+  "LOST {change} {loss.cause.name.upper_ascii()} BY {loss.by}"
+}
+
+fn dangling_line(dangling: Dangling) -> Text {
+  "DANGLING {value_line(dangling.step)} DELETED BY {dangling.deleted_by}"
 }

@@ -2,6 +2,7 @@
 import net
 import server/listener
 import ./protocol { Call }
+import ./queries
 import ./refusal { Refusal }
 import ./reply { Reply }
 import ./state { database }
@@ -41,6 +42,7 @@ fn answer(edit connection: listener.Connection, call: Call, edit reply: Reply) {
     :upload(mod) => reply.ok(uploads.receive(edit connection, mod))
     :drop(mod) => reply.ok(writes.save(state => state.drop(mod)))
     :reorder(order, revision) => reply.ok(writes.save(state => state.reorder(order, revision)))
+    :explain(record, order) => queries.explain(database.state(), record, order, edit reply)
     :show_order => reply.show_order(database.state())
     :list_mods => reply.list_mods(database.state())
   }

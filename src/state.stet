@@ -4,7 +4,8 @@ import server/store
 import ./changes { Change }
 import ./mods { Mod }
 import ./names { Name }
-import ./orders { Choice }
+import ./orders { Choice, Order }
+import ./records { Status, Step }
 import ./refusal { Refusal }
 
 const max_mods = 4_000
@@ -24,7 +25,11 @@ PatchIndexes is store.Indexes<PatchKey, SavedPatch> {
 }
 
 // There's one for each record that has a patch.
-data RecordSummary { bytes: Size = 0 }
+data RecordSummary {
+  bytes: Size = 0,
+  // A copy of the patches' ADDs and DELETEs, so that following a reference doesn't read the rest.
+  adds_and_deletes: List<Step> = [],
+}
 
 pub type State {
   // The number of writes so far. Each reply says which revision it describes.
@@ -56,6 +61,22 @@ pub fn State.order(self, choice: Choice) -> List<Name> {
   :proposed(order) = choice else return @saved_order
   for mod in order { @check_has_mod(mod) }
   order
+}
+
+// Returns the loaded mods' changes to a record, in the order that they load.
+pub fn State.history(self, record: Name, order: Order) -> List<Step> {
+  var steps = List<Step>()
+  for row in @patches.all().under(record) {
+    mod = row.key().1
+    for change in row.value().changes { steps.push(Step { mod, change }) }
+  }
+
+  order.arrange(steps)
+}
+
+pub fn State.status(self, record: Name, order: Order) -> Status {
+  summary = @records.get(record) else return :original
+  records.resolve(order.arrange(summary.adds_and_deletes)).status
 }
 
 fn State.check_has_mod(self, mod: Name) {
@@ -112,6 +133,10 @@ fn State.add_patch(edit self, record: Name, mod: Name, take patch: SavedPatch) {
     fail Refusal { code: :limit, message: "the pack's lines about {record} would be over 1 MiB" }
   }
 
+  for change in patch.changes {
+    if change is :add | :delete { summary.adds_and_deletes.push(Step { mod, change }) }
+  }
+
   @records.put(record, summary)
   @patches.insert((record, mod), patch)
 }
@@ -120,6 +145,7 @@ fn State.remove_patches(edit self, mod: Name) {
   for ((record, _), patch) in @patches.remove_range_by(it => it.mod, :exactly(mod)) {
     var summary = @records.get(record) else panic("a record with a patch has a summary")
     summary.bytes -= patch.bytes
+    summary.adds_and_deletes.retain(step => step.mod != mod)
     if summary.bytes == 0 { @records.remove(record) } else { @records.put(record, summary) }
   }
 }

@@ -13,6 +13,10 @@ pub data Dangling { step: Step, deleted_by: Name }
 
 pub data Findings { record: Record, verdicts: List<Verdict>, dangling: List<Dangling> }
 
+pub fn Findings.has_problems(self) -> Bool {
+  @verdicts.any(verdict => verdict.loss is not none) or not @dangling.is_empty()
+}
+
 pub fn inspect(state: State, order: Order, name: Name) -> Findings {
   history = state.history(name, order)
   record = records.resolve(history)

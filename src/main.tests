@@ -242,3 +242,100 @@ test "a reference stops dangling once its record is no longer deleted" {
     expect explanation.contains("FIELD smith @bob") and not explanation.contains("DANGLING")
   })
 }
+
+// ## Scans
+
+test "SCAN lists the records that have lost changes or dangling references" {
+  with_server(() => {
+    upload_sample_pack()
+    expect send("ann", "s SCAN") == """
+      s RECORD sword
+      s LOST arms SET damage 7 OVERRIDDEN BY heavy
+      s LOST sharp SET damage 9 OVERRIDDEN BY heavy
+      s DANGLING FIELD smith @bob FROM arms DELETED BY cull
+      s OK revision=4 records=1
+      """
+    expect send("ann", "s SCAN sharp,arms") == """
+      s RECORD sword
+      s LOST sharp SET damage 9 OVERRIDDEN BY arms
+      s LOST sharp APPEND effects @bleed REPLACED BY arms
+      s OK revision=4 records=1
+      """
+    expect send("ann", "s SCAN -") == "s OK revision=4 records=0"
+  })
+}
+
+// Uploads two mods that conflict over each of their records. Twenty records make a batch.
+fn upload_conflicts(records: Size) {
+  for mod in ["one", "two"] {
+    lines = List.filled_by(records, i => "SET r{i.zero_pad(3)} text {mod.repeat(135)}")
+    expect send("setup", "u UPLOAD {mod}\n{lines.join("\n")}\nEND").starts_with("u OK")
+  }
+}
+
+fn expected_scan(tag: Str, records: Size) -> List<Text> {
+  findings = List.filled_by(
+    records,
+    i => [
+      "{tag} RECORD r{i.zero_pad(3)}",
+      "{tag} LOST one SET text \"{"one".repeat(135)}\" OVERRIDDEN BY two",
+    ].map(line => line),
+  )
+  findings.flatten() + ["{tag} OK revision=2 records={records}"]
+}
+
+fn lines_of(tag: Str, replies: Str) -> List<Text> {
+  replies.lines().filter(line => line.starts_with("{tag} ")).map(line => copy line)
+}
+
+test "calls on one connection take turns, and a quick one doesn't wait for a scan" {
+  with_server(() => {
+    upload_conflicts(100)
+    replies = send("ann", "a SCAN\nb SCAN\no ORDER")
+    for tag in ["a", "b"] { expect lines_of(tag, replies) == expected_scan(tag, 100) }
+
+    end_of_first = replies.find_bytes("a OK") else panic("the scan ended")
+    expect replies[..end_of_first].contains("b RECORD") and replies[..end_of_first].contains("o OK")
+  })
+}
+
+test "a scan describes the pack as it was when the scan began" {
+  with_server(() => {
+    upload_conflicts(100)
+    replies = send("ann", "a SCAN\nd DROP two\nb SCAN")
+    expect (replies.find_bytes("d OK") else panic("dropped"))
+      < (replies.find_bytes("a OK") else panic("ended"))
+    expect lines_of("a", replies) == expected_scan("a", 100)
+    expect lines_of("b", replies) == ["b OK revision=3 records=0"]
+  })
+}
+
+test "more scans than can run at once all finish" {
+  with_server(() => {
+    upload_conflicts(100)
+    tags = List.filled_by(50, i => "t{i}")
+    replies = send("ann", tags.map(tag => "{tag} SCAN two").join("\n"))
+    expect replies.lines().sorted().join("\n")
+      == tags.map(tag => "{tag} OK revision=2 records=0").sorted().join("\n")
+  })
+}
+
+test "a canceled scan ends with an error, and the others go on" {
+  with_server(() => {
+    upload_conflicts(100)
+    replies = send("ann", "a SCAN\nb SCAN\nx CANCEL a")
+    expect lines_of("a", replies).last() == "a ERR canceled the findings are incomplete"
+    expect lines_of("x", replies) == ["x OK revision=2"]
+    expect lines_of("b", replies) == expected_scan("b", 100)
+    expect send("ann", "x CANCEL b") == "x ERR unknown no call b is running"
+  })
+}
+
+test "reusing a running call's tag closes the connection" {
+  with_server(() => {
+    upload_conflicts(100)
+    reply = write_bytes("ann", "a SCAN\na DROP one\n", 1s)
+    expect reply.bytes().ends_with("\n* BYE the tag a is in use\n") and reply.is_closed()
+    expect send("bob", "o ORDER") == "o OK revision=2 order=one,two"
+  })
+}

@@ -12,6 +12,8 @@ pub table Command | usage: Str {
   order           | "ORDER"
   reorder         | "REORDER order [revision]"
   explain         | "EXPLAIN record [order]"
+  scan            | "SCAN [order]"
+  cancel          | "CANCEL tag"
 }
 
 pub type Request =
@@ -21,6 +23,8 @@ pub type Request =
   | show_order
   | reorder(order: Choice, expected_revision: Int?)
   | explain(record: Name, order: Choice)
+  | scan(order: Choice)
+  | cancel(tag: Name)
 
 // The client chooses each call's tag, and every line of the reply begins with it.
 pub data Call { tag: Name, command: Command, arguments: List<Text> }
@@ -46,6 +50,9 @@ pub fn Call.request(self) -> Request {
     (:reorder, [order, revision]) => :reorder(orders.parse(order), parse_revision(revision))
     (:explain, [record]) => :explain(parse_name(record, "a record"), :saved)
     (:explain, [record, order]) => :explain(parse_name(record, "a record"), orders.parse(order))
+    (:scan, []) => :scan(:saved)
+    (:scan, [order]) => :scan(orders.parse(order))
+    (:cancel, [tag]) => :cancel(parse_name(tag, "a call"))
     else => fail bad("usage: {@command.usage}")
   }
 }

@@ -13,26 +13,38 @@ pub fn Reply.new(tag: Name) -> Reply { Reply { tag } }
 
 fn Reply.line(edit self, line: Str) { @text.add("{@tag} {line}\n") }
 
-pub fn Reply.ok(edit self, revision: Int, details: Str = "") {
+pub fn Reply.finish(edit self, revision: Int, details: Str = "") {
   @line(
     if details.is_empty() { "OK revision={revision}" } else { "OK revision={revision} {details}" }
   )
 }
 
-pub fn Reply.refuse(edit self, refusal: Refusal) {
-  @line("ERR {refusal.code.name} {refusal.message}")
+// ## Whole replies
+
+pub fn ok(tag: Name, revision: Int, details: Str = "") -> Reply {
+  var reply = Reply(tag)
+  reply.finish(revision, details)
+  reply
 }
 
-pub fn Reply.list_mods(edit self, state: State) {
+pub fn refusal(tag: Name, why: Refusal) -> Reply {
+  var reply = Reply(tag)
+  reply.line("ERR {why.code.name} {why.message}")
+  reply
+}
+
+pub fn mods(tag: Name, state: State) -> Reply {
+  var reply = Reply(tag)
   for (name, summary) in state.mods.all().to_list() {
-    @line("MOD {name} records={summary.records} changes={summary.changes}")
+    reply.line("MOD {name} records={summary.records} changes={summary.changes}")
   }
 
-  @ok(state.revision, "mods={state.mods.size()}")
+  reply.finish(state.revision, "mods={state.mods.size()}")
+  reply
 }
 
-pub fn Reply.show_order(edit self, state: State) {
-  @ok(state.revision, "order={orders.spelling(state.saved_order)}")
+pub fn order(tag: Name, state: State) -> Reply {
+  ok(tag, state.revision, "order={orders.spelling(state.saved_order)}")
 }
 
 // ## Records
@@ -42,6 +54,15 @@ pub fn Reply.explain(edit self, name: Name, found: Findings) {
   @line(status_line(found.record.status))
   for line in found.record.winners.map((_, step) => value_line(step)).sorted() { @line(line) }
   for verdict in found.verdicts { @line(verdict_line(verdict)) }
+  for line in found.dangling.map(dangling_line).sorted() { @line(line) }
+}
+
+pub fn Reply.problems(edit self, name: Name, found: Findings) {
+  @line("RECORD {name}")
+  for verdict in found.verdicts {
+    if verdict.loss is not none { @line(verdict_line(verdict)) }
+  }
+
   for line in found.dangling.map(dangling_line).sorted() { @line(line) }
 }
 

@@ -1,13 +1,20 @@
-// Handles one connection.
+// Handles one connection. Calls begin in the order that they arrive. Sweeps then take turns with
+// each other and with new calls, and any other call is answered before the next is read.
+import cores
 import net
-import server/listener
-import ./protocol { Call }
-import ./queries
+import tasks
+import server/listener { Connection, EndReason }
+import ./names { Name }
+import ./protocol { Call, Request }
+import ./queries { Progress, Sweep }
 import ./refusal { Refusal }
 import ./reply { Reply }
 import ./state { database }
 import ./uploads
 import ./writes
+
+const max_sweeps = 32  // for one connection. The next waits until one has finished.
+const never_woken = tasks.Notify.new()
 
 pub const options: listener.Options = listener.Options {
   idle_timeout: 10m,
@@ -17,38 +24,105 @@ pub const options: listener.Options = listener.Options {
   memory_per_connection: 1 << 20,
 }
 
-pub fn run(edit connection: listener.Connection) {
+data Running { sweep: Sweep, progress: Progress = Progress {} }
+
+type Session { running: Deque<Running> = Deque() }  // in the order of their next turns
+
+pub fn run(edit connection: Connection) {
+  var session = Session {}
+  session.read_calls(edit connection) catch :closed {
+    // A client may close its sending side, and still wait for its answers.
+    while not session.running.is_empty() { session.take_turn(edit connection) }
+  }
+}
+
+fn Session.read_calls(edit self, edit connection: Connection) {
   loop {
-    connection.mark_idle()  // A shutdown doesn't wait for a connection that is between requests.
+    if @running.is_empty() {
+      connection.mark_idle()  // A shutdown doesn't wait for a connection with nothing running.
+    } else {
+      @take_turn(edit connection)
+      if connection.wait_for_input_or(never_woken, 0s, () => false) is not :input { continue }
+    }
+
     line = connection.read_line(protocol.max_line_size)
     if line.trim().is_empty() { continue }
 
     // The client may be speaking another protocol, so its later lines mustn't run as commands.
     call =
       protocol.parse_call(line) else return connection.send("* BYE expected a tag and a command\n")
-    var reply = Reply(call.tag)
-    _ = answer(edit connection, call, edit reply) catch Refusal(refusal) { reply.refuse(refusal) }
-    connection.send(reply.text)
+
+    // An ERR with this tag would pass for the end of the call that's running.
+    if @is_running(call.tag) {
+      return connection.send("* BYE the tag {call.tag} is in use\n")
+    }
+
+    @begin(edit connection, call) catch Refusal(refusal) {
+      connection.send(reply.refusal(call.tag, refusal).text)
+    }
   }
 }
 
-fn answer(edit connection: listener.Connection, call: Call, edit reply: Reply) {
+fn Session.begin(edit self, edit connection: Connection, call: Call) {
   request = call.request() catch refusal {
     if call.command is :upload { uploads.skip(edit connection) }
     fail refusal
   }
 
-  match request {
-    :upload(mod) => reply.ok(uploads.receive(edit connection, mod))
-    :drop(mod) => reply.ok(writes.save(state => state.drop(mod)))
-    :reorder(order, revision) => reply.ok(writes.save(state => state.reorder(order, revision)))
-    :explain(record, order) => queries.explain(database.state(), record, order, edit reply)
-    :show_order => reply.show_order(database.state())
-    :list_mods => reply.list_mods(database.state())
-  }
+  @carry_out(edit connection, call.tag, request)
 }
 
-pub fn send_goodbye(socket: net.Conn, reason: listener.EndReason) {
+fn Session.carry_out(edit self, edit connection: Connection, tag: Name, request: Request) {
+  answer = match request {
+    :upload(mod) => reply.ok(tag, uploads.receive(edit connection, mod))
+    :drop(mod) => reply.ok(tag, writes.save(state => state.drop(mod)))
+    :reorder(order, revision) => reply.ok(tag, writes.save(state => state.reorder(order, revision)))
+    :list_mods => reply.mods(tag, database.state())
+    :show_order => reply.order(tag, database.state())
+    :explain(record, order) => {
+      state = database.state()
+      cores.compute(() => queries.explain(state, tag, record, order)) else fail EndReason.aborted
+    }
+    :scan(order) => return @start(edit connection, queries.scan(database.state(), tag, order))
+    :cancel(other) => {
+      @cancel(edit connection, other)
+      reply.ok(tag, database.state().revision)
+    }
+  }
+
+  connection.send(answer.text)
+}
+
+// ## Sweeps
+
+fn Session.is_running(self, tag: Name) -> Bool { @running.any(running => running.sweep.tag == tag) }
+
+fn Session.start(edit self, edit connection: Connection, take sweep: Sweep) {
+  while @running.size >= max_sweeps { @take_turn(edit connection) }
+  @running.push_back(Running { sweep })
+}
+
+fn Session.take_turn(edit self, edit connection: Connection) {
+  Running { sweep, progress } = @running.pop_front() else panic("a sweep is running")
+  batch = cores.compute(() => sweep.batch_after(progress)) else fail EndReason.aborted
+  if batch.next is some(next) { @running.push_back(Running { sweep, progress: next }) }
+  connection.send(batch.reply.text)
+  connection.flush()
+  if not tasks.yield_now() { fail EndReason.aborted }
+}
+
+fn Session.cancel(edit self, edit connection: Connection, tag: Name) {
+  if not @is_running(tag) {
+    fail Refusal { code: :unknown, message: "no call {tag} is running" }
+  }
+
+  @running.retain(running => running.sweep.tag != tag)
+  connection.send(
+    reply.refusal(tag, Refusal { code: :canceled, message: "the findings are incomplete" }).text
+  )
+}
+
+pub fn send_goodbye(socket: net.Conn, reason: EndReason) {
   match reason {
     :full => _ = Net.write(socket, "* BYE the server is full\n")
     :idle => _ = Net.write(socket, "* BYE timed out\n")

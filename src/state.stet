@@ -25,11 +25,13 @@ PatchIndexes is store.Indexes<PatchKey, SavedPatch> {
 }
 
 // There's one for each record that has a patch.
-data RecordSummary {
-  bytes: Size = 0,
+pub type RecordSummary {
+  pub readonly bytes: Size = 0,
   // A copy of the patches' ADDs and DELETEs, so that following a reference doesn't read the rest.
   adds_and_deletes: List<Step> = [],
 }
+
+pub RecordSummary is store.Row
 
 pub type State {
   // The number of writes so far. Each reply says which revision it describes.
@@ -61,6 +63,11 @@ pub fn State.order(self, choice: Choice) -> List<Name> {
   :proposed(order) = choice else return @saved_order
   for mod in order { @check_has_mod(mod) }
   order
+}
+
+// Walks the records that any mod has a patch for, from the start if `record` is none.
+pub fn State.records_after(self, record: Name?) -> store.Iter<Name, RecordSummary> {
+  @records.all().after(record)
 }
 
 // Returns the loaded mods' changes to a record, in the order that they load.

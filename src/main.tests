@@ -339,3 +339,46 @@ test "reusing a running call's tag closes the connection" {
     expect send("bob", "o ORDER") == "o OK revision=2 order=one,two"
   })
 }
+
+// ## Comparing orders
+
+test "COMPARE lists the records that differ, and leaves the saved order alone" {
+  with_server(() => {
+    upload_sample_pack()
+    expect send("ann", "c COMPARE * arms,heavy,sharp") == """
+      c RECORD bob
+      c FIRST DELETED BY cull
+      c SECOND ORIGINAL
+      c RECORD rust
+      c FIRST DELETED BY cull
+      c SECOND ORIGINAL
+      c RECORD sword
+      c FIRST FIELD damage 12 FROM heavy
+      c SECOND FIELD damage 9 FROM sharp
+      c OK revision=4 records=3
+      """
+    expect send("ann", "c COMPARE * cull,arms,sharp,heavy") == "c OK revision=4 records=0"
+    expect send("ann", "c COMPARE * legs") == "c ERR unknown there's no mod named legs"
+    expect send("ann", "o ORDER") == "o OK revision=4 order=arms,sharp,heavy,cull"
+  })
+}
+
+test "comparisons that run during an upload see all of the old mod or all of the new" {
+  with_server(() => {
+    upload_conflicts(30)
+    lines = List.filled_by(30, i => "SET r{i.zero_pad(3)} text {"one".repeat(135)}")
+    (replies, uploaded) = simulate(
+      only: [],
+      () => tasks.all(
+        () => tasks.map_index(2, i => send("client-{i}", "c COMPARE * two,one")),
+        () => send("ann", "u UPLOAD two\n{lines.join("\n")}\nEND"),
+      ),
+    )
+    expect uploaded == "u OK revision=3"
+    for reply in replies {
+      expect reply == "c OK revision=3 records=0" or reply.ends_with("c OK revision=2 records=30")
+    }
+
+    expect send("ann", "o ORDER") == "o OK revision=3 order=one,two"
+  })
+}

@@ -13,6 +13,7 @@ pub table Command | usage: Str {
   reorder         | "REORDER order [revision]"
   explain         | "EXPLAIN record [order]"
   scan            | "SCAN [order]"
+  compare         | "COMPARE order order"
   cancel          | "CANCEL tag"
 }
 
@@ -24,6 +25,7 @@ pub type Request =
   | reorder(order: Choice, expected_revision: Int?)
   | explain(record: Name, order: Choice)
   | scan(order: Choice)
+  | compare(first: Choice, second: Choice)
   | cancel(tag: Name)
 
 // The client chooses each call's tag, and every line of the reply begins with it.
@@ -52,6 +54,7 @@ pub fn Call.request(self) -> Request {
     (:explain, [record, order]) => :explain(parse_name(record, "a record"), orders.parse(order))
     (:scan, []) => :scan(:saved)
     (:scan, [order]) => :scan(orders.parse(order))
+    (:compare, [first, second]) => :compare(orders.parse(first), orders.parse(second))
     (:cancel, [tag]) => :cancel(parse_name(tag, "a call"))
     else => fail bad("usage: {@command.usage}")
   }

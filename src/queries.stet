@@ -1,7 +1,9 @@
 // The calls that examine records. Each works on one snapshot of the pack, which it can't change.
+import ./differences
 import ./findings
 import ./names { Name }
 import ./orders { Choice, Order }
+import ./records
 import ./reply { Reply }
 import ./state { State }
 
@@ -19,7 +21,7 @@ pub fn explain(state: State, tag: Name, record: Name, order: Choice) -> Reply {
 // time, so that calls can take turns, and so that it only runs as fast as its client reads.
 pub type Sweep { pub readonly tag: Name, state: Frozen<State>, question: Question }
 
-type Question = scan(Order)
+type Question = scan(Order) | compare(Order, Order)
 
 pub data Progress { last_record: Name? = none, reported: Size = 0 }
 
@@ -28,6 +30,10 @@ pub data Batch { reply: Reply, next: Progress? }
 
 pub fn scan(take state: Frozen<State>, tag: Name, order: Choice) -> Sweep {
   Sweep { tag, question: :scan(Order(state.order(order))), state }
+}
+
+pub fn compare(take state: Frozen<State>, tag: Name, first: Choice, second: Choice) -> Sweep {
+  Sweep { tag, question: :compare(Order(state.order(first)), Order(state.order(second))), state }
 }
 
 pub fn Sweep.batch_after(self, progress: Progress) -> Batch {
@@ -52,6 +58,12 @@ fn Sweep.report(self, record: Name, edit reply: Reply) -> Bool {
       found = findings.inspect(@state, order, record)
       if not found.has_problems() { return false }
       reply.problems(record, found)
+    }
+    :compare(first_order, second_order) => {
+      first = records.resolve(@state.history(record, first_order))
+      second = records.resolve(@state.history(record, second_order))
+      found = differences.between(first, second) else return false
+      reply.differences(record, found, first, second)
     }
   }
 

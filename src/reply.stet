@@ -1,8 +1,9 @@
 // Writes the lines that a client is sent.
+import ./differences { Differences }
 import ./findings { Dangling, Findings, Verdict }
 import ./names { Name }
 import ./orders
-import ./records { Status, Step }
+import ./records { Record, Status, Step }
 import ./refusal { Refusal }
 import ./state { State }
 
@@ -64,6 +65,18 @@ pub fn Reply.problems(edit self, name: Name, found: Findings) {
   }
 
   for line in found.dangling.map(dangling_line).sorted() { @line(line) }
+}
+
+pub fn Reply.differences(edit self, name: Name, found: Differences, first: Record, second: Record) {
+  @line("RECORD {name}")
+  @side("FIRST", found, first)
+  @side("SECOND", found, second)
+}
+
+fn Reply.side(edit self, side: Str, found: Differences, record: Record) {
+  if found.in_status { @line("{side} {status_line(record.status)}") }
+  lines = found.slots.filter_map(slot => record.winners.get(slot).map(value_line))
+  for line in lines.sorted() { @line("{side} {line}") }
 }
 
 fn status_line(status: Status) -> Text {

@@ -4,6 +4,7 @@ import cores
 import net
 import tasks
 import server/listener { Connection, EndReason }
+import server/saved_state
 import ./names { Name }
 import ./protocol { Call, Request }
 import ./queries { Progress, Sweep }
@@ -73,6 +74,11 @@ fn Session.begin(edit self, edit connection: Connection, call: Call) {
 }
 
 fn Session.carry_out(edit self, edit connection: Connection, tag: Name, request: Request) {
+  // No other call saves anything, so comparing orders leaves the saved one alone.
+  claim if request is not :upload(_) | :drop(_) | :reorder(_, _) {
+    saved_state.Database.change never called
+  }
+
   answer = match request {
     :upload(mod) => reply.ok(tag, uploads.receive(edit connection, mod))
     :drop(mod) => reply.ok(tag, writes.save(state => state.drop(mod)))
@@ -84,6 +90,9 @@ fn Session.carry_out(edit self, edit connection: Connection, tag: Name, request:
       cores.compute(() => queries.explain(state, tag, record, order)) else fail EndReason.aborted
     }
     :scan(order) => return @start(edit connection, queries.scan(database.state(), tag, order))
+    :compare(first, second) => {
+      return @start(edit connection, queries.compare(database.state(), tag, first, second))
+    }
     :cancel(other) => {
       @cancel(edit connection, other)
       reply.ok(tag, database.state().revision)

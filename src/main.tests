@@ -1,7 +1,7 @@
 // These tests run the real main on a simulated network, disk and clock.
 import tasks
 import server/scenarios {
-  checkpoint, close, power_loss, send_sigterm, set_disk_fault, start, write_bytes,
+  checkpoint, close, power_loss, send_sigterm, set_disk_fault, start, wait, write_bytes,
 }
 
 with scenarios
@@ -273,7 +273,7 @@ fn upload_conflicts(records: Size) {
   }
 }
 
-fn expected_scan(tag: Str, records: Size) -> List<Text> {
+fn expected_scan(tag: Str, records: Size, revision: Int = 2) -> List<Text> {
   findings = List.filled_by(
     records,
     i => [
@@ -281,7 +281,7 @@ fn expected_scan(tag: Str, records: Size) -> List<Text> {
       "{tag} LOST one SET text \"{"one".repeat(135)}\" OVERRIDDEN BY two",
     ].map(line => line),
   )
-  findings.flatten() + ["{tag} OK revision=2 records={records}"]
+  findings.flatten() + ["{tag} OK revision={revision} records={records}"]
 }
 
 fn lines_of(tag: Str, replies: Str) -> List<Text> {
@@ -380,5 +380,83 @@ test "comparisons that run during an upload see all of the old mod or all of the
     }
 
     expect send("ann", "o ORDER") == "o OK revision=3 order=one,two"
+  })
+}
+
+// ## Failures
+
+// This runs many times, with a crash, a power loss or a bad disk at each write and sync in turn.
+test "whatever fails, an upload is saved whole or not at all, and a confirmed one is kept" {
+  with_server(() => {
+    _ = upload("ann", "base", ["SET axe owner @bob", "SET bow range 1"])
+    _ = upload("ann", "patch", ["DELETE bob"])
+    reply = simulate(() => upload("ann", "patch", ["SET bow range 2", "DELETE cap"]))
+
+    kept_old = """
+      s RECORD axe
+      s DANGLING FIELD owner @bob FROM base DELETED BY patch
+      s OK revision=2 records=1
+      m MOD base records=2 changes=2
+      m MOD patch records=1 changes=1
+      m OK revision=2 mods=2
+      """
+    saved_new = """
+      s RECORD bow
+      s LOST base SET range 1 OVERRIDDEN BY patch
+      s OK revision=3 records=1
+      m MOD base records=2 changes=2
+      m MOD patch records=2 changes=2
+      m OK revision=3 mods=2
+      """
+    found = "{send("bob", "s SCAN")}\n{send("bob", "m MODS")}"
+    if reply == "u OK revision=3" {
+      expect found == saved_new
+    } else if reply.starts_with("u ERR unsaved") {
+      expect found == kept_old
+    } else {
+      expect found == saved_new or found == kept_old
+    }
+  })
+}
+
+// Leaves the scan `a` stuck partway, at revision 3, because its client isn't reading. The client
+// reads whenever it writes, so a slow write holds the scan back until that's over.
+fn start_unread_scan(connection: Str) {
+  upload_conflicts(600)
+  set_disk_fault(:slow(1s))
+  expect write_bytes(connection, "r REORDER *\na SCAN\n", 100ms).bytes() == ""
+  wait(5s)
+  set_disk_fault(:ok)
+}
+
+fn receive(connection: Str) -> Text { write_bytes(connection, "", 1s).bytes().utf8_lossy() }
+
+test "a client that stops reading its scan doesn't hold up the others, and misses nothing" {
+  with_server(() => {
+    start_unread_scan("slow")
+    expect send("ann", "d DROP two") == "d OK revision=4"
+    expect lines_of("a", receive("slow")) == expected_scan("a", 600, revision: 3)
+  })
+}
+
+test "a scan can be canceled after its findings have begun to arrive" {
+  with_server(() => {
+    start_unread_scan("ann")
+    replies = send("ann", "x CANCEL a")
+    expect replies.contains("a RECORD r000")
+    expect replies.ends_with("a ERR canceled the findings are incomplete\nx OK revision=3")
+  })
+}
+
+test "a shutdown lets a running scan finish" {
+  with_server(() => {
+    start_unread_scan("ann")
+    (_, replies) = tasks.all(send_sigterm, () => {
+      wait(1s)
+      receive("ann")
+    })
+
+    expect lines_of("a", replies) == expected_scan("a", 600, revision: 3)
+    expect replies.ends_with("\n* BYE the server is shutting down\n")
   })
 }

@@ -36,7 +36,7 @@ fn main() {
   options = cli.read<Options>("mod-inspector")
   address = options.listen
   folder: Path = options.data?.path() else "data"
-  with saved_state.Store = database.open_in(folder) {
+  with saved_state.Store = database.open_in(folder, state.store_options) {
     database.upkeep().run(() => cores.each(config.core_count(address.port), _ => serve(address)))
   }
 }

@@ -25,13 +25,7 @@ PatchIndexes is store.Indexes<PatchKey, SavedPatch> {
 }
 
 // There's one for each record that has a patch.
-pub type RecordSummary {
-  pub readonly bytes: Size = 0,
-  // A copy of the patches' ADDs and DELETEs, so that following a reference doesn't read the rest.
-  adds_and_deletes: List<Step> = [],
-}
-
-pub RecordSummary is store.Row
+pub data RecordSummary { bytes: Size = 0 }
 
 pub type State {
   // The number of writes so far. Each reply says which revision it describes.
@@ -40,11 +34,16 @@ pub type State {
   pub readonly mods: store.Table<Name, ModSummary> = store.Table(),
   patches: store.Table<PatchKey, SavedPatch, store.InMemory, PatchIndexes> = store.Table(),
   records: store.Table<Name, RecordSummary> = store.Table(),
+  // A copy of the patches' ADDs and DELETEs, so that following a reference doesn't read the rest.
+  adds_and_deletes: store.Table<PatchKey, Change> = store.Table(),
 }
 
 pub State is store.Tables
 
 pub const database = saved_state.Database<State>.new()
+
+// A write touches only its own mod's rows. This is room to replace the largest mod with another.
+pub const store_options = saved_state.Options { max_change_bytes: 256 << 20 }
 
 pub State is saved_state.Stored {
   // This runs after every write, and nothing is saved if a rule is broken.
@@ -82,8 +81,9 @@ pub fn State.history(self, record: Name, order: Order) -> List<Step> {
 }
 
 pub fn State.status(self, record: Name, order: Order) -> Status {
-  summary = @records.get(record) else return :original
-  records.resolve(order.arrange(summary.adds_and_deletes)).status
+  steps =
+    @adds_and_deletes.all().under(record).map(row => Step { mod: row.key().1, change: row.value() })
+  records.resolve(order.arrange(steps)).status
 }
 
 fn State.check_has_mod(self, mod: Name) {
@@ -141,7 +141,7 @@ fn State.add_patch(edit self, record: Name, mod: Name, take patch: SavedPatch) {
   }
 
   for change in patch.changes {
-    if change is :add | :delete { summary.adds_and_deletes.push(Step { mod, change }) }
+    if change is :add | :delete { @adds_and_deletes.insert((record, mod), change) }
   }
 
   @records.put(record, summary)
@@ -150,9 +150,9 @@ fn State.add_patch(edit self, record: Name, mod: Name, take patch: SavedPatch) {
 
 fn State.remove_patches(edit self, mod: Name) {
   for ((record, _), patch) in @patches.remove_range_by(it => it.mod, :exactly(mod)) {
+    @adds_and_deletes.remove((record, mod))
     var summary = @records.get(record) else panic("a record with a patch has a summary")
     summary.bytes -= patch.bytes
-    summary.adds_and_deletes.retain(step => step.mod != mod)
     if summary.bytes == 0 { @records.remove(record) } else { @records.put(record, summary) }
   }
 }

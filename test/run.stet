@@ -1,0 +1,134 @@
+// Checks the built server for what a simulation can't show: real sockets, a real kill, the largest
+// sizes and many clients. It runs in an empty folder, with the program in PROGRAM and a free port
+// in PORT.
+import exec
+import net
+import settings
+import streams
+import tasks
+
+const max_lines = 100_000
+const max_mods = 4_000
+
+unique type Client { socket: net.Conn, lines: streams.LineReader = streams.LineReader.new(8 << 20) }
+
+fn server_port() -> net.Port { settings.port("PORT") else panic("PORT isn't set") }
+
+fn Client.new() -> Client { Client { socket: net.connect("127.0.0.1", server_port()) } }
+
+// Reads to the end of a reply, and panics unless it has that many findings and that last line.
+fn Client.expect_reply(edit self, findings: Int, last: Str) {
+  var count = 0
+  while @socket.next_line(edit @lines) {
+    line = @lines.line().utf8_lossy()
+    if line.words().get(1) is some("OK" | "ERR" | "BYE") {
+      if count != findings or line != last {
+        panic("got {count} lines and {line}, not {findings} and {last}")
+      }
+
+      return
+    }
+
+    count += 1
+  }
+
+  panic("the connection closed before {last}")
+}
+
+fn Client.call(edit self, request: Str, findings: Int, last: Str) {
+  @socket.add("{request}\n")
+  @expect_reply(findings, last)
+}
+
+fn Client.upload(edit self, mod: Str, lines: [Text], last: Str) {
+  @call("u UPLOAD {mod}\n{lines.join("\n")}\nEND", 0, last)
+}
+
+fn start_server() -> exec.Child {
+  program = Env.get("PROGRAM") else panic("PROGRAM isn't set")
+  command = exec.any_program(program, ["--listen", "127.0.0.1:{server_port()}"])
+  :started(server) = exec.start(command, exec.Start { output: :pipe, error: :inherit })
+    else panic("the server didn't start")
+  if Exec.stream(server, :output)?.next() is none { panic("the server didn't start") }
+  server
+}
+
+fn long_name(number: Int) -> Text { number.zero_pad(128) }
+
+// This ends at revision 5, with no mods.
+fn check_largest_mods() {
+  var client = Client()
+  additions = List.filled_by(2 * max_lines, i => "ADD {long_name(i)}")
+  client.upload(long_name(1), additions[..max_lines], "u OK revision=1")
+  client.upload(long_name(2), additions[..max_lines], "u OK revision=2")
+  client.upload(long_name(2), additions[max_lines..], "u OK revision=3")
+  client.call("c COMPARE * -", 6 * max_lines, "c OK revision=3 records={2 * max_lines}")
+
+  too_large = "u ERR limit a mod may have 100000 lines and 16 MiB"
+  client.upload("many", additions[..max_lines + 1], too_large)
+  client.upload("long", List.filled_by(17, i => "SET r{i} text {"x".repeat(1_000_000)}"), too_large)
+  client.call("d DROP {long_name(1)}", 0, "d OK revision=4")
+  client.call("d DROP {long_name(2)}", 0, "d OK revision=5")
+}
+
+// This ends at revision 8, with three mods.
+fn check_many_calls() {
+  var client = Client()
+  client.upload("a", List.filled_by(max_lines, i => "SET r{i} next @gone"), "u OK revision=6")
+  client.upload("b", List.filled_by(max_lines, i => "SET r{i} next @r{i % 2}"), "u OK revision=7")
+  client.upload("c", ["DELETE r0"], "u OK revision=8")
+
+  // Each record has a lost change. The even ones dangle, apart from r0, which has lost both.
+  _ = tasks.map_index(12, i => {
+    var other = Client()
+    if i % 2 == 0 {
+      other.call("s SCAN", 2 * max_lines + max_lines / 2, "s OK revision=8 records={max_lines}")
+    } else {
+      other.call(
+        "c COMPARE * b,a,c",
+        3 * (max_lines - 1),
+        "c OK revision=8 records={max_lines - 1}",
+      )
+    }
+  })
+
+  // A client that has closed its sending side still gets its answer.
+  client.socket.add("c COMPARE * c,a,b\n")
+  _ = Net.shutdown(client.socket)
+  client.expect_reply(0, "c OK revision=8 records=0")
+}
+
+fn check_fullest_pack() {
+  var client = Client()
+  mods = List.filled_by(max_mods - 3, long_name)
+  for i, mod in mods {
+    client.upload(mod, ["SET hot x {i}"], "u OK revision={9 + i}")
+  }
+
+  ok = "OK revision={8 + mods.size}"
+  client.upload("extra", [], "u ERR limit the pack has 4000 mods")
+  client.call("m MODS", max_mods, "m {ok} mods={max_mods}")
+  client.call("e EXPLAIN hot", 3 + mods.size, "e {ok}")
+  client.call("c COMPARE {mods.join(",")} {mods.reversed().join(",")}", 3, "c {ok} records=1")
+
+  // The largest record, of nearly 1 MiB.
+  client.upload(
+    "c",
+    List.filled_by(60_000, i => "SET wide {i.hex(4)} @c"),
+    "u OK revision={9 + mods.size}",
+  )
+  client.call("e EXPLAIN wide", 2 + 2 * 60_000, "e OK revision={9 + mods.size}")
+  client.call("x SCAN {"a".repeat(2 << 20)}", 0, "* BYE the line is too long")
+}
+
+fn main() {
+  killed = start_server()
+  check_largest_mods()
+  check_many_calls()
+  _ = exec.stop(killed, :kill, 10s)
+
+  // Its replies' revisions show that nothing was lost in the kill.
+  server = start_server()
+  check_fullest_pack()
+  if exec.stop(server, :term, 30s) is not :exited(0) { panic("the server didn't stop cleanly") }
+}

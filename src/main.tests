@@ -460,3 +460,15 @@ test "a shutdown lets a running scan finish" {
     expect replies.ends_with("\n* BYE the server is shutting down\n")
   })
 }
+
+test "an upload that never ends is timed out, however steadily its lines arrive" {
+  with_server(() => {
+    var replies = send("ann", "u UPLOAD endless")
+    for _ in 0..6 {
+      wait(50s, jumps: 1)
+      if replies == "" { replies = send("ann", "ADD axe") }
+    }
+
+    expect replies == "* BYE timed out"
+  })
+}

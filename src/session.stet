@@ -39,13 +39,14 @@ pub fn run(edit connection: Connection) {
 
 fn Session.read_calls(edit self, edit connection: Connection) {
   loop {
-    if @running.is_empty() {
-      connection.mark_idle()  // A shutdown doesn't wait for a connection with nothing running.
-    } else {
+    if not @running.is_empty() {
       @take_turn(edit connection)
       if connection.wait_for_input_or(never_woken, 0s, () => false) is not :input { continue }
     }
 
+    // This starts the request's time limit afresh. It also lets a shutdown end the connection, so
+    // while a sweep is running it's only reached once more input has arrived.
+    connection.mark_idle()
     line = connection.read_line(protocol.max_line_size)
     if line.trim().is_empty() { continue }
 
@@ -59,7 +60,7 @@ fn Session.read_calls(edit self, edit connection: Connection) {
     }
 
     @begin(edit connection, call) catch Refusal(refusal) {
-      connection.send(reply.refusal(call.tag, refusal).text)
+      send(edit connection, reply.refusal(call.tag, refusal))
     }
   }
 }
@@ -99,7 +100,13 @@ fn Session.carry_out(edit self, edit connection: Connection, tag: Name, request:
     }
   }
 
-  connection.send(answer.text)
+  send(edit connection, answer)
+}
+
+// Nothing is held back, since the next call may wait for the disk or work for a long time.
+fn send(edit connection: Connection, lines: Reply) {
+  connection.send(lines.text)
+  connection.flush()
 }
 
 // ## Sweeps
@@ -115,8 +122,7 @@ fn Session.take_turn(edit self, edit connection: Connection) {
   Running { sweep, progress } = @running.pop_front() else panic("a sweep is running")
   batch = cores.compute(() => sweep.batch_after(progress)) else fail EndReason.aborted
   if batch.next is some(next) { @running.push_back(Running { sweep, progress: next }) }
-  connection.send(batch.reply.text)
-  connection.flush()
+  send(edit connection, batch.reply)
   if not tasks.yield_now() { fail EndReason.aborted }
 }
 
@@ -126,9 +132,8 @@ fn Session.cancel(edit self, edit connection: Connection, tag: Name) {
   }
 
   @running.retain(running => running.sweep.tag != tag)
-  connection.send(
-    reply.refusal(tag, Refusal { code: :canceled, message: "the findings are incomplete" }).text
-  )
+  canceled = Refusal { code: :canceled, message: "the findings are incomplete" }
+  send(edit connection, reply.refusal(tag, canceled))
 }
 
 pub fn send_goodbye(socket: net.Conn, reason: EndReason) {

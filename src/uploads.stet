@@ -1,4 +1,5 @@
 // Receives the lines of an upload, which end with END, and saves the mod.
+import server/config
 import server/listener
 import server/slots
 import ./mods { Mod }
@@ -44,7 +45,16 @@ fn Upload.read_and_save(edit self, edit connection: listener.Connection, name: N
   }) else fail Refusal { code: :busy, message: "too many large uploads are in progress" }
 }
 
-fn Upload.save(self, name: Name) -> Int { writes.save(state => state.upload(name, @mod)) }
+fn Upload.save(self, name: Name) -> Int {
+  // Running out of memory partway would end the connection, with no reply. This estimate comes from
+  // measuring the largest mods. Each of their rows repeats the mod's name.
+  needed = @mod.patches.size * (1_500 + 12 * name.size) + 12 * @bytes
+  if not config.has_memory_for_growth(needed) {
+    fail Refusal { code: :unsaved, message: "the server doesn't have the memory for this mod" }
+  }
+
+  writes.save(state => state.upload(name, @mod))
+}
 
 fn Upload.read_line(edit self, edit connection: listener.Connection) {
   line = connection.read_line(protocol.max_line_size)

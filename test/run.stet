@@ -44,11 +44,12 @@ fn Client.upload(edit self, mod: Str, lines: [Text], last: Str) {
   @call("u UPLOAD {mod}\n{lines.join("\n")}\nEND", 0, last)
 }
 
-fn start_server() -> exec.Child {
+fn start_server(memory: Int) -> exec.Child {
   program = Env.get("PROGRAM") else panic("PROGRAM isn't set")
   command = exec.any_program(program, ["--listen", "127.0.0.1:{server_port()}"])
-  :started(server) = exec.start(command, exec.Start { output: :pipe, error: :inherit })
-    else panic("the server didn't start")
+  limit = exec.Variable { name: "STET_MEMORY", value: "{memory}" }
+  start = exec.Start { output: :pipe, error: :inherit, env: [limit] }
+  :started(server) = exec.start(command, start) else panic("the server didn't start")
   if Exec.stream(server, :output)?.next() is none { panic("the server didn't start") }
   server
 }
@@ -98,6 +99,16 @@ fn check_many_calls() {
   client.expect_reply(0, "c OK revision=8 records=0")
 }
 
+fn check_short_of_memory() {
+  var client = Client()
+  additions = List.filled_by(max_lines, i => "ADD {long_name(i)}")
+  client.upload(
+    long_name(1),
+    additions,
+    "u ERR unsaved the server doesn't have the memory for this mod",
+  )
+}
+
 fn check_fullest_pack() {
   var client = Client()
   mods = List.filled_by(max_mods - 3, long_name)
@@ -122,13 +133,14 @@ fn check_fullest_pack() {
 }
 
 fn main() {
-  killed = start_server()
+  killed = start_server(4 << 30)
   check_largest_mods()
   check_many_calls()
   _ = exec.stop(killed, :kill, 10s)
 
   // Its replies' revisions show that nothing was lost in the kill.
-  server = start_server()
+  server = start_server(400 << 20)
+  check_short_of_memory()
   check_fullest_pack()
   if exec.stop(server, :term, 30s) is not :exited(0) { panic("the server didn't stop cleanly") }
 }

@@ -18,3 +18,18 @@
 5. Comparing, scanning and explaining leave the saved order alone.
 6. An upload is saved whole or not at all, and one that was confirmed survives a crash.
 7. A call describes the pack at one moment, whatever other organizers do while it runs.
+
+## Other rules
+- A lost change is blamed on the mod that has the last word, and not on the first to undo it.
+- A value that a mod gives its own new record is lost like any other if a later mod changes it.
+- A REMOVE isn't lost when its record is deleted or added afresh, since the item is gone.
+- A record doesn't differ between two orders just because one of its references dangles in only one.
+  The deleted record is the one that's listed.
+- A field and a list may have the same name, and have nothing to do with each other.
+- A line that's repeated in a mod counts once, except toward the limits on size.
+- Replacing a mod that the saved order leaves out doesn't put it back in.
+- A connection's scans and comparisons pause while one of its requests or uploads is arriving or
+  being saved. They finish even if the client has closed its sending side.
+- Four uploads of over 64 KiB are received at once, and three from one address. Another waits for
+  two minutes, and then gets `ERR busy`.
+- A shutdown gives running calls about four seconds. A reply with no `OK` line is incomplete.

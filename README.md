@@ -1,4 +1,131 @@
 # Mod Conflict Inspector
 
-A TCP server that works out which mod wins each field of each record in a game. SPEC.md says what
-it's for, and NOTES.md has its rules.
+A TCP server for organizers of a shared mod pack. Upload what each mod does to a game's records,
+and it works out which mod wins each field, finds the changes that later mods undo, and compares
+loading orders. Findings stream back by record, and many calls can run at once.
+
+    stet build
+    tmp/main --listen 127.0.0.1:7400 --data data
+
+A server keeps one pack, in the folder that `--data` names. There's no sign-in, so listen only where
+everyone who can connect may change the pack.
+
+## An example
+Connect with any client that sends lines. Here, `>` marks what you send and `<` what comes back.
+
+    > 1 UPLOAD sharp
+    > SET sword damage 9
+    > SET sword name Iron Sword
+    > APPEND sword effects @bleed
+    > END
+    < 1 OK revision=1
+    > 2 UPLOAD heavy
+    > SET sword damage 12
+    > SET sword name Iron Sword
+    > DELETE bleed
+    > END
+    < 2 OK revision=2
+    > 3 SCAN
+    < 3 RECORD sword
+    < 3 LOST sharp SET damage 9 OVERRIDDEN BY heavy
+    < 3 DANGLING ITEM effects @bleed FROM sharp DELETED BY heavy
+    < 3 OK revision=2 records=1
+    > 4 COMPARE * heavy,sharp
+    < 4 RECORD sword
+    < 4 FIRST FIELD damage 12 FROM heavy
+    < 4 SECOND FIELD damage 9 FROM sharp
+    < 4 OK revision=2 records=1
+    > 5 EXPLAIN sword heavy
+    < 5 RECORD sword
+    < 5 ORIGINAL
+    < 5 FIELD damage 12 FROM heavy
+    < 5 FIELD name "Iron Sword" FROM heavy
+    < 5 KEPT heavy SET damage 12
+    < 5 KEPT heavy SET name "Iron Sword"
+    < 5 OK revision=2
+
+## Calls
+A call is one line of UTF-8: a tag of your choice, a command and its arguments. Every line of the
+reply begins with that tag. The last is `OK revision=N`, or `ERR`, a code and a message. The revision
+counts the pack's writes, and says which version the whole reply describes.
+
+| Command | What it does |
+|-|-|
+| `UPLOAD mod` | Reads the mod's lines, up to `END`. A new mod joins the end of the saved order. An existing one is replaced, and keeps its place. |
+| `DROP mod` | Removes a mod from the pack and the saved order. |
+| `MODS` | Lists the mods, as `MOD name records=N changes=N`. |
+| `ORDER` | Gives the saved order, as `order=…` in the `OK` line. |
+| `REORDER order [revision]` | Saves an order. With a revision, it's refused if anyone has written since. |
+| `EXPLAIN record [order]` | Gives the record's status, its final values, the fate of each change and its dangling references. |
+| `SCAN [order]` | Streams the records that have lost changes or dangling references. |
+| `COMPARE order order` | Streams the records that differ, with what each side has. |
+| `CANCEL tag` | Ends a scan or a comparison that's running on this connection. |
+
+An **order** is mods' names with commas between them, and later mods load over earlier ones. A mod
+that's left out isn't loaded. `*` is the saved order, which is the default, and `-` is no mods.
+
+A **name**, of a mod, a record, a field, a list or a call, is 1 to 128 ASCII letters, digits and
+`_-.:/`, and doesn't begin with `-`. Case matters in names, and not in commands.
+
+You needn't wait for a reply before the next call, as long as you keep reading. Calls begin in the
+order that you send them. Scans and comparisons then take turns, so their lines are interleaved, but
+one record's lines always stay together. Records come in the byte order of their names.
+
+The error codes are `bad`, `unknown` (no such mod or call), `stale`, `limit`, `busy`, `canceled`,
+`unsaved` and `unconfirmed`. Only after `unconfirmed`, or no reply, may a failed write have been
+saved. The server sends `* BYE` and a reason before it closes a connection, as it does for a line
+that isn't a call, or one that reuses a running call's tag.
+
+## A mod's lines
+| Line | What it does |
+|-|-|
+| `ADD record` | Creates the record. If it exists, it starts afresh, with nothing from earlier mods. |
+| `SET record field value` | Sets a field. |
+| `APPEND record list value` | Puts an item in a list. A list holds each item once, in no order. |
+| `REMOVE record list value` | Takes an item out of a list. |
+| `DELETE record` | Deletes the record. Later changes to it are lost, until a mod adds it again. |
+
+A **value** is `@record` for a reference, or a JSON string, or else the rest of the line as text.
+Blank lines and those that begin with `#` are skipped. The lines' order doesn't matter, and a mod
+that contradicts itself is refused.
+
+## Findings
+Each record's lines follow `RECORD name`. A value is written as one word or as a JSON string.
+
+| Line | What it means |
+|-|-|
+| `ORIGINAL`, `ADDED BY mod`, `DELETED BY mod` | The record's status. If no loaded mod adds or deletes it, it's the game's own, and only the mods' changes to it are known. |
+| `FIELD field value FROM mod`, `ITEM list value FROM mod` | A final value, and the last mod to supply it. |
+| `REMOVED list value BY mod` | An item that was taken out. |
+| `KEPT mod change` | The record ends up as this change asked, even if a later mod repeated it. |
+| `LOST mod change cause BY mod` | It doesn't. The cause is `OVERRIDDEN` by a different change, `DELETED` with the record, or `REPLACED` by an `ADD`. |
+| `DANGLING … DELETED BY mod` | This final value refers to a deleted record. |
+| `FIRST …`, `SECOND …` | In a comparison, a status or a value under that order. A side is left out where no mod's change applies. |
+
+Two orders differ in a record if its status or any of its values does. Which mod supplied them
+doesn't count.
+
+## Limits
+A pack has up to 4,000 mods, and a mod up to 100,000 lines and 16 MiB. All of the pack's lines about
+one record may add up to 1 MiB. The pack is held in memory, and saving the largest mod takes about
+500 MB more for a second or so. A connection runs 32 scans and comparisons at once, and more wait.
+A request or an upload has 5 minutes to arrive, and an idle connection is closed after 10.
+
+## What's proved, and what's tested
+These are proved of one record, given the list of the loaded mods' changes to it:
+- Each final value is the last change to that field or item since the record was added, and names
+  the mod that made it.
+- A change counts as lost exactly when the record doesn't end up as it asked.
+- A change never counts as lost to a mod that made the same change, provided that no mod contradicts
+  itself. Refusing such a mod is only tested.
+- Two final states count as different exactly when their status or a value differs.
+
+It's also proved that only `UPLOAD`, `DROP` and `REORDER` write to the store, so a comparison leaves
+the saved order alone. That the saved order has only the pack's mods, once each, is checked on every
+write.
+
+The rest is only tested. That includes reading requests, collecting and ordering a record's changes,
+visiting every record, finding dangling references and wording the replies. The three queries are
+compared with a separate model on random packs. Simulations cover crashes and disk failures during
+an upload, and organizers who act at once. test/run.stet runs the largest sizes through the built
+server.

@@ -38,7 +38,6 @@ pub proof fn lost_unless_it_holds(history: [Step], at: Size) {
     (find(record, change) is none) == holds_after(history, change)
   }
 
-  records.status_has_a_source(history)
   if change.slot() is some(slot) {
     records.winner_supplied_it(history, slot)
     records.only_a_reset_leaves_no_winner(history, slot, at)

@@ -56,6 +56,54 @@ spec fn holds_after(history: [Step], change: Change) -> Bool {
   }
 }
 
+// A lost change is blamed on the mod that has the last word, for what that mod did.
+pub proof fn blames_the_last_word(history: [Step], at: Size) {
+  require at < history.size
+
+  claim if find(records.resolve(history), history[at].change) is some(loss) {
+    is_fair_blame(history, at, loss)
+  }
+
+  records.status_is_from_the_last_reset(history)
+  if history[at].change.slot() is some(slot) {
+    records.winner_supplied_it(history, slot)
+    records.no_winner_since_the_reset(history, slot)
+  }
+}
+
+// Only a deletion can cost a mod that loads after it a change.
+pub spec fn is_fair_blame(history: [Step], at: Int, loss: Loss) -> Bool {
+  0 <= at < history.size and any blamed in 0..history.size {
+    history[blamed].mod == loss.by
+      and undoes(history[blamed].change, history[at].change, loss.cause)
+      and has_last_word(history, blamed, history[at].change)
+      and (at < blamed or loss.cause is :deleted)
+  }
+}
+
+spec fn undoes(theirs: Change, ours: Change, cause: Cause) -> Bool {
+  match (ours, theirs) {
+    (:add | :set(_, _) | :append(_, _), :delete) => cause is :deleted
+    (:set(_, _) | :append(_, _), :add) => cause is :replaced
+    (:delete, :add) => cause is :overridden
+    else => cause is :overridden and compete(ours, theirs) and ours != theirs
+  }
+}
+
+spec fn compete(first: Change, second: Change) -> Bool {
+  first.slot() is some(slot) and touches(second, slot)
+}
+
+// The step at `at` took effect, and no later one had any on what `change` is about.
+spec fn has_last_word(history: [Step], at: Int, change: Change) -> Bool {
+  0 <= at < history.size
+    and (history[at].change is :delete) == (status_after(history) is :deleted(_))
+    and every later in at + 1..history.size {
+      history[later].change is not :add | :delete
+        and (history[at].change is :delete or not compete(change, history[later].change))
+    }
+}
+
 // A change is never reported as lost to a mod that made the same change.
 pub proof fn agreeing_mods_never_conflict(history: [Step], ours: Size, theirs: Size) {
   require ours < history.size, theirs < history.size, history[ours].change == history[theirs].change

@@ -106,3 +106,34 @@ pub proof fn only_a_reset_leaves_no_winner(history: [Step], slot: Slot, at: Size
     only_a_reset_leaves_no_winner(history[..history.size - 1], slot, at)
   }
 }
+
+// That mod was the last to add or delete the record.
+pub proof fn status_is_from_the_last_reset(history: [Step]) {
+  claim match status_after(history) {
+    :original => true
+    :added(by) => any at in 0..history.size {
+      history[at].mod == by and history[at].change is :add and is_last_reset(history, at)
+    }
+    :deleted(by) => any at in 0..history.size {
+      history[at].mod == by and history[at].change is :delete and is_last_reset(history, at)
+    }
+  }
+
+  if history.size > 0 { status_is_from_the_last_reset(history[..history.size - 1]) }
+}
+
+pub spec fn is_last_reset(history: [Step], at: Int) -> Bool {
+  every later in 0..history.size { later <= at or history[later].change is not :add | :delete }
+}
+
+// If a record exists and a slot has no winner, nothing has changed it since the record was added.
+pub proof fn no_winner_since_the_reset(history: [Step], slot: Slot) {
+  claim if status_after(history) is :deleted(_) { winner_after(history, slot) is none }
+  claim if winner_after(history, slot) is none and status_after(history) is not :deleted(_) {
+    every at in 0..history.size {
+      not (touches(history[at].change, slot) and is_last_reset(history, at))
+    }
+  }
+
+  if history.size > 0 { no_winner_since_the_reset(history[..history.size - 1], slot) }
+}

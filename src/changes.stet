@@ -30,6 +30,17 @@ pub fn Change.target(self) -> Name? {
   if self is :set(_, :reference(record)) | :append(_, :reference(record)) { record } else { none }
 }
 
+// One mod's changes to a record are a lone DELETE, or change each slot once, after any ADD.
+pub spec fn is_consistent(patch: [Change]) -> Bool {
+  every second in 0..patch.size {
+    every first in 0..second { may_follow(patch[first], patch[second]) }
+  }
+}
+
+pub spec fn may_follow(first: Change, second: Change) -> Bool {
+  first is not :delete and second is not :add | :delete and first.slot() != second.slot()
+}
+
 // ## Reading
 
 // Parses a line of an upload, such as `SET sword damage 9`, into a record's name and its change.

@@ -15,6 +15,7 @@ pub type Patch {
   claim if @whole is some(:delete) { @by_slot.size == 0 }
 
 pub type Mod { pub readonly patches: Map<Name, Patch> = Map() }
+  claim every _, patch in @patches { patch.bytes > 0 }
 
 pub fn Mod.new() -> Mod { Mod {} }
 

@@ -47,10 +47,15 @@ pub const store_options = saved_state.Options { max_change_bytes: 256 << 20 }
 
 pub State is saved_state.Stored {
   // This runs after every write, and nothing is saved if a rule is broken.
-  fn rules(_before: State, after: State, edit tx: saved_state.Tx) {
+  fn rules(before: State, after: State, edit tx: saved_state.Tx) {
     order = after.saved_order
     tx.guard_rule("the saved order has only the pack's mods", order.all(mod => after.mods.has(mod)))
     tx.guard_rule("the saved order has no mod twice", Set.of(order).size == order.size)
+
+    // This one is proved of every write, and so costs nothing as the server runs.
+    if not tx.skips_proof {
+      proved require if before.is_valid() { after.is_valid() }
+    }
   }
 }
 
@@ -96,6 +101,17 @@ fn State.check_has_mod(self, mod: Name) {
 
 // Adds a mod at the end of the saved order, or replaces all of the one that has its name.
 pub fn State.upload(edit self, name: Name, mod: Mod) {
+  claim if succeeds and (old self).is_valid() { @is_valid() }
+
+  // The pack has exactly the changes that were uploaded, and none from an earlier version.
+  claim if succeeds and (old self).is_valid() {
+    every record: Name, change: Change {
+      @patch(record, name).has(change) == mod.has(record, change)
+    }
+  }
+
+  claim if succeeds { @keeps_other_patches(old self, name) }
+
   if @mods.has(name) {
     @remove_patches(name)
   } else if @mods.size() >= max_mods {
@@ -104,18 +120,15 @@ pub fn State.upload(edit self, name: Name, mod: Mod) {
     @saved_order.push(name)
   }
 
-  var change_count: Size = 0
-  for record, patch in mod.patches {
-    saved = SavedPatch { changes: patch.changes(), bytes: patch.bytes }
-    change_count += saved.changes.size
-    @add_patch(record, name, saved)
-  }
-
+  change_count = @add_patches(name, mod)
   @mods.put(name, ModSummary { records: mod.patches.size, changes: change_count })
   @revision += 1
 }
 
 pub fn State.drop(edit self, mod: Name) {
+  claim if succeeds and (old self).is_valid() { @is_valid() }
+  claim if succeeds { @has_no_patches(mod) and @keeps_other_patches(old self, mod) }
+
   @check_has_mod(mod)
   @remove_patches(mod)
   @mods.remove(mod)
@@ -133,26 +146,154 @@ pub fn State.reorder(edit self, choice: Choice, expected_revision: Int?) {
   @revision += 1
 }
 
+// Returns the number of changes.
+fn State.add_patches(edit self, name: Name, mod: Mod) -> Size {
+  claim if succeeds and (old self).copies_match() { @copies_match() }
+  claim if succeeds { @keeps_other_patches(old self, name) }
+  claim if succeeds and (old self).has_no_patches(name) {
+    every record: Name, change: Change {
+      @patch(record, name).has(change) == mod.has(record, change)
+    }
+  }
+
+  var change_count: Size = 0
+  for record, patch in mod.patches {
+    invariant if (old self).copies_match() { @copies_match() }
+    invariant @keeps_other_patches(old self, name)
+    invariant if (old self).has_no_patches(name) {
+      every other: Name, change: Change {
+        @patch(other, name).has(change) == (not _rest.has(other) and mod.has(other, change))
+      }
+    }
+
+    saved = SavedPatch { changes: patch.changes(), bytes: patch.bytes }
+    change_count += saved.changes.size
+    @add_patch(record, name, saved)
+  }
+
+  change_count
+}
+
 fn State.add_patch(edit self, record: Name, mod: Name, take patch: SavedPatch) {
+  proved require changes.is_consistent(patch.changes) and patch.bytes > 0
+  claim if succeeds and (old self).copies_match() { @copies_match() }
+  claim if succeeds { @patches.row((record, mod)) == old patch }
+  claim if succeeds { @patches.differs_only_at(old @patches, (record, mod)) }
+
   var summary = @records.get(record) else RecordSummary {}
   summary.bytes += patch.bytes
   if summary.bytes > max_record_bytes {
     fail Refusal { code: :limit, message: "the pack's lines about {record} would be over 1 MiB" }
   }
 
-  for change in patch.changes {
-    if change is :add | :delete { @adds_and_deletes.insert((record, mod), change) }
+  if patch.changes.first() is some(change) and change is :add | :delete {
+    @adds_and_deletes.insert((record, mod), change)
   }
 
   @records.put(record, summary)
   @patches.insert((record, mod), patch)
+  proof one_patch_changes_one_total(old self, self, (record, mod))
 }
 
 fn State.remove_patches(edit self, mod: Name) {
-  for ((record, _), patch) in @patches.remove_range_by(it => it.mod, :exactly(mod)) {
-    @adds_and_deletes.remove((record, mod))
-    var summary = @records.get(record) else panic("a record with a patch has a summary")
-    summary.bytes -= patch.bytes
-    if summary.bytes == 0 { @records.remove(record) } else { @records.put(record, summary) }
+  claim if (old self).copies_match() { @copies_match() }
+  claim @has_no_patches(mod) and @keeps_other_patches(old self, mod)
+
+  keys = @patches.all_with_key(it => it.mod, mod).keys()
+  for done, (record, _) in keys {
+    invariant if (old self).copies_match() { @copies_match() }
+    invariant @keeps_other_patches(old self, mod)
+    invariant every key: PatchKey {
+      if key.1 == mod and @patches.row(key) is not none { keys[done..].has(key) }
+    }
+
+    @remove_patch(record, mod)
+  }
+}
+
+fn State.remove_patch(edit self, record: Name, mod: Name) {
+  claim if (old self).copies_match() { @copies_match() }
+  claim @patches.row((record, mod)) is none
+    and @patches.differs_only_at(old @patches, (record, mod))
+
+  bytes = @patches.read((record, mod), patch => patch.bytes) else panic("the index is up to date")
+  @patches.remove((record, mod))
+  @adds_and_deletes.remove((record, mod))
+  proof one_patch_changes_one_total(old self, self, (record, mod))
+  proof total_covers_each_patch(self, record)
+
+  var summary = @records.get(record) else panic("a record with a patch has a summary")
+  summary.bytes -= bytes
+  if summary.bytes == 0 { @records.remove(record) } else { @records.put(record, summary) }
+}
+
+// ## What's proved
+
+// What a mod does to a record. All that's proved of a call's findings is in terms of this.
+pub spec fn State.patch(self, record: Name, mod: Name) -> [Change] {
+  if @patches.row((record, mod)) is some(saved) { saved.changes } else { [] }
+}
+
+// A new pack is valid, and `rules` says that every write keeps it so.
+pub spec fn State.is_valid(self) -> Bool {
+  @copies_match() and every record: Name, mod: Name {
+    @patches.row((record, mod)) is none or @mods.row(mod) is not none
+  }
+}
+
+pub proof fn new_pack_is_valid() { claim State {}.is_valid() }
+
+// No patch contradicts itself, and the tables that copy from the patches say just what they do.
+spec fn State.copies_match(self) -> Bool {
+  @totals_match() and every record: Name, mod: Name {
+    changes.is_consistent(@patch(record, mod))
+      and @adds_and_deletes.row((record, mod)) == add_or_delete(@patch(record, mod))
+      and if @patches.row((record, mod)) is some(patch) {
+        patch.bytes > 0 and @records.row(record) is not none
+      }
+  }
+}
+
+// A record's row is removed when its total reaches 0, so a wrong total could hide the record.
+spec fn State.totals_match(self) -> Bool {
+  every record: Name {
+    match @records.row(record) {
+      some(summary) => summary.bytes > 0 and summary.bytes == @bytes_about(record)
+      none => @bytes_about(record) == 0
+    }
+  }
+}
+
+spec fn State.bytes_about(self, record: Name) -> Int {
+  @patches.entries().sum(((key, patch)) => if key.0 == record { patch.bytes } else { 0 })
+}
+
+spec fn State.bytes_at(self, key: PatchKey) -> Int { @patches.row(key)?.bytes else 0 }
+
+proof fn one_patch_changes_one_total(before: State, after: State, key: PatchKey) {
+  require after.patches.differs_only_at(before.patches, key)
+
+  spec growth = after.bytes_at(key) - before.bytes_at(key)
+  claim every record: Name {
+    after.bytes_about(record)
+      == before.bytes_about(record) + if record == key.0 { growth } else { 0 }
+  }
+}
+
+proof fn total_covers_each_patch(state: State, record: Name) {
+  claim every mod: Name { state.bytes_at((record, mod)) <= state.bytes_about(record) }
+}
+
+spec fn add_or_delete(patch: [Change]) -> Change? {
+  if patch.size > 0 and patch[0] is :add | :delete { patch[0] } else { none }
+}
+
+spec fn State.has_no_patches(self, mod: Name) -> Bool {
+  every record: Name { @patches.row((record, mod)) is none }
+}
+
+spec fn State.keeps_other_patches(self, before: State, mod: Name) -> Bool {
+  every record: Name, other: Name {
+    other == mod or identical(@patches.row((record, other)), before.patches.row((record, other)))
   }
 }

@@ -1,29 +1,61 @@
 // Loading orders. Later mods load over earlier ones, and a mod that's left out isn't loaded.
 import ./names { Name }
-import ./records { Step }
 import ./refusal { bad, parse_name }
 
 // An order in a request.
 pub type Choice = saved | proposed(List<Name>)
 
 pub type Order { positions: Map<Name, Int> }
+  claim every at, entry in @positions.entry_list() { entry.value == at }
 
 pub fn Order.new(mods: [Name]) -> Order {
+  claim if has_no_repeats(mods) { result.mods() == mods }
+
   var positions = Map<Name, Int>()
-  for position, mod in mods { positions[mod] = position }
+  for done, mod in mods {
+    invariant if has_no_repeats(mods) { positions.keys() == mods[..done] }
+    invariant every at, entry in positions.entry_list() { entry.value == at }
+
+    _ = positions.get_or_insert(mod, positions.size)
+  }
+
   Order { positions }
 }
 
-// Drops the steps of the mods that aren't loaded, and puts the rest in this order. One mod's steps
-// stay in the order that they came.
-pub fn Order.arrange(self, take steps: List<Step>) -> List<Step> {
-  steps.retain(step => @positions.has(step.mod))
-  steps.sort_by_int(step => @positions[step.mod])
-  steps
+// Each row is a mod and something of its own. This drops the mods that aren't loaded, and puts the
+// rest in this order.
+pub fn Order.arrange<T: Copy + Owned>(self, take rows: List<(Name, T)>) -> List<(Name, T)> {
+  proved require has_no_repeats(mods_in(rows))
+  claim mods_in(result) == @mods().filter(mod => mods_in(old rows).has(mod))
+  claim every row in result {
+    any given in old rows { identical(row, given) }
+  }
+
+  spec all = mods_in(rows)
+  rows.retain(row => @positions.has(row.0))
+  prove has_no_repeats(mods_in(rows))
+  prove every mod: Name {
+    mods_in(rows).has(mod) == (all.has(mod) and @mods().has(mod))
+  }
+
+  rows.sort_by_int(row => @positions[row.0])
+  prove has_no_repeats(mods_in(rows))
+  prove every mod: Name {
+    mods_in(rows).has(mod) == (all.has(mod) and @mods().has(mod))
+  }
+
+  proof same_members_sorted(
+    mods_in(rows),
+    @mods().filter(mod => all.has(mod)),
+    (a, b) => @position(a) < @position(b),
+  )
+  rows
 }
 
 // An order is mods' names with commas between them, `-` for no mods, or `*` for the saved order.
 pub fn parse(word: Str) -> Choice {
+  claim if succeeds and result is :proposed(mods) { has_no_repeats(mods) }
+
   if word == "*" { return :saved }
   if word == "-" { return :proposed([]) }
 
@@ -39,6 +71,25 @@ pub fn parse(word: Str) -> Choice {
 pub fn spelling(order: [Name]) -> Text {
   if order.is_empty() { "-" } else { order.join(",") }
 }
+
+// ## What's proved
+
+// The loaded mods, from first to last.
+pub spec fn Order.mods(self) -> [Name] {
+  claim has_no_repeats(result)
+
+  @positions.keys()
+}
+
+spec fn Order.position(self, mod: Name) -> Int { @positions.get(mod) else -1 }
+
+pub spec fn has_no_repeats(mods: [Name]) -> Bool {
+  every second in 0..mods.size {
+    every first in 0..second { mods[first] != mods[second] }
+  }
+}
+
+pub spec fn mods_in<T: Exact>(rows: [(Name, T)]) -> [Name] { rows.map(row => row.0) }
 
 expect parse("b,a") == :proposed(["b", "a"])
 expect parse(spelling([])) == :proposed([])

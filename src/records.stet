@@ -137,3 +137,12 @@ pub proof fn no_winner_since_the_reset(history: [Step], slot: Slot) {
 
   if history.size > 0 { no_winner_since_the_reset(history[..history.size - 1], slot) }
 }
+
+// If only the first of some further steps may add or delete the record, the rest don't matter.
+pub proof fn status_after_a_patch(history: [Step], steps: [Step]) {
+  claim if every at in 1..steps.size { steps[at].change is not :add | :delete } {
+    status_after(history + steps) == status_after(history + steps[..min(steps.size, 1)])
+  }
+
+  if steps.size > 1 { status_after_a_patch(history, steps[..steps.size - 1]) }
+}

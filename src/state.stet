@@ -4,9 +4,11 @@ import server/store
 import ./changes { Change }
 import ./mods { Mod }
 import ./names { Name }
-import ./orders { Choice, Order }
+import ./orders { Choice, has_no_repeats, mods_in, Order }
 import ./records { Status, Step }
 import ./refusal { Refusal }
+
+part state_lemmas
 
 const max_mods = 4_000
 
@@ -76,19 +78,44 @@ pub fn State.records_after(self, record: Name?) -> store.Iter<Name, RecordSummar
 
 // Returns the loaded mods' changes to a record, in the order that they load.
 pub fn State.history(self, record: Name, order: Order) -> List<Step> {
-  var steps = List<Step>()
-  for row in @patches.all().under(record) {
-    mod = row.key().1
-    for change in row.value().changes { steps.push(Step { mod, change }) }
-  }
+  claim result == @history_under(record, order.mods())
 
-  order.arrange(steps)
+  rows = @patches.all().under(record).to_list().map((((_, mod), patch)) => (mod, patch.changes))
+  prove has_no_repeats(mods_in(rows))
+  prove every (mod, patch) in rows { patch == @patch(record, mod) }
+  prove every mod: Name { mods_in(rows).has(mod) or @patch(record, mod).size == 0 }
+
+  spec patched = mods_in(rows)
+  loaded = order.arrange(rows)
+  proof filter_flat_map(order.mods(), mod => patched.has(mod), mod => @steps(record, mod))
+  proof flat_map_same(
+    loaded,
+    ((mod, patch)) => patch.map(change => Step { mod, change }),
+    mods_in(loaded),
+    mod => @steps(record, mod),
+  )
+  loaded.flat_map(((mod, patch)) => patch.map(change => Step { mod, change }))
 }
 
+// Returns the status that the record's whole history gives it, without reading all of that.
 pub fn State.status(self, record: Name, order: Order) -> Status {
-  steps =
-    @adds_and_deletes.all().under(record).map(row => Step { mod: row.key().1, change: row.value() })
-  records.resolve(order.arrange(steps)).status
+  claim if @is_valid() {
+    result == records.status_after(@history_under(record, order.mods()))
+  }
+
+  rows = @adds_and_deletes.all().under(record).to_list().map((((_, mod), change)) => (mod, change))
+  prove has_no_repeats(mods_in(rows))
+  prove every (mod, change) in rows { @adds_and_deletes.row((record, mod)) == change }
+  prove every mod: Name {
+    mods_in(rows).has(mod) == (@adds_and_deletes.row((record, mod)) is not none)
+  }
+
+  loaded = order.arrange(rows)
+  prove mods_in(loaded)
+    == order.mods().filter(mod => @adds_and_deletes.row((record, mod)) is not none)
+  proof last_add_or_delete_decides(self, record, order.mods())
+  (mod, change) = loaded.last() else return :original
+  if change is :add { :added(mod) } else { :deleted(mod) }
 }
 
 fn State.check_has_mod(self, mod: Name) {
@@ -234,6 +261,15 @@ pub spec fn State.patch(self, record: Name, mod: Name) -> [Change] {
   if @patches.row((record, mod)) is some(saved) { saved.changes } else { [] }
 }
 
+// The changes that these mods make to a record, one mod after another.
+pub spec fn State.history_under(self, record: Name, mods: [Name]) -> [Step] {
+  mods.flat_map(mod => @steps(record, mod))
+}
+
+spec fn State.steps(self, record: Name, mod: Name) -> [Step] {
+  @patch(record, mod).map(change => Step { mod, change })
+}
+
 // A new pack is valid, and `rules` says that every write keeps it so.
 pub spec fn State.is_valid(self) -> Bool {
   @copies_match() and every record: Name, mod: Name {
@@ -269,20 +305,6 @@ spec fn State.bytes_about(self, record: Name) -> Int {
 }
 
 spec fn State.bytes_at(self, key: PatchKey) -> Int { @patches.row(key)?.bytes else 0 }
-
-proof fn one_patch_changes_one_total(before: State, after: State, key: PatchKey) {
-  require after.patches.differs_only_at(before.patches, key)
-
-  spec growth = after.bytes_at(key) - before.bytes_at(key)
-  claim every record: Name {
-    after.bytes_about(record)
-      == before.bytes_about(record) + if record == key.0 { growth } else { 0 }
-  }
-}
-
-proof fn total_covers_each_patch(state: State, record: Name) {
-  claim every mod: Name { state.bytes_at((record, mod)) <= state.bytes_about(record) }
-}
 
 spec fn add_or_delete(patch: [Change]) -> Change? {
   if patch.size > 0 and patch[0] is :add | :delete { patch[0] } else { none }

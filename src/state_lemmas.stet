@@ -1,0 +1,38 @@
+// The longer steps of the proofs about the pack.
+part of state
+
+proof fn one_patch_changes_one_total(before: State, after: State, key: PatchKey) {
+  require after.patches.differs_only_at(before.patches, key)
+
+  spec growth = after.bytes_at(key) - before.bytes_at(key)
+  claim every record: Name {
+    after.bytes_about(record)
+      == before.bytes_about(record) + if record == key.0 { growth } else { 0 }
+  }
+}
+
+proof fn total_covers_each_patch(state: State, record: Name) {
+  claim every mod: Name { state.bytes_at((record, mod)) <= state.bytes_about(record) }
+}
+
+proof fn last_add_or_delete_decides(state: State, record: Name, mods: [Name]) {
+  claim if state.is_valid() {
+    records.status_after(state.history_under(record, mods))
+      == match mods.filter(mod => state.adds_and_deletes.row((record, mod)) is not none).last() {
+        none => :original
+        some(mod) => if state.adds_and_deletes.row((record, mod)) is some(:add) {
+          :added(mod)
+        } else {
+          :deleted(mod)
+        }
+      }
+  }
+
+  if mods.last() is some(mod) {
+    earlier = mods[..mods.size - 1]
+    last_add_or_delete_decides(state, record, earlier)
+    prove state.history_under(record, mods)
+      == state.history_under(record, earlier) + state.steps(record, mod)
+    records.status_after_a_patch(state.history_under(record, earlier), state.steps(record, mod))
+  }
+}

@@ -18,13 +18,36 @@ pub fn Findings.has_problems(self) -> Bool {
 }
 
 pub fn inspect(state: State, order: Order, name: Name) -> Findings {
+  claim result.are_about(state.history_under(name, order.mods()))
+
+  // Two mods that made the same change are never reported as conflicting.
+  claim if state.is_valid() {
+    every ours in result.verdicts {
+      every theirs in result.verdicts {
+        if ours.step.change == theirs.step.change { ours.loss?.by != theirs.step.mod }
+      }
+    }
+  }
+
   history = state.history(name, order)
   record = records.resolve(history)
-  Findings {
-    verdicts: history.map(step => Verdict { step, loss: losses.find(record, step.change) }),
-    dangling: find_dangling(state, order, record),
-    record,
+  verdicts = history.map(step => Verdict { step, loss: losses.find(record, step.change) })
+  prove every at in 0..history.size { is_right(verdicts[at], history, at) } by {
+    losses.lost_unless_it_holds(history, at)
+    losses.blames_the_last_word(history, at)
   }
+
+  prove every ours in 0..history.size {
+    every theirs in 0..history.size {
+      if state.is_valid() and history[ours].change == history[theirs].change {
+        verdicts[ours].loss?.by != history[theirs].mod
+      }
+    }
+  } by {
+    losses.agreeing_mods_never_conflict(history, ours, theirs)
+  }
+
+  Findings { verdicts, dangling: find_dangling(state, order, record), record }
 }
 
 fn find_dangling(state: State, order: Order, record: Record) -> List<Dangling> {
@@ -37,4 +60,21 @@ fn find_dangling(state: State, order: Order, record: Record) -> List<Dangling> {
   }
 
   dangling
+}
+
+// ## What's proved
+
+// They have the record's final state, and a verdict on each step of its history.
+pub spec fn Findings.are_about(self, history: [Step]) -> Bool {
+  @record.is_outcome_of(history)
+    and @verdicts.size == history.size
+    and every at in 0..history.size { is_right(@verdicts[at], history, at) }
+}
+
+spec fn is_right(verdict: Verdict, history: [Step], at: Int) -> Bool {
+  history.get(at) == verdict.step and match verdict.loss {
+    none => losses.holds_after(history, verdict.step.change)
+    some(loss) => not losses.holds_after(history, verdict.step.change)
+      and losses.is_fair_blame(history, at, loss)
+  }
 }

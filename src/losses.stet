@@ -44,7 +44,7 @@ pub proof fn lost_unless_it_holds(history: [Step], at: Size) {
   }
 }
 
-spec fn holds_after(history: [Step], change: Change) -> Bool {
+pub spec fn holds_after(history: [Step], change: Change) -> Bool {
   match change {
     :add => status_after(history) is :added(_)
     :delete => status_after(history) is :deleted(_)
@@ -121,7 +121,7 @@ pub proof fn agreeing_mods_never_conflict(history: [Step], ours: Size, theirs: S
 }
 
 // Each mod's patch is a lone DELETE, or changes each slot once, after its ADD if it has one.
-spec fn no_mod_contradicts_itself(history: [Step]) -> Bool {
+pub spec fn no_mod_contradicts_itself(history: [Step]) -> Bool {
   every second in 0..history.size {
     every first in 0..second {
       if history[first].mod == history[second].mod {

@@ -37,6 +37,11 @@ pub fn resolve(history: [Step]) -> Record {
 
 // ## What's proved
 
+pub spec fn Record.is_outcome_of(self, history: [Step]) -> Bool {
+  @status == status_after(history)
+    and every slot: Slot { @winners.get(slot) == winner_after(history, slot) }
+}
+
 pub spec fn status_after(history: [Step]) -> Status {
   last = history.last() else return :original
   match last.change {

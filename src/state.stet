@@ -2,6 +2,7 @@
 import server/saved_state
 import server/store
 import ./changes { Change }
+import ./losses
 import ./mods { Mod }
 import ./names { Name }
 import ./orders { Choice, has_no_repeats, mods_in, Order }
@@ -79,6 +80,9 @@ pub fn State.records_after(self, record: Name?) -> store.Iter<Name, RecordSummar
 // Returns the loaded mods' changes to a record, in the order that they load.
 pub fn State.history(self, record: Name, order: Order) -> List<Step> {
   claim result == @history_under(record, order.mods())
+  claim if @is_valid() { losses.no_mod_contradicts_itself(result) } by {
+    histories_are_consistent(self, record, order.mods())
+  }
 
   rows = @patches.all().under(record).to_list().map((((_, mod), patch)) => (mod, patch.changes))
   prove has_no_repeats(mods_in(rows))

@@ -36,3 +36,16 @@ proof fn last_add_or_delete_decides(state: State, record: Name, mods: [Name]) {
     records.status_after_a_patch(state.history_under(record, earlier), state.steps(record, mod))
   }
 }
+
+proof fn histories_are_consistent(state: State, record: Name, mods: [Name]) {
+  spec history = state.history_under(record, mods)
+  claim every step in history { mods.has(step.mod) }
+  claim if state.is_valid() and has_no_repeats(mods) { losses.no_mod_contradicts_itself(history) }
+
+  if mods.last() is some(mod) {
+    earlier = mods[..mods.size - 1]
+    histories_are_consistent(state, record, earlier)
+    prove history == state.history_under(record, earlier) + state.steps(record, mod)
+    prove if state.is_valid() { losses.no_mod_contradicts_itself(state.steps(record, mod)) }
+  }
+}

@@ -1,7 +1,7 @@
 // What there is to say about one record under one order.
 import ./losses { Loss }
 import ./names { Name }
-import ./orders { Order }
+import ./orders { has_no_repeats, Order }
 import ./records { Record, Status, Step }
 import ./state { State }
 
@@ -19,6 +19,15 @@ pub fn Findings.has_problems(self) -> Bool {
 
 pub fn inspect(state: State, order: Order, name: Name) -> Findings {
   claim result.are_about(state.history_under(name, order.mods()))
+
+  // Exactly the final values that refer to a deleted record dangle, and each is listed once.
+  claim if state.is_valid() {
+    every found: Dangling {
+      result.dangling.has(found) == dangles(state, order, name, found)
+    }
+  }
+
+  claim has_no_repeats(result.dangling)
 
   // Two mods that made the same change are never reported as conflicting.
   claim if state.is_valid() {
@@ -47,12 +56,47 @@ pub fn inspect(state: State, order: Order, name: Name) -> Findings {
     losses.agreeing_mods_never_conflict(history, ours, theirs)
   }
 
+  prove every slot, step in record.winners { records.touches(step.change, slot) } by {
+    records.winner_supplied_it(history, slot)
+  }
+
   Findings { verdicts, dangling: find_dangling(state, order, record), record }
 }
 
 fn find_dangling(state: State, order: Order, record: Record) -> List<Dangling> {
+  proved require every slot, step in record.winners { records.touches(step.change, slot) }
+  claim if state.is_valid() {
+    every found: Dangling {
+      result.has(found)
+        == (found.step.change.slot() is some(slot)
+          and record.winners.get(slot) == found.step
+          and refers_to_deleted(state, order, found))
+    }
+  }
+
+  claim has_no_repeats(result)
+
   var dangling = List<Dangling>(), statuses = Map<Name, Status>()
   for _, step in record.winners {
+    invariant if state.is_valid() {
+      every name, status in statuses { status == status_of(state, order, name) }
+    }
+
+    invariant every found in dangling {
+      found.step.change.slot() is some(slot) and not _rest.has(slot)
+    }
+
+    invariant has_no_repeats(dangling)
+    invariant if state.is_valid() {
+      every found: Dangling {
+        dangling.has(found)
+          == (found.step.change.slot() is some(slot)
+            and record.winners.get(slot) == found.step
+            and not _rest.has(slot)
+            and refers_to_deleted(state, order, found))
+      }
+    }
+
     target = step.change.target() else continue
     if statuses.get_or_insert_by(target, () => state.status(target, order)) is :deleted(by) {
       dangling.push(Dangling { step, deleted_by: by })
@@ -77,4 +121,19 @@ spec fn is_right(verdict: Verdict, history: [Step], at: Int) -> Bool {
     some(loss) => not losses.holds_after(history, verdict.step.change)
       and losses.is_fair_blame(history, at, loss)
   }
+}
+
+pub spec fn dangles(state: State, order: Order, name: Name, found: Dangling) -> Bool {
+  found.step.change.slot() is some(slot)
+    and records.winner_after(state.history_under(name, order.mods()), slot) == found.step
+    and refers_to_deleted(state, order, found)
+}
+
+spec fn refers_to_deleted(state: State, order: Order, found: Dangling) -> Bool {
+  found.step.change is :set(_, :reference(target)) | :append(_, :reference(target))
+    and status_of(state, order, target) == :deleted(found.deleted_by)
+}
+
+spec fn status_of(state: State, order: Order, name: Name) -> Status {
+  records.status_after(state.history_under(name, order.mods()))
 }

@@ -83,9 +83,9 @@ pub spec fn Order.mods(self) -> [Name] {
 
 spec fn Order.position(self, mod: Name) -> Int { @positions.get(mod) else -1 }
 
-pub spec fn has_no_repeats(mods: [Name]) -> Bool {
-  every second in 0..mods.size {
-    every first in 0..second { mods[first] != mods[second] }
+pub spec fn has_no_repeats<T: Exact>(items: [T]) -> Bool {
+  every second in 0..items.size {
+    every first in 0..second { not identical(items[first], items[second]) }
   }
 }
 

@@ -1,7 +1,7 @@
 // Compares one record's final states under two orders. Only what a player would see counts, so a
 // value that's the same is no difference, even if another mod supplies it.
 import ./changes { Slot, Value }
-import ./records { Record, Status }
+import ./records { Record, Status, status_after, Step, winner_after }
 
 pub data Differences { in_status: Bool, slots: List<Slot> }
 
@@ -41,6 +41,15 @@ fn contents(record: Record, slot: Slot) -> Contents {
 
 // ## What's proved
 
+// A player couldn't tell what these two histories make of a record apart.
+pub spec fn end_alike(first: [Step], second: [Step]) -> Bool {
+  same_status(status_after(first), status_after(second)) and every slot: Slot {
+    value_from(winner_after(first, slot)) == value_from(winner_after(second, slot))
+      and (status_after(first) is not :original
+        or (winner_after(first, slot) is none) == (winner_after(second, slot) is none))
+  }
+}
+
 spec fn same_status(first: Status, second: Status) -> Bool {
   (first is :original) == (second is :original)
     and (first is :deleted(_)) == (second is :deleted(_))
@@ -51,12 +60,10 @@ spec fn same_contents(first: Record, second: Record, slot: Slot) -> Bool {
     and is_untouched(first, slot) == is_untouched(second, slot)
 }
 
-spec fn supplied(record: Record, slot: Slot) -> Value? {
-  if record.winners.get(slot)?.change is some(:set(_, value) | :append(_, value)) {
-    value
-  } else {
-    none
-  }
+spec fn supplied(record: Record, slot: Slot) -> Value? { value_from(record.winners.get(slot)) }
+
+spec fn value_from(winner: Step?) -> Value? {
+  if winner?.change is some(:set(_, value) | :append(_, value)) { value } else { none }
 }
 
 spec fn is_untouched(record: Record, slot: Slot) -> Bool {

@@ -28,6 +28,7 @@ pub fn inspect(state: State, order: Order, name: Name) -> Findings {
   }
 
   claim has_no_repeats(result.dangling)
+  claim if state.is_valid() { result.has_problems() == is_troubled(state, order, name) }
 
   // Two mods that made the same change are never reported as conflicting.
   claim if state.is_valid() {
@@ -60,7 +61,9 @@ pub fn inspect(state: State, order: Order, name: Name) -> Findings {
     records.winner_supplied_it(history, slot)
   }
 
-  Findings { verdicts, dangling: find_dangling(state, order, record), record }
+  dangling = find_dangling(state, order, record)
+  prove if state.is_valid() and dangling.size > 0 { dangles(state, order, name, dangling[0]) }
+  Findings { record, verdicts, dangling }
 }
 
 fn find_dangling(state: State, order: Order, record: Record) -> List<Dangling> {
@@ -123,7 +126,14 @@ spec fn is_right(verdict: Verdict, history: [Step], at: Int) -> Bool {
   }
 }
 
-pub spec fn dangles(state: State, order: Order, name: Name, found: Dangling) -> Bool {
+// One of the record's changes is lost, or one of its references dangles.
+pub spec fn is_troubled(state: State, order: Order, name: Name) -> Bool {
+  history = state.history_under(name, order.mods())
+  (any step in history { not losses.holds_after(history, step.change) })
+    or any found: Dangling { dangles(state, order, name, found) }
+}
+
+spec fn dangles(state: State, order: Order, name: Name, found: Dangling) -> Bool {
   found.step.change.slot() is some(slot)
     and records.winner_after(state.history_under(name, order.mods()), slot) == found.step
     and refers_to_deleted(state, order, found)

@@ -37,8 +37,60 @@ pub fn compare(take state: Frozen<State>, tag: Name, first: Choice, second: Choi
 }
 
 pub fn Sweep.batch_after(self, progress: Progress) -> Batch {
+  // A batch lists exactly the records that it should, from where the last one ended to where the
+  // next will begin. So a sweep lists each of them once, and in order.
+  claim if @state.is_valid() {
+    every name: Name {
+      result.reply.records.has(name)
+        == (@should_list(name)
+          and progress.is_before(name)
+          and not (result.next is some(next) and next.is_before(name)))
+    }
+  }
+
+  claim is_ascending(result.reply.records)
+  claim if result.next is some(next) {
+    next.last_record is some(last)
+      and progress.is_before(last)
+      and next.reported == progress.reported + result.reply.records.size
+  }
+
+  prove every name: Name {
+    if @state.is_valid() and not @state.has_record(name) { not @should_list(name) }
+  } by {
+    only_walked_records_are_listed(self, name)
+  }
+
   var reply = Reply(@tag), reported = progress.reported, bytes = 0
   for row in @state.records_after(progress.last_record) {
+    invariant reported == progress.reported + reply.records.size
+    invariant is_ascending(reply.records)
+    invariant every listed in reply.records {
+      every name: Name {
+        if _rest.rows_left().has(name) { listed < name }
+      }
+    }
+
+    invariant every name: Name {
+      if _rest.rows_left().has(name) { @state.has_record(name) and progress.is_before(name) }
+    }
+
+    invariant every done: Name, name: Name {
+      if @state.has_record(done)
+          and progress.is_before(done)
+          and not _rest.rows_left().has(done)
+          and _rest.rows_left().has(name) {
+        done < name
+      }
+    }
+
+    invariant if @state.is_valid() {
+      every name: Name {
+        reply.records.has(name)
+          == (@should_list(name) and progress.is_before(name) and not _rest.rows_left().has(name))
+      }
+    }
+
     record = row.key()
     if @report(record, edit reply) { reported += 1 }
     bytes += row.value().bytes
@@ -53,6 +105,9 @@ pub fn Sweep.batch_after(self, progress: Progress) -> Batch {
 
 // Returns false if there's nothing to say about the record.
 fn Sweep.report(self, record: Name, edit reply: Reply) -> Bool {
+  claim if @state.is_valid() { result == @should_list(record) }
+  claim reply.records == if result { old reply.records + [record] } else { old reply.records }
+
   match @question {
     :scan(order) => {
       found = findings.inspect(@state, order, record)
@@ -68,4 +123,42 @@ fn Sweep.report(self, record: Name, edit reply: Reply) -> Bool {
   }
 
   true
+}
+
+// ## What's proved
+
+spec fn Sweep.should_list(self, name: Name) -> Bool {
+  opaque
+  match @question {
+    :scan(order) => findings.is_troubled(@state, order, name)
+    :compare(first, second) => not differences.end_alike(
+      @state.history_under(name, first.mods()),
+      @state.history_under(name, second.mods()),
+    )
+  }
+}
+
+// Whether the sweep has yet to reach this record.
+spec fn Progress.is_before(self, name: Name) -> Bool {
+  if @last_record is some(last) { last < name } else { true }
+}
+
+spec fn is_ascending(names: [Name]) -> Bool {
+  every second in 0..names.size {
+    every first in 0..second { names[first] < names[second] }
+  }
+}
+
+proof fn only_walked_records_are_listed(sweep: Sweep, name: Name) {
+  claim if sweep.state.is_valid() and not sweep.state.has_record(name) {
+    not sweep.should_list(name)
+  }
+
+  match sweep.question {
+    :scan(order) => state.unwalked_records_have_no_history(sweep.state, name, order.mods())
+    :compare(first, second) => {
+      state.unwalked_records_have_no_history(sweep.state, name, first.mods())
+      state.unwalked_records_have_no_history(sweep.state, name, second.mods())
+    }
+  }
 }

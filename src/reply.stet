@@ -8,7 +8,11 @@ import ./refusal { Refusal }
 import ./state { State }
 
 // Some of the lines that answer one call.
-pub type Reply { tag: Name, pub readonly text: Text = "" }
+pub type Reply {
+  tag: Name,
+  pub readonly text: Text = "",
+  pub readonly records: ProofOnly<List<Name>> = proof_only([]),  // those that have a RECORD line
+}
 
 pub fn Reply.new(tag: Name) -> Reply { Reply { tag } }
 
@@ -50,8 +54,13 @@ pub fn order(tag: Name, state: State) -> Reply {
 
 // ## Records
 
-pub fn Reply.explain(edit self, name: Name, found: Findings) {
+fn Reply.begin_record(edit self, name: Name) {
   @line("RECORD {name}")
+  @records = proof_only(@records + [name])
+}
+
+pub fn Reply.explain(edit self, name: Name, found: Findings) {
+  @begin_record(name)
   @line(status_line(found.record.status))
   for line in found.record.winners.map((_, step) => value_line(step)).sorted() { @line(line) }
   for verdict in found.verdicts { @line(verdict_line(verdict)) }
@@ -59,7 +68,9 @@ pub fn Reply.explain(edit self, name: Name, found: Findings) {
 }
 
 pub fn Reply.problems(edit self, name: Name, found: Findings) {
-  @line("RECORD {name}")
+  claim @records == old @records + [name]
+
+  @begin_record(name)
   for verdict in found.verdicts {
     if verdict.loss is not none { @line(verdict_line(verdict)) }
   }
@@ -68,7 +79,9 @@ pub fn Reply.problems(edit self, name: Name, found: Findings) {
 }
 
 pub fn Reply.differences(edit self, name: Name, found: Differences, first: Record, second: Record) {
-  @line("RECORD {name}")
+  claim @records == old @records + [name]
+
+  @begin_record(name)
   @side("FIRST", found, first)
   @side("SECOND", found, second)
 }

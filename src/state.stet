@@ -274,6 +274,15 @@ spec fn State.steps(self, record: Name, mod: Name) -> [Step] {
   @patch(record, mod).map(change => Step { mod, change })
 }
 
+// A walk of the records misses none that a mod changes.
+pub proof fn unwalked_records_have_no_history(state: State, record: Name, mods: [Name]) {
+  claim if state.is_valid() and not state.has_record(record) {
+    state.history_under(record, mods).size == 0
+  }
+}
+
+pub spec fn State.has_record(self, record: Name) -> Bool { @records.row(record) is not none }
+
 // A new pack is valid, and `rules` says that every write keeps it so.
 pub spec fn State.is_valid(self) -> Bool {
   @copies_match() and every record: Name, mod: Name {

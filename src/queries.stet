@@ -36,7 +36,7 @@ pub fn compare(take state: Frozen<State>, tag: Name, first: Choice, second: Choi
   Sweep { tag, question: :compare(Order(state.order(first)), Order(state.order(second))), state }
 }
 
-pub fn Sweep.batch_after(self, progress: Progress) -> Batch {
+pub fn Sweep.batch_after(self, progress: Progress, max_bytes: Size = batch_bytes) -> Batch {
   // A batch lists exactly the records that it should, from where the last one ended to where the
   // next will begin. So a sweep lists each of them once, and in order.
   claim if @state.is_valid() {
@@ -94,7 +94,7 @@ pub fn Sweep.batch_after(self, progress: Progress) -> Batch {
     record = row.key()
     if @report(record, edit reply) { reported += 1 }
     bytes += row.value().bytes
-    if bytes >= batch_bytes {
+    if bytes >= max_bytes {
       return Batch { reply, next: Progress { last_record: record, reported } }
     }
   }

@@ -177,10 +177,10 @@ fn random_order(edit rng: random.Rng, mods: [Text]) -> List<Text> {
 
 fn proposed(order: [Text]) -> Choice { :proposed(order.map(mod => Name(mod))) }
 
-fn run_to_end(sweep: Sweep) -> Text {
+fn run_to_end(sweep: Sweep, max_bytes: Size) -> Text {
   var text = "", progress = Progress {}
   loop {
-    batch = sweep.batch_after(progress)
+    batch = sweep.batch_after(progress, max_bytes)
     text += batch.reply.text
     progress = batch.next else return text
   }
@@ -213,9 +213,29 @@ test "every reply matches the model, as mods are uploaded, replaced and dropped"
         == tagged(model_explain(record, pack, order), "OK revision={revision}")
     }
 
-    expect run_to_end(scan(snapshot, "t", proposed(order)))
-      == model_sweep(revision, record => model_scan(record, pack, order))
-    expect run_to_end(compare(snapshot, "t", :saved, proposed(order)))
-      == model_sweep(revision, record => model_compare(record, pack, uploaded, order))
+    scanned = model_sweep(revision, record => model_scan(record, pack, order))
+    compared = model_sweep(revision, record => model_compare(record, pack, uploaded, order))
+
+    // These packs are small, so a batch has to be too if it's to end after each record, or a few.
+    for max_bytes in [1, Size(rng.below(200)), batch_bytes] {
+      expect run_to_end(scan(snapshot, "t", proposed(order)), max_bytes) == scanned
+      expect run_to_end(compare(snapshot, "t", :saved, proposed(order)), max_bytes) == compared
+    }
   }
+}
+
+test "a batch ends at the record that fills it, even if it has nothing to report" {
+  var mod = Mod(), state = State()
+  for i in 0..5 {
+    mod.add_line("SET r{i} text {"x".repeat(batch_bytes / 2 - 12)}")
+  }
+
+  state.upload("a", mod)
+
+  sweep = scan(Frozen.of(state), "t", :saved)
+  first = sweep.batch_after(Progress {})
+  expect first.reply.text == "" and first.next == Progress { last_record: "r1" }
+
+  last = sweep.batch_after(Progress { last_record: "r3" })
+  expect last.reply.text == "t OK revision=1 records=0\n" and last.next is none
 }

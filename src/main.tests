@@ -472,3 +472,54 @@ test "an upload that never ends is timed out, however steadily its lines arrive"
     expect replies == "* BYE timed out"
   })
 }
+
+// ## Slow sweeps
+
+type SlowTurns {}
+
+SlowTurns is session.Turns {
+  fn give_way(self) -> session.Turns.give_way {
+    if tasks.sleep(1m) is :woke { :go_on } else { :stop }
+  }
+}
+
+fn slow_main() -> u8 {
+  with session.Turns = SlowTurns {} { main() }
+}
+
+// Starts the scan `a`, which takes a quarter of an hour and finds nothing. That's longer than a
+// request may take to arrive, and than a connection may be idle.
+fn with_silent_scan(scenario: fn()) {
+  scenarios.run(slow_main, settings: ["--listen", "127.0.0.1:8090"], () => {
+    upload_conflicts(300)
+    expect send("ann", "a SCAN two") == ""
+    scenario()
+  })
+}
+
+test "a long, silent scan isn't taken for an idle connection" {
+  with_silent_scan(() => {
+    expect write_bytes("ann", "", 14m).bytes() == ""
+    expect write_bytes("ann", "", 2m).bytes() == "a OK revision=2 records=0\n"
+  })
+}
+
+test "a long, silent scan doesn't use up the next request's time" {
+  (first_piece, rest, answer) = each(
+    ("o ORD", "ER", "o OK revision=2 order=one,two"),
+    ("u UPLOAD late\nADD axe\n", "END", "u OK revision=3"),
+  )
+  with_silent_scan(() => {
+    wait(11m)
+    expect write_bytes("ann", first_piece, 4m).bytes() == ""
+    expect send("ann", rest) == answer
+    expect write_bytes("ann", "", 6m).bytes() == "a OK revision=2 records=0\n"
+  })
+}
+
+test "a request that stalls during a scan is still timed out" {
+  with_silent_scan(() => {
+    wait(6m)
+    expect write_bytes("ann", "o ORD", 7m).bytes() == "* BYE timed out\n"
+  })
+}

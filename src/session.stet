@@ -25,6 +25,22 @@ pub const options: listener.Options = listener.Options {
   memory_per_connection: 1 << 20,
 }
 
+// A sweep calls this after each batch. Work takes no time in a simulation, so a test that needs a
+// slow sweep provides one that sleeps.
+pub port Turns {
+  give_way() within forever -> go_on | stop
+}
+
+type QuickTurns {}
+
+QuickTurns is Turns {
+  fn give_way(self) -> Turns.give_way {
+    if tasks.yield_now() { :go_on } else { :stop }
+  }
+}
+
+default Turns = QuickTurns {}
+
 data Running { sweep: Sweep, progress: Progress = Progress {} }
 
 type Session { running: Deque<Running> = Deque() }  // in the order of their next turns
@@ -123,7 +139,7 @@ fn Session.take_turn(edit self, edit connection: Connection) {
   batch = cores.compute(() => sweep.batch_after(progress)) else fail EndReason.aborted
   if batch.next is some(next) { @running.push_back(Running { sweep, progress: next }) }
   send(edit connection, batch.reply)
-  if not tasks.yield_now() { fail EndReason.aborted }
+  if Turns.give_way() is not :go_on { fail EndReason.aborted }
 }
 
 fn Session.cancel(edit self, edit connection: Connection, tag: Name) {

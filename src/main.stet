@@ -12,6 +12,9 @@ import server/saved_state
 import ./session
 import ./state { database }
 
+// Nothing else saves, and its own claim says for which requests it may.
+claim never uses saved_state.Database.change except [session.Session.carry_out]
+
 data Options is cli.Cli {
   listen: net.Address,  // where organizers connect
   data: cli.File?,      // the folder that holds the pack (data by default)

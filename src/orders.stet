@@ -9,7 +9,7 @@ pub type Order { positions: Map<Name, Int> }
   claim every at, entry in @positions.entry_list() { entry.value == at }
 
 pub fn Order.new(mods: [Name]) -> Order {
-  claim if has_no_repeats(mods) { result.mods() == mods }
+  claim result.is_for(mods)
 
   var positions = Map<Name, Int>()
   for done, mod in mods {
@@ -79,6 +79,11 @@ pub spec fn Order.mods(self) -> [Name] {
   claim has_no_repeats(result)
 
   @positions.keys()
+}
+
+// `parse` refuses an order that has a mod twice, and the pack's rules refuse to save one.
+pub spec fn Order.is_for(self, mods: [Name]) -> Bool {
+  if has_no_repeats(mods) { @mods() == mods }
 }
 
 spec fn Order.position(self, mod: Name) -> Int { @positions.get(mod) else -1 }

@@ -43,6 +43,11 @@ pub fn parse_call(line: [u8]) -> Call? {
 }
 
 pub fn Call.request(self) -> Request {
+  // No other command is taken for a write.
+  claim if succeeds {
+    (result is :upload(_) | :drop(_) | :reorder(_, _)) == (@command is :upload | :drop | :reorder)
+  }
+
   match (@command, @arguments[..]) {
     (:mods, []) => :list_mods
     (:upload, [mod]) => :upload(parse_name(mod, "a mod"))

@@ -29,10 +29,23 @@ pub data Progress { last_record: Name? = none, reported: Size = 0 }
 pub data Batch { reply: Reply, next: Progress? }
 
 pub fn scan(take state: Frozen<State>, tag: Name, order: Choice) -> Sweep {
+  claim if succeeds {
+    identical(result.state, old state)
+      and result.question is :scan(used)
+      and used.is_for((old state).chosen(order))
+  }
+
   Sweep { tag, question: :scan(Order(state.order(order))), state }
 }
 
 pub fn compare(take state: Frozen<State>, tag: Name, first: Choice, second: Choice) -> Sweep {
+  claim if succeeds {
+    identical(result.state, old state)
+      and result.question is :compare(left, right)
+      and left.is_for((old state).chosen(first))
+      and right.is_for((old state).chosen(second))
+  }
+
   Sweep { tag, question: :compare(Order(state.order(first)), Order(state.order(second))), state }
 }
 

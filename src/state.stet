@@ -67,6 +67,9 @@ pub fn State.new() -> State { State {} }
 // ## Reads
 
 pub fn State.order(self, choice: Choice) -> List<Name> {
+  claim fails == (choice is :proposed(order) and any mod in order { @mods.row(mod) is none })
+  claim if succeeds { result == @chosen(choice) }
+
   :proposed(order) = choice else return @saved_order
   for mod in order { @check_has_mod(mod) }
   order
@@ -263,6 +266,10 @@ fn State.remove_patch(edit self, record: Name, mod: Name) {
 // What a mod does to a record. All that's proved of a call's findings is in terms of this.
 pub spec fn State.patch(self, record: Name, mod: Name) -> [Change] {
   if @patches.row((record, mod)) is some(saved) { saved.changes } else { [] }
+}
+
+pub spec fn State.chosen(self, choice: Choice) -> [Name] {
+  if choice is :proposed(order) { order } else { @saved_order }
 }
 
 // The changes that these mods make to a record, one mod after another.

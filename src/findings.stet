@@ -41,6 +41,10 @@ pub fn inspect(state: State, order: Order, name: Name) -> Findings {
 
   history = state.history(name, order)
   record = records.resolve(history)
+  prove every at in 0..history.size { losses.can_judge(record, history[at].change) } by {
+    losses.has_a_verdict(history, at)
+  }
+
   verdicts = history.map(step => Verdict { step, loss: losses.find(record, step.change) })
   prove every at in 0..history.size { is_right(verdicts[at], history, at) } by {
     losses.lost_unless_it_holds(history, at)

@@ -13,6 +13,9 @@ pub data Loss { cause: Cause, by: Name }
 
 // `change` has to be from the history that `record` was resolved from.
 pub fn find(record: Record, change: Change) -> Loss? {
+  proved require can_judge(record, change)
+  claim never panics
+
   if change.slot() is some(slot) and record.winners.get(slot) is some(winner) {
     return if winner.change == change { none } else { Loss { cause: :overridden, by: winner.mod } }
   }
@@ -29,6 +32,22 @@ pub fn find(record: Record, change: Change) -> Loss? {
 
 // ## What's proved
 
+pub spec fn can_judge(record: Record, change: Change) -> Bool {
+  record.status is not :original or (change.slot() is some(slot) and record.winners.has(slot))
+}
+
+// Every change in a history can be judged, so no pack makes `find` panic.
+pub proof fn has_a_verdict(history: [Step], at: Size) {
+  require at < history.size
+
+  claim if records.resolve(history) returns record { can_judge(record, history[at].change) }
+
+  records.status_has_a_source(history)
+  if history[at].change.slot() is some(slot) {
+    records.only_a_reset_leaves_no_winner(history, slot, at)
+  }
+}
+
 // A change is reported as lost exactly when the record doesn't end up as it asked.
 pub proof fn lost_unless_it_holds(history: [Step], at: Size) {
   require at < history.size
@@ -38,6 +57,7 @@ pub proof fn lost_unless_it_holds(history: [Step], at: Size) {
     (find(record, change) is none) == holds_after(history, change)
   }
 
+  has_a_verdict(history, at)
   if change.slot() is some(slot) {
     records.winner_supplied_it(history, slot)
     records.only_a_reset_leaves_no_winner(history, slot, at)
@@ -64,6 +84,7 @@ pub proof fn blames_the_last_word(history: [Step], at: Size) {
     is_fair_blame(history, at, loss)
   }
 
+  has_a_verdict(history, at)
   records.status_is_from_the_last_reset(history)
   if history[at].change.slot() is some(slot) {
     records.winner_supplied_it(history, slot)
@@ -113,6 +134,7 @@ pub proof fn agreeing_mods_never_conflict(history: [Step], ours: Size, theirs: S
     loss.by != history[theirs].mod
   }
 
+  has_a_verdict(history, ours)
   records.status_has_a_source(history)
   if history[ours].change.slot() is some(slot) {
     records.winner_supplied_it(history, slot)

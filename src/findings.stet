@@ -58,6 +58,7 @@ pub fn inspect(state: State, order: Order, name: Name) -> Findings {
       }
     }
   } by {
+    // This applies because a valid pack's histories have no mod that contradicts itself.
     losses.agreeing_mods_never_conflict(history, ours, theirs)
   }
 

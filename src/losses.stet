@@ -42,7 +42,6 @@ pub proof fn has_a_verdict(history: [Step], at: Size) {
 
   claim if records.resolve(history) returns record { can_judge(record, history[at].change) }
 
-  records.status_has_a_source(history)
   if history[at].change.slot() is some(slot) {
     records.only_a_reset_leaves_no_winner(history, slot, at)
   }
@@ -58,10 +57,7 @@ pub proof fn lost_unless_it_holds(history: [Step], at: Size) {
   }
 
   has_a_verdict(history, at)
-  if change.slot() is some(slot) {
-    records.winner_supplied_it(history, slot)
-    records.only_a_reset_leaves_no_winner(history, slot, at)
-  }
+  if change.slot() is some(slot) { records.winner_supplied_it(history, slot) }
 }
 
 pub spec fn holds_after(history: [Step], change: Change) -> Bool {
@@ -134,7 +130,6 @@ pub proof fn agreeing_mods_never_conflict(history: [Step], ours: Size, theirs: S
     loss.by != history[theirs].mod
   }
 
-  has_a_verdict(history, ours)
   records.status_has_a_source(history)
   if history[ours].change.slot() is some(slot) {
     records.winner_supplied_it(history, slot)

@@ -43,9 +43,8 @@ pub fn Mod.add_line(edit self, line: Str) {
 fn Patch.contradicts(self, change: Change) -> Bool {
   claim result == any other: Change { @has(other) and clash(other, change) }
 
-  // These are the earlier changes that it may clash with.
+  // This shows the prover that the ADD or DELETE is one of the changes that it may clash with.
   prove if @whole is some(other) { @has(other) }
-  prove every _, other in @by_slot { @has(other) }
 
   match change.slot() {
     some(slot) => @whole is some(:delete) or (@by_slot.get(slot) is some(other) and other != change)

@@ -12,12 +12,7 @@ pub fn Order.new(mods: [Name]) -> Order {
   claim result.is_for(mods)
 
   var positions = Map<Name, Int>()
-  for done, mod in mods {
-    invariant if has_no_repeats(mods) { positions.keys() == mods[..done] }
-    invariant every at, entry in positions.entry_list() { entry.value == at }
-
-    _ = positions.get_or_insert(mod, positions.size)
-  }
+  for mod in mods { _ = positions.get_or_insert(mod, positions.size) }
 
   Order { positions }
 }

@@ -70,8 +70,6 @@ pub fn Sweep.batch_after(self, progress: Progress, max_bytes: Size = batch_bytes
 
   prove every name: Name {
     if @state.is_valid() and not @state.has_record(name) { not @should_list(name) }
-  } by {
-    only_walked_records_are_listed(self, name)
   }
 
   var reply = Reply(@tag), reported = progress.reported, bytes = 0
@@ -81,19 +79,6 @@ pub fn Sweep.batch_after(self, progress: Progress, max_bytes: Size = batch_bytes
     invariant every listed in reply.records {
       every name: Name {
         if _rest.rows_left().has(name) { listed < name }
-      }
-    }
-
-    invariant every name: Name {
-      if _rest.rows_left().has(name) { @state.has_record(name) and progress.is_before(name) }
-    }
-
-    invariant every done: Name, name: Name {
-      if @state.has_record(done)
-          and progress.is_before(done)
-          and not _rest.rows_left().has(done)
-          and _rest.rows_left().has(name) {
-        done < name
       }
     }
 
@@ -159,19 +144,5 @@ spec fn Progress.is_before(self, name: Name) -> Bool {
 spec fn is_ascending(names: [Name]) -> Bool {
   every second in 0..names.size {
     every first in 0..second { names[first] < names[second] }
-  }
-}
-
-proof fn only_walked_records_are_listed(sweep: Sweep, name: Name) {
-  claim if sweep.state.is_valid() and not sweep.state.has_record(name) {
-    not sweep.should_list(name)
-  }
-
-  match sweep.question {
-    :scan(order) => state.unwalked_records_have_no_history(sweep.state, name, order.mods())
-    :compare(first, second) => {
-      state.unwalked_records_have_no_history(sweep.state, name, first.mods())
-      state.unwalked_records_have_no_history(sweep.state, name, second.mods())
-    }
   }
 }

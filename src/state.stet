@@ -192,8 +192,6 @@ fn State.add_patches(edit self, name: Name, mod: Mod) -> Size {
 
   var change_count: Size = 0
   for record, patch in mod.patches {
-    invariant if (old self).copies_match() { @copies_match() }
-    invariant @keeps_other_patches(old self, name)
     invariant if (old self).has_no_patches(name) {
       every other: Name, change: Change {
         @patch(other, name).has(change) == (not _rest.has(other) and mod.has(other, change))
@@ -226,7 +224,6 @@ fn State.add_patch(edit self, record: Name, mod: Name, take patch: SavedPatch) {
 
   @records.put(record, summary)
   @patches.insert((record, mod), patch)
-  proof one_patch_changes_one_total(old self, self, (record, mod))
 }
 
 fn State.remove_patches(edit self, mod: Name) {
@@ -235,8 +232,6 @@ fn State.remove_patches(edit self, mod: Name) {
 
   keys = @patches.all_with_key(it => it.mod, mod).keys()
   for done, (record, _) in keys {
-    invariant if (old self).copies_match() { @copies_match() }
-    invariant @keeps_other_patches(old self, mod)
     invariant every key: PatchKey {
       if key.1 == mod and @patches.row(key) is not none { keys[done..].has(key) }
     }

@@ -112,20 +112,44 @@ one record may add up to 1 MiB. The pack is held in memory, and saving the large
 A request or an upload has 5 minutes to arrive, and an idle connection is closed after 10.
 
 ## What's proved, and what's tested
-These are proved of one record, given the list of the loaded mods' changes to it:
+### Proved of the pack
+- A line that can be read is refused exactly when it contradicts an earlier one. Otherwise the mod
+  gains that change and no other. Reading a line, and passing on each of an upload's, is only tested.
+- After an upload, the pack has exactly that mod's changes under its name, and after a `DROP` it has
+  none. No other mod's changes are touched. That a valid write is accepted is only tested.
+- A new pack is *valid*, and every write keeps it so. That means that no mod contradicts itself, that
+  a mod's `ADD` is applied before its other changes, and that the table of records and the table of
+  `ADD`s and `DELETE`s say just what the mods' changes do. Nothing checks this at run time, so a pack
+  that an earlier release saved is taken to be valid.
+- Only `UPLOAD`, `DROP` and `REORDER` write to the store, so a comparison leaves the saved order
+  alone.
+
+### Proved of the findings, for any valid pack and any order
+- A record is worked out from exactly the loaded mods' changes to it, in the order that they load.
 - Each final value is the last change to that field or item since the record was added, and names
   the mod that made it.
-- A change counts as lost exactly when the record doesn't end up as it asked.
-- A change never counts as lost to a mod that made the same change, provided that no mod contradicts
-  itself. Refusing such a mod is only tested.
-- Two final states count as different exactly when their status or a value differs.
+- Every change gets a verdict, and counts as lost exactly when the record doesn't end up as it asked.
+- A lost change is blamed on the mod that has the last word, and its cause is what that mod did. That
+  is never a mod that made the same change.
+- Exactly the final values that refer to a deleted record dangle. Each is found once, with the mod
+  that deleted the record.
+- A scan lists exactly the records that have a lost change or a dangling reference. A comparison lists
+  exactly those whose status or values differ, and finds the fields and items that do. This is proved
+  of each batch: it lists those records once each and in order, from where the last batch ended to
+  where the next begins, and it always moves on. Running each batch in turn is only tested.
 
-It's also proved that only `UPLOAD`, `DROP` and `REORDER` write to the store, so a comparison leaves
-the saved order alone. That the saved order has only the pack's mods, once each, is checked on every
-write.
+These proofs end at the findings, and at which records get a `RECORD` line. Writing the lines is only
+tested, and so is which of a record's findings a reply shows. The proofs take the store's word for
+how its tables behave. Apart from judging a change, they don't rule out a panic.
 
-The rest is only tested. That includes reading requests, collecting and ordering a record's changes,
-visiting every record, finding dangling references and wording the replies. The three queries are
-compared with a separate model on random packs. Simulations cover crashes and disk failures during
-an upload, and organizers who act at once. test/run.stet runs the largest sizes through the built
-server.
+### Checked on every write
+The saved order has only the pack's mods, once each.
+
+### Only tested
+- The three queries' exact replies are compared with a separate model, on random packs, with batches
+  that end at any record.
+- Examples cover reading requests, the limits, and what each write does to the saved order.
+- Simulations cover crashes and disk failures during an upload, organizers who act at once, slow
+  clients and shutdowns, that a call describes the pack at one moment, and the time limits during a
+  long scan that has nothing to report.
+- test/run.stet runs the largest sizes through the built server.

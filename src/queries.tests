@@ -1,6 +1,7 @@
 // Checks the three queries' exact replies against a model, after any series of writes. The model
 // works on the words of the uploads, and calls none of the server's code.
 import random
+import runtime
 import ./mods { Mod }
 
 // With so few of each, mods often collide. A field and a list share each key's name.
@@ -238,4 +239,29 @@ test "a batch ends at the record that fills it, even if it has nothing to report
 
   last = sweep.batch_after(Progress { last_record: "r3" })
   expect last.reply.text == "t OK revision=1 records=0\n" and last.next is none
+}
+
+// ## Work
+
+fn State.upload_lines(edit self, name: Str, lines: [Text]) {
+  var mod = Mod()
+  for line in lines { mod.add_line(line) }
+  @upload(Name(name), mod)
+}
+
+// Counts calls and passes of loops, which unlike time are the same on every run.
+fn steps_for(work: fn()) -> Int {
+  before = runtime.read(:test_steps) else panic("a test counts its steps")
+  work()
+  (runtime.read(:test_steps) else panic("a test counts its steps")) - before
+}
+
+test "references to a record take no longer to scan because many mods add it" {
+  var state = State()
+  state.upload_lines("shops", List.filled_by(2_000, i => "SET shop{i} currency @gold"))
+  alone = steps_for(() => _ = run_to_end(scan(Frozen.of(copy state), "t", :saved), batch_bytes))
+
+  for i in 0..200 { state.upload_lines("coins{i}", ["ADD gold"]) }
+  crowded = steps_for(() => _ = run_to_end(scan(Frozen.of(copy state), "t", :saved), batch_bytes))
+  expect crowded <= 2 * alone
 }

@@ -265,3 +265,46 @@ test "references to a record take no longer to scan because many mods add it" {
   crowded = steps_for(() => _ = run_to_end(scan(Frozen.of(copy state), "t", :saved), batch_bytes))
   expect crowded <= 2 * alone
 }
+
+// A pack in which each of `mods` changes all of the records that one more mod refers to.
+data Crowd {
+  mods: Int where 1 <= it <= 150,
+  targets: Int where 1 <= it <= 6,
+  references_per_record: Int where 1 <= it <= 4,
+  seed: u64,
+}
+
+test "a sweep's work is in proportion to the pack's lines, however they're spread" (crowd: Crowd) {
+  var rng = random.new(crowd.seed), state = State(), mods: List<Text> = ["user"]
+  references = List.filled_by(300, i => {
+    record = "r{i / crowd.references_per_record}"
+    "{pick(edit rng, ["SET", "APPEND"])} {record} f{i} @t{rng.below(crowd.targets)}"
+  })
+
+  state.upload_lines("user", references)
+
+  for i in 0..crowd.mods {
+    lines = List.filled_by(crowd.targets, t => pick(edit rng, [
+      "ADD t{t}",
+      "DELETE t{t}",
+      "SET t{t} x @t0",
+      "APPEND t{t} x {i}",
+    ]))
+    state.upload_lines("m{i}", lines)
+    mods.push("m{i}")
+  }
+
+  // A line usually takes about 2,000 steps.
+  max_steps = 6_000 * (references.size + crowd.mods * crowd.targets)
+  snapshot = Frozen.of(state)
+  order = proposed(random_order(edit rng, mods)[..rng.below(mods.size)])
+  for sweep in [
+    scan(snapshot, "t", order),
+    scan(snapshot, "t", :saved),
+    compare(snapshot, "t", :saved, order),
+  ] {
+    for max_bytes in [1, batch_bytes] {
+      expect steps_for(() => _ = run_to_end(sweep, max_bytes)) <= max_steps
+    }
+  }
+}

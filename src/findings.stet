@@ -2,8 +2,9 @@
 import ./losses { Loss }
 import ./names { Name }
 import ./orders { has_no_repeats, Order }
-import ./records { Record, Status, Step }
+import ./records { Record, Step }
 import ./state { State }
+import ./statuses { Finder, status_of }
 
 // A change, which is kept if `loss` is none.
 pub data Verdict { step: Step, loss: Loss? }
@@ -17,18 +18,20 @@ pub fn Findings.has_problems(self) -> Bool {
   @verdicts.any(verdict => verdict.loss is not none) or not @dangling.is_empty()
 }
 
-pub fn inspect(state: State, order: Order, name: Name) -> Findings {
+pub fn inspect(state: State, order: Order, name: Name, edit finder: Finder) -> Findings {
+  spec fits = (old finder).fits(state, order)
   claim result.are_about(state.history_under(name, order.mods()))
+  claim if fits { finder.fits(state, order) }
 
   // Exactly the final values that refer to a deleted record dangle, and each is listed once.
-  claim if state.is_valid() {
+  claim if fits {
     every found: Dangling {
       result.dangling.has(found) == dangles(state, order, name, found)
     }
   }
 
   claim has_no_repeats(result.dangling)
-  claim if state.is_valid() { result.has_problems() == is_troubled(state, order, name) }
+  claim if fits { result.has_problems() == is_troubled(state, order, name) }
 
   // Two mods that made the same change are never reported as conflicting.
   claim if state.is_valid() {
@@ -66,14 +69,22 @@ pub fn inspect(state: State, order: Order, name: Name) -> Findings {
     records.winner_supplied_it(history, slot)
   }
 
-  dangling = find_dangling(state, order, record)
-  prove if state.is_valid() and dangling.size > 0 { dangles(state, order, name, dangling[0]) }
+  dangling = find_dangling(state, order, record, edit finder)
+  prove if fits and dangling.size > 0 { dangles(state, order, name, dangling[0]) }
   Findings { record, verdicts, dangling }
 }
 
-fn find_dangling(state: State, order: Order, record: Record) -> List<Dangling> {
+fn find_dangling(
+  state: State,
+  order: Order,
+  record: Record,
+  edit finder: Finder,
+) -> List<Dangling> {
   proved require every slot, step in record.winners { records.touches(step.change, slot) }
-  claim if state.is_valid() {
+
+  spec fits = (old finder).fits(state, order)
+  claim if fits { finder.fits(state, order) }
+  claim if fits {
     every found: Dangling {
       result.has(found)
         == (found.step.change.slot() is some(slot)
@@ -84,18 +95,15 @@ fn find_dangling(state: State, order: Order, record: Record) -> List<Dangling> {
 
   claim has_no_repeats(result)
 
-  var dangling = List<Dangling>(), statuses = Map<Name, Status>()
+  var dangling = List<Dangling>()
   for _, step in record.winners {
-    invariant if state.is_valid() {
-      every name, status in statuses { status == status_of(state, order, name) }
-    }
-
+    invariant if fits { finder.fits(state, order) }
     invariant every found in dangling {
       found.step.change.slot() is some(slot) and not _rest.has(slot)
     }
 
     invariant has_no_repeats(dangling)
-    invariant if state.is_valid() {
+    invariant if fits {
       every found: Dangling {
         dangling.has(found)
           == (found.step.change.slot() is some(slot)
@@ -106,7 +114,7 @@ fn find_dangling(state: State, order: Order, record: Record) -> List<Dangling> {
     }
 
     target = step.change.target() else continue
-    if statuses.get_or_insert_by(target, () => state.status(target, order)) is :deleted(by) {
+    if finder.status(state, order, target) is :deleted(by) {
       dangling.push(Dangling { step, deleted_by: by })
     }
   }
@@ -147,8 +155,4 @@ spec fn dangles(state: State, order: Order, name: Name, found: Dangling) -> Bool
 spec fn refers_to_deleted(state: State, order: Order, found: Dangling) -> Bool {
   found.step.change is :set(_, :reference(target)) | :append(_, :reference(target))
     and status_of(state, order, target) == :deleted(found.deleted_by)
-}
-
-spec fn status_of(state: State, order: Order, name: Name) -> Status {
-  records.status_after(state.history_under(name, order.mods()))
 }

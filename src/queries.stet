@@ -6,31 +6,39 @@ import ./orders { Choice, Order }
 import ./records
 import ./reply { Reply }
 import ./state { State }
+import ./statuses { Finder, Known }
 
 // A batch ends once its records' lines add up to this, which is about a millisecond of work.
 const batch_bytes = 16 << 10
 
 pub fn explain(state: State, tag: Name, record: Name, order: Choice) -> Reply {
-  var reply = Reply(tag)
-  reply.explain(record, findings.inspect(state, Order(state.order(order)), record))
+  known = Known()
+  var reply = Reply(tag), finder = Finder(known)
+  reply.explain(record, findings.inspect(state, Order(state.order(order)), record, edit finder))
   reply.finish(state.revision)
   reply
 }
 
 // A call that goes through all of the records, in the order of their names. It does a batch at a
 // time, so that calls can take turns, and so that it only runs as fast as its client reads.
-pub type Sweep { pub readonly tag: Name, state: Frozen<State>, question: Question }
+pub type Sweep {
+  pub readonly tag: Name,
+  state: Frozen<State>,
+  question: Question,
+  known: Known = Known(),  // what its earlier batches learned
+}
 
 type Question = scan(Order) | compare(Order, Order)
 
 pub data Progress { last_record: Name? = none, reported: Size = 0 }
 
 // `next` is none once the sweep has finished.
-pub data Batch { reply: Reply, next: Progress? }
+pub data Batch { reply: Reply, next: Progress?, learned: Known }
 
 pub fn scan(take state: Frozen<State>, tag: Name, order: Choice) -> Sweep {
   claim if succeeds {
     identical(result.state, old state)
+      and result.known.is_empty()
       and result.question is :scan(used)
       and used.is_for((old state).chosen(order))
   }
@@ -52,7 +60,7 @@ pub fn compare(take state: Frozen<State>, tag: Name, first: Choice, second: Choi
 pub fn Sweep.batch_after(self, progress: Progress, max_bytes: Size = batch_bytes) -> Batch {
   // A batch lists exactly the records that it should, from where the last one ended to where the
   // next will begin. So a sweep lists each of them once, and in order.
-  claim if @state.is_valid() {
+  claim if @can_rely_on(@known) {
     every name: Name {
       result.reply.records.has(name)
         == (@should_list(name)
@@ -61,6 +69,7 @@ pub fn Sweep.batch_after(self, progress: Progress, max_bytes: Size = batch_bytes
     }
   }
 
+  claim if @can_rely_on(@known) { @can_rely_on(result.learned) }
   claim is_ascending(result.reply.records)
   claim if result.next is some(next) {
     next.last_record is some(last)
@@ -72,7 +81,7 @@ pub fn Sweep.batch_after(self, progress: Progress, max_bytes: Size = batch_bytes
     if @state.is_valid() and not @state.has_record(name) { not @should_list(name) }
   }
 
-  var reply = Reply(@tag), reported = progress.reported, bytes = 0
+  var reply = Reply(@tag), finder = Finder(@known), reported = progress.reported, bytes = 0
   for row in @state.records_after(progress.last_record) {
     invariant reported == progress.reported + reply.records.size
     invariant is_ascending(reply.records)
@@ -82,7 +91,8 @@ pub fn Sweep.batch_after(self, progress: Progress, max_bytes: Size = batch_bytes
       }
     }
 
-    invariant if @state.is_valid() {
+    invariant if @can_rely_on(@known) { @can_use(finder) }
+    invariant if @can_rely_on(@known) {
       every name: Name {
         reply.records.has(name)
           == (@should_list(name) and progress.is_before(name) and not _rest.rows_left().has(name))
@@ -90,25 +100,38 @@ pub fn Sweep.batch_after(self, progress: Progress, max_bytes: Size = batch_bytes
     }
 
     record = row.key()
-    if @report(record, edit reply) { reported += 1 }
+    if @report(record, edit reply, edit finder) { reported += 1 }
     bytes += row.value().bytes
     if bytes >= max_bytes {
-      return Batch { reply, next: Progress { last_record: record, reported } }
+      return Batch {
+        reply,
+        next: Progress { last_record: record, reported },
+        learned: finder.learned,
+      }
     }
   }
 
   reply.finish(@state.revision, "records={reported}")
-  Batch { reply, next: none }
+  Batch { reply, next: none, learned: finder.learned }
+}
+
+// Keeps what one of this sweep's batches learned, for the later ones.
+pub fn Sweep.remember(edit self, learned: Known) {
+  claim if (old self).can_rely_on(old @known) and (old self).can_rely_on(learned) {
+    @can_rely_on(@known)
+  }
+
+  @known.add_all(learned)
 }
 
 // Returns false if there's nothing to say about the record.
-fn Sweep.report(self, record: Name, edit reply: Reply) -> Bool {
-  claim if @state.is_valid() { result == @should_list(record) }
+fn Sweep.report(self, record: Name, edit reply: Reply, edit finder: Finder) -> Bool {
+  claim if @can_use(old finder) { result == @should_list(record) and @can_use(finder) }
   claim reply.records == if result { old reply.records + [record] } else { old reply.records }
 
   match @question {
     :scan(order) => {
-      found = findings.inspect(@state, order, record)
+      found = findings.inspect(@state, order, record, edit finder)
       if not found.has_problems() { return false }
       reply.problems(record, found)
     }
@@ -134,6 +157,15 @@ spec fn Sweep.should_list(self, name: Name) -> Bool {
       @state.history_under(name, second.mods()),
     )
   }
+}
+
+// The pack is valid, and these statuses are true of it. A comparison doesn't use any.
+spec fn Sweep.can_rely_on(self, known: Known) -> Bool {
+  @state.is_valid() and if @question is :scan(order) { known.is_true_of(@state, order) }
+}
+
+spec fn Sweep.can_use(self, finder: Finder) -> Bool {
+  @state.is_valid() and if @question is :scan(order) { finder.fits(@state, order) }
 }
 
 // Whether the sweep has yet to reach this record.

@@ -178,18 +178,25 @@ fn random_order(edit rng: random.Rng, mods: [Text]) -> List<Text> {
 
 fn proposed(order: [Text]) -> Choice { :proposed(order.map(mod => Name(mod))) }
 
-fn run_to_end(sweep: Sweep, max_bytes: Size) -> Text {
+fn run_to_end(take sweep: Sweep, max_bytes: Size) -> Text {
   var text = "", progress = Progress {}
   loop {
     batch = sweep.batch_after(progress, max_bytes)
     text += batch.reply.text
+    sweep.remember(batch.learned)
     progress = batch.next else return text
   }
 }
 
 test "every reply matches the model, as mods are uploaded, replaced and dropped" (seed: u64) {
   var rng = random.new(seed), state = State(), pack = List<Line>(), uploaded = List<Text>()
-  for revision in 1..=8 {
+
+  // Mods that aren't loaded make no difference, except that a scan then remembers statuses.
+  unloaded = rng.below(2) * 5
+  for i in 0..unloaded { state.upload_lines("unloaded{i}", ["ADD r", "DELETE s"]) }
+
+  state.reorder(proposed([]), none)
+  for revision in unloaded + 2..unloaded + 10 {
     name = pick(edit rng, mod_names)
     pack.retain(line => line.mod != name)
     if uploaded.has(name) and rng.below(4) == 0 {

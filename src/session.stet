@@ -135,9 +135,14 @@ fn Session.start(edit self, edit connection: Connection, take sweep: Sweep) {
 }
 
 fn Session.take_turn(edit self, edit connection: Connection) {
-  Running { sweep, progress } = @running.pop_front() else panic("a sweep is running")
-  batch = cores.compute(() => sweep.batch_after(progress)) else fail EndReason.aborted
-  if batch.next is some(next) { @running.push_back(Running { sweep, progress: next }) }
+  var turn = @running.pop_front() else panic("a sweep is running")
+  batch = cores.compute(() => turn.sweep.batch_after(turn.progress)) else fail EndReason.aborted
+  if batch.next is some(next) {
+    turn.sweep.remember(batch.learned)
+    turn.progress = next
+    @running.push_back(turn)
+  }
+
   send(edit connection, batch.reply)
   if Turns.give_way() is not :go_on { fail EndReason.aborted }
 }

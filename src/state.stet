@@ -125,6 +125,11 @@ pub fn State.status(self, record: Name, order: Order) -> Status {
   if change is :add { :added(mod) } else { :deleted(mod) }
 }
 
+// The number of rows that `status` reads, which includes those of mods that aren't loaded.
+pub fn State.count_adds_and_deletes(self, record: Name) -> Int {
+  @adds_and_deletes.count_under(record)
+}
+
 fn State.check_has_mod(self, mod: Name) {
   if not @mods.has(mod) {
     fail Refusal { code: :unknown, message: "there's no mod named {mod}" }

@@ -2,59 +2,11 @@
 // sizes and many clients. It runs in an empty folder, with the program in PROGRAM and a free port
 // in PORT.
 import exec
-import net
-import settings
-import streams
 import tasks
+import ./built { Client, long_name, start_server }
 
 const max_lines = 100_000
 const max_mods = 4_000
-
-unique type Client { socket: net.Conn, lines: streams.LineReader = streams.LineReader.new(8 << 20) }
-
-fn server_port() -> net.Port { settings.port("PORT") else panic("PORT isn't set") }
-
-fn Client.new() -> Client { Client { socket: net.connect("127.0.0.1", server_port()) } }
-
-// Reads to the end of a reply, and panics unless it has that many findings and that last line.
-fn Client.expect_reply(edit self, findings: Int, last: Str) {
-  var count = 0
-  while @socket.next_line(edit @lines) {
-    line = @lines.line().utf8_lossy()
-    if line.words().get(1) is some("OK" | "ERR" | "BYE") {
-      if count != findings or line != last {
-        panic("got {count} lines and {line}, not {findings} and {last}")
-      }
-
-      return
-    }
-
-    count += 1
-  }
-
-  panic("the connection closed before {last}")
-}
-
-fn Client.call(edit self, request: Str, findings: Int, last: Str) {
-  @socket.add("{request}\n")
-  @expect_reply(findings, last)
-}
-
-fn Client.upload(edit self, mod: Str, lines: [Text], last: Str) {
-  @call("u UPLOAD {mod}\n{lines.join("\n")}\nEND", 0, last)
-}
-
-fn start_server(memory: Int) -> exec.Child {
-  program = Env.get("PROGRAM") else panic("PROGRAM isn't set")
-  command = exec.any_program(program, ["--listen", "127.0.0.1:{server_port()}"])
-  limit = exec.Variable { name: "STET_MEMORY", value: "{memory}" }
-  start = exec.Start { output: :pipe, error: :inherit, env: [limit] }
-  :started(server) = exec.start(command, start) else panic("the server didn't start")
-  if Exec.stream(server, :output)?.next() is none { panic("the server didn't start") }
-  server
-}
-
-fn long_name(number: Int) -> Text { number.zero_pad(128) }
 
 // This ends at revision 5, with no mods.
 fn check_largest_mods() {

@@ -1,0 +1,56 @@
+// Checks that the built server goes on answering when its memory is short, which it never is in a
+// simulation.
+import exec
+import io
+import tasks
+import ./built { Client, long_name, start_server, upload_request }
+
+const memory = 400 << 20
+const no_room = "u ERR unsaved the server doesn't have the memory for this mod"
+
+fn small_changes(mod: Str) -> List<Text> {
+  List.filled_by(100_000, i => "SET weapons/{mod}/{i.zero_pad(28)} damage 12")
+}
+
+// Uploads smaller and smaller mods until there's no room.
+fn fill_pack() {
+  var client = Client(), mod = 0
+  for count in [4_000, 400, 40] {
+    loop {
+      mod += 1
+      lines = List.filled_by(count, i => "SET book{mod}_{i} text {"x".repeat(900)}")
+      (_, last) = client.try_call(upload_request("filler{mod}", lines))
+      if last == no_room { break }
+      if not last.starts_with("u OK ") { panic("filler{mod} got {last}") }
+    }
+  }
+}
+
+fn revision() -> Int {
+  var client = Client()
+  (_, last) = client.try_call("o ORDER")
+  last.words().get(2)?.strip_prefix("revision=")?.to_int() else panic("ORDER got {last}")
+}
+
+fn check_writes_to_full_pack() {
+  var client = Client()
+  client.upload("one", small_changes("one"), "u OK revision=1")
+  client.upload("two", small_changes("two"), "u OK revision=2")
+  fill_pack()
+
+  before = revision()
+  client.call("d DROP one", 0, "d OK revision={before + 1}")
+  client.upload("two", ["ADD axe"], "u OK revision={before + 2}")
+
+  fill_pack()
+  client.upload("large", List.filled_by(100_000, i => "SET {long_name(i)} damage 12"), no_room)
+}
+
+fn with_server<E>(check: fn() fails E) {
+  server = start_server(memory)
+  check()
+  if exec.stop(server, :term, 30s) is not :exited(0) { panic("the server didn't stop cleanly") }
+  io.remove_tree("data")
+}
+
+fn main() { with_server(check_writes_to_full_pack) }

@@ -46,6 +46,27 @@ fn check_writes_to_full_pack() {
   client.upload("large", List.filled_by(100_000, i => "SET {long_name(i)} damage 12"), no_room)
 }
 
+// Each of these calls fits by itself, and a few of them don't fit together.
+fn check_large_calls_at_once() {
+  var client = Client()
+  items = 40_000
+  client.upload(
+    long_name(1),
+    List.filled_by(items, i => "APPEND loot x{i} @gem"),
+    "u OK revision=1",
+  )
+  client.upload(long_name(2), ["DELETE gem"], "u OK revision=2")
+
+  _ = tasks.map_index(24, i => {
+    var other = Client()
+    match i % 3 {
+      0 => other.call("e EXPLAIN loot", 2 + 3 * items, "e OK revision=2")
+      1 => other.call("s SCAN", 1 + items, "s OK revision=2 records=1")
+      else => other.call("c COMPARE * -", 4 + items, "c OK revision=2 records=2")
+    }
+  })
+}
+
 fn with_server<E>(check: fn() fails E) {
   server = start_server(memory)
   check()
@@ -53,4 +74,7 @@ fn with_server<E>(check: fn() fails E) {
   io.remove_tree("data")
 }
 
-fn main() { with_server(check_writes_to_full_pack) }
+fn main() {
+  with_server(check_large_calls_at_once)
+  with_server(check_writes_to_full_pack)
+}

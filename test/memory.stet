@@ -2,6 +2,7 @@
 // simulation.
 import exec
 import io
+import random
 import tasks
 import ./built { Client, long_name, start_server, upload_request }
 
@@ -26,10 +27,16 @@ fn fill_pack() {
   }
 }
 
-fn revision() -> Int {
+data Order { revision: Int, mods: List<Text> }
+
+fn show_order() -> Order {
   var client = Client()
   (_, last) = client.try_call("o ORDER")
-  last.words().get(2)?.strip_prefix("revision=")?.to_int() else panic("ORDER got {last}")
+  [_, "OK", revision, order] = last.words().list() else panic("ORDER got {last}")
+  Order {
+    revision: revision.trim_prefix("revision=").to_int() else panic("ORDER got {last}"),
+    mods: order.trim_prefix("order=").split(',').map(mod => copy mod),
+  }
 }
 
 fn check_writes_to_full_pack() {
@@ -38,7 +45,7 @@ fn check_writes_to_full_pack() {
   client.upload("two", small_changes("two"), "u OK revision=2")
   fill_pack()
 
-  before = revision()
+  before = show_order().revision
   client.call("d DROP one", 0, "d OK revision={before + 1}")
   client.upload("two", ["ADD axe"], "u OK revision={before + 2}")
 
@@ -67,6 +74,56 @@ fn check_large_calls_at_once() {
   })
 }
 
+// Names and values of any length, about one record or about many.
+fn random_lines(edit rng: random.Rng) -> List<Text> {
+  name = "n{rng.below(1_000)}".pad_end(1 + rng.below(120), '_')
+  count = 100_000 >> rng.below(5)
+  match rng.below(4) {
+    0 => List.filled_by(count, i => "ADD {name}{i}")
+    1 => List.filled_by(count, i => "SET {name}{i} owner @hot0")
+    2 => List.filled_by(count / 10, i => "SET {name}{i} text {"x".repeat(1_000)}")
+    else => {
+      record = "hot{rng.below(3)}"
+      List.filled_by(count / 2, i => "APPEND {record} l {i}")
+    }
+  }
+}
+
+fn random_mod(edit rng: random.Rng) -> Text {
+  number = rng.below(12)
+  if number % 2 == 0 { long_name(number) } else { "m{number}" }
+}
+
+fn random_request(edit rng: random.Rng) -> Text {
+  tag = "t".repeat(1 + rng.below(128))
+  match rng.below(8) {
+    0 => "{tag} DROP {random_mod(edit rng)}"
+    1 => "{tag} SCAN"
+    2 => "{tag} COMPARE {random_mod(edit rng)} -"
+    3 | 4 => "{tag} EXPLAIN hot{rng.below(3)}"
+    else => upload_request(random_mod(edit rng), random_lines(edit rng))
+  }
+}
+
+// A call may be refused, but it's never left without a reply, and no pack is too full to be
+// emptied.
+fn check_any_calls_at_once() {
+  _ = tasks.map_index(8, seed => {
+    var client = Client(), rng = random.new(u64(seed))
+    for _ in 0..12 {
+      (_, last) = client.try_call(random_request(edit rng))
+      if last.starts_with("* BYE") { panic("client {seed} got {last}") }
+    }
+  })
+
+  fill_pack()
+  var client = Client()
+  for mod in show_order().mods {
+    (_, last) = client.try_call("d DROP {mod}")
+    if not last.starts_with("d OK ") { panic("dropping {mod} got {last}") }
+  }
+}
+
 fn with_server<E>(check: fn() fails E) {
   server = start_server(memory)
   check()
@@ -75,6 +132,7 @@ fn with_server<E>(check: fn() fails E) {
 }
 
 fn main() {
+  with_server(check_any_calls_at_once)
   with_server(check_large_calls_at_once)
   with_server(check_writes_to_full_pack)
 }

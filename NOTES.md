@@ -18,6 +18,7 @@
 5. Comparing, scanning and explaining leave the saved order alone.
 6. An upload is saved whole or not at all, and one that was confirmed survives a crash.
 7. A call describes the pack at one moment, whatever other organizers do while it runs.
+8. Uploads never take the memory that's needed to drop a mod.
 
 ## Other rules
 - A lost change is blamed on the mod that has the last word, and not on the first to undo it.
@@ -32,4 +33,6 @@
   being saved. They finish even if the client has closed its sending side.
 - Four uploads of over 64 KiB are received at once, and three from one address. Another waits for
   two minutes, and then gets `ERR busy`.
+- When memory is short, a client that's slow to read over 8 MiB about one record holds up other large
+  calls. A call that waits for memory also pauses its connection's other calls.
 - A shutdown gives running calls about four seconds. A reply with no `OK` line is incomplete.

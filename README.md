@@ -111,6 +111,12 @@ one record may add up to 1 MiB. The pack is held in memory, and saving the large
 500 MB more for a second or so. A connection runs 32 scans and comparisons at once, and more wait.
 A request or an upload has 5 minutes to arrive, and an idle connection is closed after 10.
 
+The server may use the machine's memory, or as much as `STET_MEMORY` says. An upload gets
+`ERR unsaved` unless it leaves room to drop the pack's largest mod and to report on a large record,
+which is at most about 370 MB. Calls that need much memory take turns, and get `ERR busy` after
+waiting for two minutes, or if they don't fit at all. These rules rest on estimates, so a server that
+is very short of memory may still reset a connection.
+
 ## What's proved, and what's tested
 ### Proved of the pack
 - A line that can be read is refused exactly when it contradicts an earlier one. Otherwise the mod
@@ -136,7 +142,8 @@ A request or an upload has 5 minutes to arrive, and an idle connection is closed
 - A scan lists exactly the records that have a lost change or a dangling reference. A comparison lists
   exactly those whose status or values differ, and finds the fields and items that do. This is proved
   of each batch: it lists those records once each and in order, from where the last batch ended to
-  where the next begins, and it always moves on. Running each batch in turn is only tested.
+  where the next begins, and it always moves on. Running each batch in turn, and passing on what a
+  scan has learned about deleted records, is only tested.
 
 These proofs end at the findings, and at which records get a `RECORD` line. Writing the lines is only
 tested, and so is which of a record's findings a reply shows. The proofs take the store's word for
@@ -152,4 +159,6 @@ The saved order has only the pack's mods, once each.
 - Simulations cover crashes and disk failures during an upload, organizers who act at once, slow
   clients and shutdowns, that a call describes the pack at one moment, and the time limits during a
   long scan that has nothing to report.
-- test/run.stet runs the largest sizes through the built server.
+- Counts of steps check that a sweep's work is in proportion to the pack's lines.
+- test/run.stet runs the largest sizes through the built server, and test/memory.stet runs it short
+  of memory.

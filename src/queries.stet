@@ -57,6 +57,17 @@ pub fn compare(take state: Frozen<State>, tag: Name, first: Choice, second: Choi
   Sweep { tag, question: :compare(Order(state.order(first)), Order(state.order(second))), state }
 }
 
+// The size of the lines that the next batch will go through.
+pub fn Sweep.bytes_after(self, progress: Progress) -> Size {
+  var bytes: Size = 0
+  for row in @state.records_after(progress.last_record) {
+    bytes += row.value().bytes
+    if bytes >= batch_bytes { break }
+  }
+
+  bytes
+}
+
 pub fn Sweep.batch_after(self, progress: Progress, max_bytes: Size = batch_bytes) -> Batch {
   // A batch lists exactly the records that it should, from where the last one ended to where the
   // next will begin. So a sweep lists each of them once, and in order.

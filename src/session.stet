@@ -5,6 +5,7 @@ import net
 import tasks
 import server/listener { Connection, EndReason }
 import server/saved_state
+import ./memory
 import ./names { Name }
 import ./protocol { Call, Request }
 import ./queries { Progress, Sweep }
@@ -98,13 +99,20 @@ fn Session.carry_out(edit self, edit connection: Connection, tag: Name, request:
 
   answer = match request {
     :upload(mod) => reply.ok(tag, uploads.receive(edit connection, mod))
-    :drop(mod) => reply.ok(tag, writes.save(state => state.drop(mod)))
+    :drop(mod) => memory.when_free(
+      database.state().memory_to_remove(mod),
+      () => reply.ok(tag, writes.save(state => state.drop(mod))),
+    )
     :reorder(order, revision) => reply.ok(tag, writes.save(state => state.reorder(order, revision)))
     :list_mods => reply.mods(tag, database.state())
     :show_order => reply.order(tag, database.state())
     :explain(record, order) => {
       state = database.state()
-      cores.compute(() => queries.explain(state, tag, record, order)) else fail EndReason.aborted
+      return send_report(
+        edit connection,
+        state.record_bytes(record),
+        () => work_out(() => queries.explain(state, tag, record, order)),
+      )
     }
     :scan(order) => return @start(edit connection, queries.scan(database.state(), tag, order))
     :compare(first, second) => {
@@ -117,6 +125,29 @@ fn Session.carry_out(edit self, edit connection: Connection, tag: Name, request:
   }
 
   send(edit connection, answer)
+}
+
+// Sends a report on `bytes` of the pack's lines, once there's memory to make it. A large report
+// keeps its share until it's been read, and a small one doesn't let a slow client hold up others.
+fn send_report<E>(edit connection: Connection, bytes: Size, report: fn() -> Reply fails E) {
+  unsent = memory.when_free(memory.to_report(bytes), () => {
+    lines = report()
+    if lines.text.size <= memory.small { return some(lines) }
+    send(edit connection, lines)
+    none
+  })
+
+  if unsent is some(lines) { send(edit connection, lines) }
+}
+
+// Lets other connections run meanwhile, and refuses the call if it runs out of memory.
+fn work_out<R: Copy + Owned, E: Copy>(query: pure fn() -> R fails E) -> R {
+  answer = tasks.isolated(() => cores.compute(query)) catch tasks.StopReport(report) {
+    if report.reason is not :memory { fail EndReason.aborted }
+    fail Refusal { code: :busy, message: "the server doesn't have the memory for this call" }
+  }
+
+  answer else fail EndReason.aborted
 }
 
 // Nothing is held back, since the next call may wait for the disk or work for a long time.
@@ -136,15 +167,30 @@ fn Session.start(edit self, edit connection: Connection, take sweep: Sweep) {
 
 fn Session.take_turn(edit self, edit connection: Connection) {
   var turn = @running.pop_front() else panic("a sweep is running")
-  batch = cores.compute(() => turn.sweep.batch_after(turn.progress)) else fail EndReason.aborted
-  if batch.next is some(next) {
-    turn.sweep.remember(batch.learned)
-    turn.progress = next
-    @running.push_back(turn)
+  has_more = turn.send_batch(edit connection) catch Refusal(refusal) {
+    send(edit connection, reply.refusal(turn.sweep.tag, refusal))
+    false
   }
 
-  send(edit connection, batch.reply)
+  if has_more { @running.push_back(turn) }
   if Turns.give_way() is not :go_on { fail EndReason.aborted }
+}
+
+// Returns false once the sweep has finished.
+fn Running.send_batch(edit self, edit connection: Connection) -> Bool {
+  var has_more = false
+  send_report(edit connection, @sweep.bytes_after(@progress), () => {
+    batch = work_out(() => @sweep.batch_after(@progress))
+    if batch.next is some(next) {
+      @sweep.remember(batch.learned)
+      @progress = next
+      has_more = true
+    }
+
+    batch.reply
+  })
+
+  has_more
 }
 
 fn Session.cancel(edit self, edit connection: Connection, tag: Name) {

@@ -3,6 +3,7 @@ import server/saved_state
 import server/store
 import ./changes { Change }
 import ./losses
+import ./memory
 import ./mods { Mod }
 import ./names { Name }
 import ./orders { Choice, has_no_repeats, mods_in, Order }
@@ -78,6 +79,17 @@ pub fn State.order(self, choice: Choice) -> List<Name> {
 // Walks the records that any mod has a patch for, from the start if `record` is none.
 pub fn State.records_after(self, record: Name?) -> store.Iter<Name, RecordSummary> {
   @records.all().after(record)
+}
+
+// The size of all of the pack's lines about a record.
+pub fn State.record_bytes(self, record: Name) -> Size { @records.get(record)?.bytes else 0 }
+
+pub fn State.memory_to_remove(self, mod: Name) -> Size {
+  memory.to_remove(mod, @mods.get(mod)?.records else 0)
+}
+
+pub fn State.memory_to_remove_any(self) -> Size {
+  @mods.all().to_list().map(((mod, summary)) => memory.to_remove(mod, summary.records)).max() else 0
 }
 
 // Returns the loaded mods' changes to a record, in the order that they load.

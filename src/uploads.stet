@@ -2,10 +2,12 @@
 import server/config
 import server/listener
 import server/slots
+import ./memory
 import ./mods { Mod }
 import ./names { Name }
 import ./protocol
 import ./refusal { bad, Refusal }
+import ./state { database }
 import ./writes
 
 const max_lines = 100_000
@@ -40,20 +42,35 @@ fn Upload.read_and_save(edit self, edit connection: listener.Connection, name: N
   if @has_ended { return @save(name) }
 
   slots.run_when_free("large uploads", () => 4, 2m, max_per_tenant: 3, () => {
-    while not @has_ended { @read_line(edit connection) }
+    while not @has_ended {
+      // A mod that's arriving may double in size as its table grows.
+      if not memory.has_spare(@memory_to_add(name) / 8) { fail no_memory() }
+      @read_line(edit connection)
+    }
+
     @save(name)
   }) else fail Refusal { code: :busy, message: "too many large uploads are in progress" }
 }
 
 fn Upload.save(self, name: Name) -> Int {
-  // Running out of memory partway would end the connection, with no reply. This estimate comes from
-  // measuring the largest mods. Each of their rows repeats the mod's name.
-  needed = @mod.patches.size * (1_500 + 12 * name.size) + 12 * @bytes
-  if not config.has_memory_for_growth(needed) {
-    fail Refusal { code: :unsaved, message: "the server doesn't have the memory for this mod" }
-  }
+  // Adding takes at most about half of its estimate, and the pack keeps a sixth.
+  to_add = @memory_to_add(name)
+  to_save = max(to_add, to_add / 2 + database.state().memory_to_remove(name))
+  to_remove = memory.to_remove(name, @mod.patches.size)
 
-  writes.save(state => state.upload(name, @mod))
+  memory.when_free(to_save, () => {
+    to_remove_any = max(to_remove, database.state().memory_to_remove_any())
+    has_room =
+      config.has_memory_for_growth(to_save) and memory.has_room_to_keep(to_add / 6, to_remove_any)
+    if not has_room { fail no_memory() }
+    writes.save(state => state.upload(name, @mod))
+  })
+}
+
+fn Upload.memory_to_add(self, name: Name) -> Size { memory.to_add(name, @mod.patches.size, @bytes) }
+
+fn no_memory() -> Refusal {
+  Refusal { code: :unsaved, message: "the server doesn't have the memory for this mod" }
 }
 
 fn Upload.read_line(edit self, edit connection: listener.Connection) {

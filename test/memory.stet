@@ -6,7 +6,6 @@ import random
 import tasks
 import ./built { Client, long_name, start_server, upload_request }
 
-const memory = 400 << 20
 const no_room = "u ERR unsaved the server doesn't have the memory for this mod"
 
 fn small_changes(mod: Str) -> List<Text> {
@@ -72,6 +71,17 @@ fn check_large_calls_at_once() {
       else => other.call("c COMPARE * -", 4 + items, "c OK revision=2 records=2")
     }
   })
+
+  client.upload("many", small_changes("many"), "u OK revision=3")
+}
+
+// This restarts on what that left, with less memory than any upload would have left free.
+fn check_calls_that_cannot_fit() {
+  var client = Client()
+  client.call("e EXPLAIN loot", 0, "e ERR busy the server doesn't have the memory for this call")
+  client.call("s SCAN", 0, "s ERR busy the server doesn't have the memory for this call")
+  client.call("d DROP many", 0, "d ERR unsaved the write couldn't be saved, so nothing has changed")
+  client.call("d DROP {long_name(2)}", 0, "d OK revision=4")
 }
 
 // Names and values of any length, about one record or about many.
@@ -124,15 +134,17 @@ fn check_any_calls_at_once() {
   }
 }
 
-fn with_server<E>(check: fn() fails E) {
-  server = start_server(memory)
+fn with_server<E>(megabytes: Int, check: fn() fails E) {
+  server = start_server(megabytes << 20)
   check()
   if exec.stop(server, :term, 30s) is not :exited(0) { panic("the server didn't stop cleanly") }
-  io.remove_tree("data")
 }
 
 fn main() {
-  with_server(check_any_calls_at_once)
-  with_server(check_large_calls_at_once)
-  with_server(check_writes_to_full_pack)
+  with_server(400, check_large_calls_at_once)
+  with_server(70, check_calls_that_cannot_fit)
+  io.remove_tree("data")
+  with_server(400, check_writes_to_full_pack)
+  io.remove_tree("data")
+  with_server(400, check_any_calls_at_once)
 }

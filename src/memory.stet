@@ -1,0 +1,52 @@
+// Shares out the memory that the pack leaves free. Once three quarters of the limit is in use, the
+// runtime stops any large task that grows, and that would reset its connection with no reply.
+import runtime
+import server/config
+import server/slots
+import ./names { Name }
+import ./refusal { Refusal }
+
+// ## Estimates
+// These come from measuring the worst case of each kind. Each row repeats its mod's name.
+
+pub fn to_add(mod: Name, records: Size, bytes: Size) -> Size {
+  records * (1_500 + 12 * mod.size) + 12 * bytes
+}
+
+// The records' names aren't known, so this allows for the longest.
+pub fn to_remove(mod: Name, records: Size) -> Size { records * (1_600 + 8 * mod.size) }
+
+// A short line may be reported three times, each with a long tag and two long names of mods.
+pub fn to_report(bytes: Size) -> Size { 350 * bytes }
+
+// ## Sharing
+
+// Work that needs no more than this never waits.
+pub const small = 8 << 20
+
+fn limit() -> Int { runtime.read(:memory_limit) else Size.max_items() }
+
+// What's in use stays under this, which leaves a margin for small work and for late samples.
+fn ceiling() -> Int { limit() / 10 * 7 }
+
+// Runs `work`, which needs `bytes`, once that much is free or no other large work is running.
+pub fn when_free<R, E>(bytes: Size, work: fn() -> R fails E) -> R {
+  if bytes <= small { return work() }
+
+  // The other half is for uploads that are still arriving.
+  free = ceiling() - (runtime.read(:memory_long_lived) else 0)
+  shared_bytes = Size(max(free / 2, 0))
+  slots.run_when_free_by_size("memory", bytes, shared_bytes, 2m, work) else fail Refusal {
+    code: :busy,
+    message: "other calls are using the memory that this one needs",
+  }
+}
+
+// Whether `bytes` more fit beside all that's in use now, by the pack and by other calls.
+pub fn has_spare(bytes: Size) -> Bool { (runtime.read(:memory) else 0) + bytes <= ceiling() }
+
+// Whether the pack can grow by `bytes`, and leave room for large reports and to remove any mod.
+pub fn has_room_to_keep(bytes: Size, to_remove_any: Size) -> Bool {
+  for_reports = min(limit() / 5, to_report(1 << 20))
+  config.has_memory_for_growth(bytes + max(for_reports, to_remove_any))
+}

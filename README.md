@@ -143,11 +143,12 @@ is very short of memory may still reset a connection.
   exactly those whose status or values differ, and finds the fields and items that do. This is proved
   of each batch: it lists those records once each and in order, from where the last batch ended to
   where the next begins, and it always moves on. Running each batch in turn, and passing on what a
-  scan has learned about deleted records, is only tested.
+  scan has learned about deleted records, are only tested.
 
-These proofs end at the findings, and at which records get a `RECORD` line. Writing the lines is only
-tested, and so is which of a record's findings a reply shows. The proofs take the store's word for
-how its tables behave. Apart from judging a change, they don't rule out a panic.
+These proofs begin at a record and an order, and end at the findings and at which records get a
+`RECORD` line. Reading the record and the order from a request is only tested. So are writing the
+reply's lines, and which of a record's findings it shows. The proofs take the store's word for how
+its tables behave. Apart from judging a change, they don't rule out a panic.
 
 ### Checked on every write
 The saved order has only the pack's mods, once each.

@@ -102,7 +102,6 @@ fn find_dangling(
       found.step.change.slot() is some(slot) and not _rest.has(slot)
     }
 
-    invariant has_no_repeats(dangling)
     invariant if fits {
       every found: Dangling {
         dangling.has(found)

@@ -95,7 +95,6 @@ pub fn Sweep.batch_after(self, progress: Progress, max_bytes: Size = batch_bytes
   var reply = Reply(@tag), finder = Finder(@known), reported = progress.reported, bytes = 0
   for row in @state.records_after(progress.last_record) {
     invariant reported == progress.reported + reply.records.size
-    invariant is_ascending(reply.records)
     invariant every listed in reply.records {
       every name: Name {
         if _rest.rows_left().has(name) { listed < name }

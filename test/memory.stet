@@ -52,6 +52,14 @@ fn check_writes_to_full_pack() {
   client.upload("large", List.filled_by(100_000, i => "SET {long_name(i)} damage 12"), no_room)
 }
 
+// Long names make a mod the costliest to remove.
+fn check_dropping_long_names() {
+  var client = Client()
+  client.upload(long_name(1), List.filled_by(50_000, i => "ADD {long_name(i)}"), "u OK revision=1")
+  fill_pack()
+  client.call("d DROP {long_name(1)}", 0, "d OK revision={show_order().revision + 1}")
+}
+
 // Each of these calls fits by itself, and a few of them don't fit together.
 fn check_large_calls_at_once() {
   var client = Client()
@@ -145,6 +153,8 @@ fn main() {
   with_server(70, check_calls_that_cannot_fit)
   io.remove_tree("data")
   with_server(400, check_writes_to_full_pack)
+  io.remove_tree("data")
+  with_server(400, check_dropping_long_names)
   io.remove_tree("data")
   with_server(400, check_any_calls_at_once)
 }

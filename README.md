@@ -108,12 +108,13 @@ doesn't count.
 ## Limits
 A pack has up to 4,000 mods, and a mod up to 100,000 lines and 16 MiB. All of the pack's lines about
 one record may add up to 1 MiB. The pack is held in memory, and saving the largest mod takes about
-500 MB more for a second or so. A connection runs 32 scans and comparisons at once, and more wait.
-A request or an upload has 5 minutes to arrive, and an idle connection is closed after 10.
+500 MB more for a second or so, or 800 MB if it replaces another. A connection runs 32 scans and
+comparisons at once, and more wait. A request or an upload has 5 minutes to arrive, and an idle
+connection is closed after 10.
 
 The server may use the machine's memory, or as much as `STET_MEMORY` says. An upload gets
 `ERR unsaved` unless it leaves room to drop the pack's largest mod and to report on a large record,
-which is at most about 370 MB. Calls that need much memory take turns, and get `ERR busy` after
+which is at most about 420 MB. Calls that need much memory take turns, and get `ERR busy` after
 waiting for two minutes, or if they don't fit at all. These rules rest on estimates, so a server that
 is very short of memory may still reset a connection.
 

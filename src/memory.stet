@@ -7,14 +7,17 @@ import ./names { Name }
 import ./refusal { Refusal }
 
 // ## Estimates
-// These come from measuring the worst case of each kind. Each row repeats its mod's name.
+// These come from measuring the worst case of each kind. A write needs more than it keeps resident,
+// since the runtime makes room to copy its draft. Each row repeats its mod's name.
 
 pub fn to_add(mod: Name, records: Size, bytes: Size) -> Size {
   records * (1_500 + 12 * mod.size) + 12 * bytes
 }
 
-// The records' names aren't known, so this allows for the longest.
-pub fn to_remove(mod: Name, records: Size) -> Size { records * (1_600 + 8 * mod.size) }
+// `name_bytes` is the size of the records' names.
+pub fn to_remove(mod: Name, records: Size, name_bytes: Size) -> Size {
+  records * (600 + 14 * mod.size) + 14 * name_bytes
+}
 
 // A short line may be reported three times, each with a long tag and two long names of mods.
 pub fn to_report(bytes: Size) -> Size { 350 * bytes }

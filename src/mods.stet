@@ -19,6 +19,9 @@ pub type Mod { pub readonly patches: Map<Name, Patch> = Map() }
 
 pub fn Mod.new() -> Mod { Mod {} }
 
+// The size of its records' names.
+pub fn Mod.name_bytes(self) -> Size { Size(@patches.keys().sum(record => record.size)) }
+
 pub fn Mod.add_line(edit self, line: Str) {
   // A line that can be read is refused exactly when it clashes with an earlier one.
   claim if changes.parse(line) returns (record, change) {

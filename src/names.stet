@@ -1,6 +1,6 @@
 // The names of mods, records, fields, lists and calls.
 
-const max_name_size = 128
+pub const max_name_size = 128
 
 // A name has no space or comma, and can't be mistaken for `*`, `-` or a reference.
 pub type Name = Text where is_name(it)

@@ -17,7 +17,11 @@ const max_mods = 4_000
 // A call works on one record at a time, so this is what bounds its memory.
 const max_record_bytes = 1 << 20
 
-pub data ModSummary { records: Size, changes: Size }
+pub data ModSummary {
+  records: Size,
+  changes: Size,
+  name_bytes: Size? = none,  // the size of the records' names, which earlier releases didn't save
+}
 
 // A patch's key is its record and then its mod, so a record's patches are next to each other.
 type PatchKey = (Name, Name)
@@ -85,11 +89,15 @@ pub fn State.records_after(self, record: Name?) -> store.Iter<Name, RecordSummar
 pub fn State.record_bytes(self, record: Name) -> Size { @records.get(record)?.bytes else 0 }
 
 pub fn State.memory_to_remove(self, mod: Name) -> Size {
-  memory.to_remove(mod, @mods.get(mod)?.records else 0)
+  @mods.get(mod)?.memory_to_remove(mod) else 0
 }
 
 pub fn State.memory_to_remove_any(self) -> Size {
-  @mods.all().to_list().map(((mod, summary)) => memory.to_remove(mod, summary.records)).max() else 0
+  @mods.all().to_list().map(((mod, summary)) => summary.memory_to_remove(mod)).max() else 0
+}
+
+fn ModSummary.memory_to_remove(self, mod: Name) -> Size {
+  memory.to_remove(mod, @records, @name_bytes else (@records * names.max_name_size))
 }
 
 // Returns the loaded mods' changes to a record, in the order that they load.
@@ -172,7 +180,12 @@ pub fn State.upload(edit self, name: Name, mod: Mod) {
   }
 
   change_count = @add_patches(name, mod)
-  @mods.put(name, ModSummary { records: mod.patches.size, changes: change_count })
+  @mods.put(name, ModSummary {
+    records: mod.patches.size,
+    changes: change_count,
+    name_bytes: mod.name_bytes(),
+  })
+
   @revision += 1
 }
 

@@ -53,10 +53,10 @@ fn Upload.read_and_save(edit self, edit connection: listener.Connection, name: N
 }
 
 fn Upload.save(self, name: Name) -> Int {
-  // Adding takes at most about half of its estimate, and the pack keeps a sixth.
+  // Replacing takes a little less than adding and removing would. The pack keeps about a sixth.
   to_add = @memory_to_add(name)
-  to_save = max(to_add, to_add / 2 + database.state().memory_to_remove(name))
-  to_remove = memory.to_remove(name, @mod.patches.size)
+  to_save = max(to_add, to_add / 4 * 3 + database.state().memory_to_remove(name))
+  to_remove = memory.to_remove(name, @mod.patches.size, @mod.name_bytes())
 
   memory.when_free(to_save, () => {
     to_remove_any = max(to_remove, database.state().memory_to_remove_any())

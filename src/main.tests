@@ -340,6 +340,119 @@ test "reusing a running call's tag closes the connection" {
   })
 }
 
+// ## Missing records
+
+fn upload_base_and_addon() {
+  _ = upload("setup", "base", ["ADD npc", "ADD gem"])
+  _ = upload("setup", "addon", ["SET npc loot @gem"])
+}
+
+fn upload_tweak() {
+  _ = upload("setup", "tweak", [
+    "SET npc loot none",
+    "APPEND npc tags rich",
+    "REMOVE npc tags poor",
+  ])
+}
+
+fn upload_zed_and_shop() {
+  _ = upload("setup", "Zed", ["ADD gem"])
+  _ = upload("setup", "shop", [
+    "APPEND chest items @gem",
+    "APPEND chest items @key",
+    "APPEND chest items @gold",
+    "DELETE key",
+  ])
+}
+
+test "a scan warns of an order that lacks a mod that another needs" {
+  with_server(() => {
+    upload_base_and_addon()
+    expect send("ann", "s SCAN") == "s OK revision=2 records=0"
+    expect send("ann", "s SCAN -") == "s OK revision=2 records=0"
+    expect send("ann", "s SCAN addon") == """
+      s RECORD npc
+      s ORPHANED FIELD loot @gem FROM addon UNLOADED base
+      s DANGLING FIELD loot @gem FROM addon UNLOADED base
+      s OK revision=2 records=1
+      """
+  })
+}
+
+test "a missing record is still ORIGINAL, and only its final fields and items are orphaned" {
+  with_server(() => {
+    upload_base_and_addon()
+    upload_tweak()
+    expect send("ann", "e EXPLAIN npc addon,tweak") == """
+      e RECORD npc
+      e ORIGINAL
+      e FIELD loot none FROM tweak
+      e ITEM tags rich FROM tweak
+      e REMOVED tags poor BY tweak
+      e LOST addon SET loot @gem OVERRIDDEN BY tweak
+      e KEPT tweak SET loot none
+      e KEPT tweak APPEND tags rich
+      e KEPT tweak REMOVE tags poor
+      e ORPHANED FIELD loot none FROM tweak UNLOADED base
+      e ORPHANED ITEM tags rich FROM tweak UNLOADED base
+      e OK revision=3
+      """
+  })
+}
+
+test "the first mod in byte order is named, and one loaded mod that adds a record is enough" {
+  with_server(() => {
+    upload_base_and_addon()
+    upload_tweak()
+    upload_zed_and_shop()
+    expect send("ann", "s SCAN shop") == """
+      s RECORD chest
+      s DANGLING ITEM items @gem FROM shop UNLOADED Zed
+      s DANGLING ITEM items @key FROM shop DELETED BY shop
+      s OK revision=5 records=1
+      """
+    expect send("ann", "s SCAN shop,base") == """
+      s RECORD chest
+      s DANGLING ITEM items @key FROM shop DELETED BY shop
+      s OK revision=5 records=1
+      """
+  })
+}
+
+test "COMPARE takes a missing record for the game's" {
+  with_server(() => {
+    upload_base_and_addon()
+    upload_tweak()
+    upload_zed_and_shop()
+    expect send("ann", "c COMPARE base,addon addon") == """
+      c RECORD gem
+      c FIRST ADDED BY base
+      c SECOND ORIGINAL
+      c RECORD npc
+      c FIRST ADDED BY base
+      c SECOND ORIGINAL
+      c OK revision=5 records=2
+      """
+  })
+}
+
+test "a dropped mod's record passes for the game's, unless another mod adds it" {
+  with_server(() => {
+    upload_base_and_addon()
+    upload_tweak()
+    upload_zed_and_shop()
+    expect send("ann", "d DROP base\nr REORDER addon") == "d OK revision=6\nr OK revision=7"
+
+    power_loss()
+    start([])
+    expect send("bob", "s SCAN") == """
+      s RECORD npc
+      s DANGLING FIELD loot @gem FROM addon UNLOADED Zed
+      s OK revision=7 records=1
+      """
+  })
+}
+
 // ## Comparing orders
 
 test "COMPARE lists the records that differ, and leaves the saved order alone" {

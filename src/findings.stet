@@ -4,7 +4,7 @@ import ./names { Name }
 import ./orders { has_no_repeats, Order }
 import ./records { Record, Step }
 import ./state { State }
-import ./statuses { Finder, status_of }
+import ./statuses { Finder, is_missing, status_of }
 
 // A change, which is kept if `loss` is none.
 pub data Verdict { step: Step, loss: Loss? }
@@ -143,6 +143,23 @@ pub spec fn is_troubled(state: State, order: Order, name: Name) -> Bool {
   history = state.history_under(name, order.mods())
   (any step in history { not losses.holds_after(history, step.change) })
     or any found: Dangling { dangles(state, order, name, found) }
+}
+
+// A scan misses no final value that's in a missing record, or that refers to one.
+pub proof fn missing_records_are_trouble(state: State, order: Order, name: Name, step: Step) {
+  require state.is_valid(), is_final_value(state, order, name, step)
+
+  claim if is_missing(state, order, name) { is_troubled(state, order, name) }
+  claim if step.change is :set(_, :reference(target)) | :append(_, :reference(target)) {
+    if is_missing(state, order, target) { is_troubled(state, order, name) }
+  }
+}
+
+// The record ends up with this field or item.
+spec fn is_final_value(state: State, order: Order, name: Name, step: Step) -> Bool {
+  step.change is :set(_, _) | :append(_, _)
+    and step.change.slot() is some(slot)
+    and records.winner_after(state.history_under(name, order.mods()), slot) == step
 }
 
 spec fn dangles(state: State, order: Order, name: Name, found: Dangling) -> Bool {

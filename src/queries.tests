@@ -5,7 +5,7 @@ import runtime
 import ./mods { Mod }
 
 // With so few of each, mods often collide. A field and a list share each key's name.
-const mod_names: List<Text> = ["m1", "m2", "m3", "m4"]
+const mod_names: List<Text> = ["m", "m.1", "m2", "Z"]
 const record_names: List<Text> = ["r", "r.1", "s"]
 const key_names: List<Text> = ["x", "y"]
 const values: List<Text> = ["1", "@r", "@s"]
@@ -77,25 +77,41 @@ fn Loaded.verdict(self, line: Line) -> Text {
   "LOST {change} {cause} BY {winner.mod}"
 }
 
+// Returns the mod to name if the record is missing.
+fn missing_from(record: Str, pack: [Line], order: [Text]) -> Text? {
+  whole = pack.filter(line => line.record == record and line.key == "")
+  if whole.any(line => order.has(line.mod)) { return none }
+  whole.filter(line => line.verb == "ADD").map(line => line.mod).sorted().first()
+}
+
 fn model_explain(record: Str, pack: [Line], order: [Text]) -> List<Text> {
   loaded = load(record, pack, order)
-  var dangling = List<Text>()
+  var orphaned = List<Text>(), dangling = List<Text>()
   for part in loaded.parts {
-    target = load(part.value.strip_prefix("@") else continue, pack, order)
-    if part.verb != "REMOVE" and target.verb() == "DELETE" {
-      dangling.push("DANGLING {part.as_final()} {target.status()}")
+    if part.verb == "REMOVE" { continue }
+    if missing_from(record, pack, order) is some(mod) {
+      orphaned.push("ORPHANED {part.as_final()} UNLOADED {mod}")
+    }
+
+    target = part.value.strip_prefix("@") else continue
+    if load(target, pack, order).whole is some(whole) and whole.verb == "DELETE" {
+      dangling.push("DANGLING {part.as_final()} DELETED BY {whole.mod}")
+    }
+
+    if missing_from(target, pack, order) is some(mod) {
+      dangling.push("DANGLING {part.as_final()} UNLOADED {mod}")
     }
   }
 
   var lines: List<Text> = ["RECORD {record}", loaded.status()]
   lines += loaded.parts.map(part => part.as_final()).sorted()
   lines += lines_about(record, pack, order).map(line => loaded.verdict(line))
-  lines + dangling.sorted()
+  lines + orphaned.sorted() + dangling.sorted()
 }
 
 fn model_scan(record: Str, pack: [Line], order: [Text]) -> List<Text> {
   model_explain(record, pack, order)
-    .filter(line => line.starts_with("LOST") or line.starts_with("DANGLING"))
+    .filter(line => line.cut(' ').0 is "LOST" | "ORPHANED" | "DANGLING")
 }
 
 // Returns what one side has that the other doesn't.
@@ -170,7 +186,7 @@ fn random_lines(edit rng: random.Rng, mod: Str) -> List<Line> {
 fn random_order(edit rng: random.Rng, mods: [Text]) -> List<Text> {
   var order = copy mods
   rng.shuffle(edit order)
-  if rng.below(3) == 0 { _ = order.pop() }
+  while rng.below(5) < 2 { _ = order.pop() }
   order
 }
 
@@ -191,9 +207,17 @@ fn run_to_end(take sweep: Sweep, max_bytes: Size) -> Text {
 test "every reply matches the model, as mods are uploaded, replaced and dropped" (seed: u64) {
   var rng = random.new(seed), state = State(), pack = List<Line>(), uploaded = List<Text>()
 
-  // Mods that aren't loaded make no difference, except that a scan then remembers statuses.
+  // With these mods, which are never loaded, a scan remembers statuses.
   unloaded = rng.below(2) * 5
-  for i in 0..unloaded { state.upload_lines("unloaded{i}", ["ADD r", "DELETE s"]) }
+  for i in 0..unloaded {
+    mod = "{pick(edit rng, ["Unloaded", "unloaded"])}{i}"
+    lines = ["r", "s"].map(record => {
+      Line { mod, verb: pick(edit rng, ["ADD", "DELETE", "DELETE"]), record }
+    })
+
+    state.upload_lines(mod, lines.map(line => "{line.verb} {line.record}"))
+    pack += lines
+  }
 
   state.reorder(proposed([]), none)
   for revision in unloaded + 2..unloaded + 10 {

@@ -293,6 +293,12 @@ pub spec fn State.patch(self, record: Name, mod: Name) -> [Change] {
   if @patches.row((record, mod)) is some(saved) { saved.changes } else { [] }
 }
 
+pub spec fn State.adds(self, mod: Name, record: Name) -> Bool { @patch(record, mod).has(:add) }
+
+pub spec fn State.deletes(self, mod: Name, record: Name) -> Bool {
+  @patch(record, mod).has(:delete)
+}
+
 pub spec fn State.chosen(self, choice: Choice) -> [Name] {
   if choice is :proposed(order) { order } else { @saved_order }
 }

@@ -54,6 +54,13 @@ pub spec fn status_of(state: State, order: Order, record: Name) -> Status {
   records.status_after(state.history_under(record, order.mods()))
 }
 
+// No loaded mod adds or deletes the record, but a mod that isn't loaded adds it.
+pub spec fn is_missing(state: State, order: Order, record: Name) -> Bool {
+  (every mod in order.mods() {
+    not state.adds(mod, record) and not state.deletes(mod, record)
+  }) and any mod: Name { state.adds(mod, record) and not order.mods().has(mod) }
+}
+
 pub spec fn Known.is_empty(self) -> Bool { @statuses.size == 0 }
 
 pub spec fn Known.is_true_of(self, state: State, order: Order) -> Bool {

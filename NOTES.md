@@ -1,14 +1,7 @@
 # Notes
 
 ## Open questions about the spec
-- **Is the game's own data uploaded?** The spec only uploads mods. So a record that no loaded mod
-  adds or deletes is taken to be the game's, with values that the server doesn't know. A misspelled
-  record, or one from a mod that isn't loaded, therefore passes for the game's, and a reference to
-  it isn't reported. And any value that a mod sets counts as different from the game's.
-- **Does the order of a list's items matter?** Taken as no: a list holds each item once, in no
-  order. Otherwise, every list that two mods add to would differ whenever they swap places.
-- **When are two values the same?** When their text is, so `1` and `1.0` differ.
-- **Who may change the pack?** The spec has no accounts, so anyone who can connect may.
+None.
 
 ## Rules that must always hold
 1. Two mods that set a field to the same value are never reported as conflicting.
@@ -19,8 +12,16 @@
 6. An upload is saved whole or not at all, and one that was confirmed survives a crash.
 7. A call describes the pack at one moment, whatever other organizers do while it runs.
 8. Uploads never take the memory that's needed to drop a mod.
+9. A scan misses no final value that's in a missing record, or that refers to one.
+10. When every mod in the pack is loaded, nothing is missing.
 
 ## Other rules
+- The game's own data isn't uploaded, so any value that a mod sets counts as different from the game's.
+- A list holds each item once, in no order, so two mods that add to it may swap places freely.
+- Values are compared as text, so `1` and `1.0` differ. The server can't tell a number from a version
+  or an ID.
+- There's no sign-in, so anyone who can connect may change the pack.
+- A missing record isn't listed by a scan just for being missing. Only values are reported.
 - A lost change is blamed on the mod that has the last word, and not on the first to undo it.
 - A value that a mod gives its own new record is lost like any other if a later mod changes it.
 - A REMOVE isn't lost when its record is deleted or added afresh, since the item is gone.

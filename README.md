@@ -56,8 +56,8 @@ counts the pack's writes, and says which version the whole reply describes.
 | `MODS` | Lists the mods, as `MOD name records=N changes=N`. |
 | `ORDER` | Gives the saved order, as `order=…` in the `OK` line. |
 | `REORDER order [revision]` | Saves an order. With a revision, it's refused if anyone has written since. |
-| `EXPLAIN record [order]` | Gives the record's status, its final values, the fate of each change and its dangling references. |
-| `SCAN [order]` | Streams the records that have lost changes or dangling references. |
+| `EXPLAIN record [order]` | Gives the record's status, its final values, the fate of each change, and its orphaned values and dangling references. |
+| `SCAN [order]` | Streams the records that have lost changes, orphaned values or dangling references. |
 | `COMPARE order order` | Streams the records that differ, with what each side has. |
 | `CANCEL tag` | Ends a scan or a comparison that's running on this connection. |
 
@@ -94,16 +94,30 @@ Each record's lines follow `RECORD name`. A value is written as one word or as a
 
 | Line | What it means |
 |-|-|
-| `ORIGINAL`, `ADDED BY mod`, `DELETED BY mod` | The record's status. If no loaded mod adds or deletes it, it's the game's own, and only the mods' changes to it are known. |
+| `ORIGINAL`, `ADDED BY mod`, `DELETED BY mod` | The record's status. If no loaded mod adds or deletes it, it's taken for the game's own, and only the mods' changes to it are known. |
 | `FIELD field value FROM mod`, `ITEM list value FROM mod` | A final value, and the last mod to supply it. |
 | `REMOVED list value BY mod` | An item that was taken out. |
 | `KEPT mod change` | The record ends up as this change asked, even if a later mod repeated it. |
 | `LOST mod change cause BY mod` | It doesn't. The cause is `OVERRIDDEN` by a different change, `DELETED` with the record, or `REPLACED` by an `ADD`. |
+| `ORPHANED … UNLOADED mod` | This final field or item is in a missing record, which that mod adds. |
 | `DANGLING … DELETED BY mod` | This final value refers to a deleted record. |
+| `DANGLING … UNLOADED mod` | This final value refers to a missing record, which that mod adds. |
 | `FIRST …`, `SECOND …` | In a comparison, a status or a value under that order. A side is left out where no mod's change applies. |
 
 Two orders differ in a record if its status or any of its values does. Which mod supplied them
 doesn't count.
+
+### Missing records
+A record is **missing** under an order if no loaded mod adds or deletes it, but a mod in the pack that
+isn't loaded adds it. If several do, `UNLOADED` names the first in byte order. A value may be both
+orphaned and dangling, and an item that was removed is neither. The `ORPHANED` lines follow the `KEPT`
+and `LOST` lines, and the `DANGLING` lines come last, each group in byte order.
+
+These lines are only warnings. A missing record is still `ORIGINAL`, with the same values and
+verdicts, and `COMPARE` takes no notice. The server doesn't know what the game has, so the rule has
+two limits:
+- A record from a mod that was never uploaded, or was dropped, still passes for the game's.
+- A game's record that an unloaded mod adds afresh is reported as missing.
 
 ## Limits
 A pack has up to 4,000 mods, and a mod up to 100,000 lines and 16 MiB. All of the pack's lines about
@@ -138,13 +152,15 @@ is very short of memory may still reset a connection.
 - Every change gets a verdict, and counts as lost exactly when the record doesn't end up as it asked.
 - A lost change is blamed on the mod that has the last word, and its cause is what that mod did. That
   is never a mod that made the same change.
-- Exactly the final values that refer to a deleted record dangle. Each is found once, with the mod
-  that deleted the record.
-- A scan lists exactly the records that have a lost change or a dangling reference. A comparison lists
-  exactly those whose status or values differ, and finds the fields and items that do. This is proved
-  of each batch: it lists those records once each and in order, from where the last batch ended to
-  where the next begins, and it always moves on. Running each batch in turn, and passing on what a
-  scan has learned about deleted records, are only tested.
+- Exactly the final fields and items of a missing record are orphaned, and exactly the final values
+  that refer to a deleted or a missing record dangle. Each is found once, with the mod that deleted
+  the record, or the first in byte order that adds it.
+- When every mod in the pack is loaded, nothing is missing.
+- A scan lists exactly the records that have a lost change, an orphaned value or a dangling reference.
+  A comparison lists exactly those whose status or values differ, and finds the fields and items that
+  do. This is proved of each batch: it lists those records once each and in order, from where the last
+  batch ended to where the next begins, and it always moves on. Running each batch in turn, and
+  passing on what a scan has learned about the records that are referred to, are only tested.
 
 These proofs begin at a record and an order, and end at the findings and at which records get a
 `RECORD` line. Reading the record and the order from a request is only tested. So are writing the

@@ -4,18 +4,28 @@ import ./names { Name }
 import ./orders { has_no_repeats, Order }
 import ./records { Record, Step }
 import ./state { State }
-import ./statuses { Finder, is_missing, status_of }
+import ./statuses { Absence, Finder, is_absent, is_missing }
 
 // A change, which is kept if `loss` is none.
 pub data Verdict { step: Step, loss: Loss? }
 
-// A final value that refers to a deleted record.
-pub data Dangling { step: Step, deleted_by: Name }
+// A final field or item of a missing record, which the mod `unloaded` adds.
+pub data Orphan { step: Step, unloaded: Name }
 
-pub data Findings { record: Record, verdicts: List<Verdict>, dangling: List<Dangling> }
+// A final value that refers to a deleted or a missing record.
+pub data Dangling { step: Step, absence: Absence }
+
+pub data Findings {
+  record: Record,
+  verdicts: List<Verdict>,
+  orphans: List<Orphan>,
+  dangling: List<Dangling>,
+}
 
 pub fn Findings.has_problems(self) -> Bool {
-  @verdicts.any(verdict => verdict.loss is not none) or not @dangling.is_empty()
+  @verdicts.any(verdict => verdict.loss is not none)
+    or not @orphans.is_empty()
+    or not @dangling.is_empty()
 }
 
 pub fn inspect(state: State, order: Order, name: Name, edit finder: Finder) -> Findings {
@@ -23,7 +33,16 @@ pub fn inspect(state: State, order: Order, name: Name, edit finder: Finder) -> F
   claim result.are_about(state.history_under(name, order.mods()))
   claim if fits { finder.fits(state, order) }
 
-  // Exactly the final values that refer to a deleted record dangle, and each is listed once.
+  // Exactly the final fields and items of a missing record are orphaned, and each is listed once.
+  claim if state.is_valid() {
+    every found: Orphan {
+      result.orphans.has(found) == is_orphaned(state, order, name, found)
+    }
+  }
+
+  claim has_no_repeats(result.orphans)
+
+  // Exactly those that refer to a deleted or a missing record dangle, and each is listed once.
   claim if fits {
     every found: Dangling {
       result.dangling.has(found) == dangles(state, order, name, found)
@@ -69,9 +88,49 @@ pub fn inspect(state: State, order: Order, name: Name, edit finder: Finder) -> F
     records.winner_supplied_it(history, slot)
   }
 
+  orphans = find_orphans(state, name, record)
+  proof statuses.missing_is_original(state, order, name)
+  prove if state.is_valid() and orphans.size > 0 { is_orphaned(state, order, name, orphans[0]) }
+
   dangling = find_dangling(state, order, record, edit finder)
   prove if fits and dangling.size > 0 { dangles(state, order, name, dangling[0]) }
-  Findings { record, verdicts, dangling }
+  Findings { record, verdicts, orphans, dangling }
+}
+
+fn find_orphans(state: State, name: Name, record: Record) -> List<Orphan> {
+  proved require every slot, step in record.winners { records.touches(step.change, slot) }
+
+  claim if state.is_valid() {
+    every found: Orphan {
+      result.has(found)
+        == (found.step.change.slot() is some(slot)
+          and record.winners.get(slot) == found.step
+          and found.step.change is not :remove(_, _)
+          and record.status is :original
+          and state.is_first_to_add(found.unloaded, name))
+    }
+  }
+
+  claim has_no_repeats(result)
+
+  if record.status is not :original { return [] }
+  unloaded = state.first_to_add(name) else return []
+
+  var orphans = List<Orphan>()
+  for _, step in record.winners {
+    invariant every found: Orphan {
+      orphans.has(found)
+        == (found.step.change.slot() is some(slot)
+          and record.winners.get(slot) == found.step
+          and not _rest.has(slot)
+          and found.step.change is not :remove(_, _)
+          and found.unloaded == unloaded)
+    }
+
+    if step.change is not :remove(_, _) { orphans.push(Orphan { step, unloaded }) }
+  }
+
+  orphans
 }
 
 fn find_dangling(
@@ -89,7 +148,7 @@ fn find_dangling(
       result.has(found)
         == (found.step.change.slot() is some(slot)
           and record.winners.get(slot) == found.step
-          and refers_to_deleted(state, order, found))
+          and refers_to_absent(state, order, found))
     }
   }
 
@@ -108,13 +167,13 @@ fn find_dangling(
           == (found.step.change.slot() is some(slot)
             and record.winners.get(slot) == found.step
             and not _rest.has(slot)
-            and refers_to_deleted(state, order, found))
+            and refers_to_absent(state, order, found))
       }
     }
 
     target = step.change.target() else continue
-    if finder.status(state, order, target) is :deleted(by) {
-      dangling.push(Dangling { step, deleted_by: by })
+    if finder.absence(state, order, target) is some(absence) {
+      dangling.push(Dangling { step, absence })
     }
   }
 
@@ -138,10 +197,11 @@ spec fn is_right(verdict: Verdict, history: [Step], at: Int) -> Bool {
   }
 }
 
-// One of the record's changes is lost, or one of its references dangles.
+// One of the record's changes is lost, or one of its values is orphaned or dangles.
 pub spec fn is_troubled(state: State, order: Order, name: Name) -> Bool {
   history = state.history_under(name, order.mods())
   (any step in history { not losses.holds_after(history, step.change) })
+    or (any found: Orphan { is_orphaned(state, order, name, found) })
     or any found: Dangling { dangles(state, order, name, found) }
 }
 
@@ -153,6 +213,16 @@ pub proof fn missing_records_are_trouble(state: State, order: Order, name: Name,
   claim if step.change is :set(_, :reference(target)) | :append(_, :reference(target)) {
     if is_missing(state, order, target) { is_troubled(state, order, name) }
   }
+
+  if is_missing(state, order, name) and state.first_adder(name) is some(unloaded) {
+    prove is_orphaned(state, order, name, Orphan { step, unloaded })
+  }
+
+  if step.change.target() is some(target)
+      and is_missing(state, order, target)
+      and state.first_adder(target) is some(unloaded) {
+    prove dangles(state, order, name, Dangling { step, absence: :missing(unloaded) })
+  }
 }
 
 // The record ends up with this field or item.
@@ -162,13 +232,18 @@ spec fn is_final_value(state: State, order: Order, name: Name, step: Step) -> Bo
     and records.winner_after(state.history_under(name, order.mods()), slot) == step
 }
 
+spec fn is_orphaned(state: State, order: Order, name: Name, found: Orphan) -> Bool {
+  is_final_value(state, order, name, found.step)
+    and is_absent(state, order, name, :missing(found.unloaded))
+}
+
 spec fn dangles(state: State, order: Order, name: Name, found: Dangling) -> Bool {
   found.step.change.slot() is some(slot)
     and records.winner_after(state.history_under(name, order.mods()), slot) == found.step
-    and refers_to_deleted(state, order, found)
+    and refers_to_absent(state, order, found)
 }
 
-spec fn refers_to_deleted(state: State, order: Order, found: Dangling) -> Bool {
+spec fn refers_to_absent(state: State, order: Order, found: Dangling) -> Bool {
   found.step.change is :set(_, :reference(target)) | :append(_, :reference(target))
-    and status_of(state, order, target) == :deleted(found.deleted_by)
+    and is_absent(state, order, target, found.absence)
 }

@@ -5,7 +5,8 @@ import ./names { Name }
 
 pub data Step { mod: Name, change: Change }
 
-// The last mod to add or delete a record decides whether it exists. If none does, it's the game's.
+// The last mod to add or delete a record decides whether it exists. If none does, it's taken for
+// the game's.
 pub type Status = original | added(by: Name) | deleted(by: Name)
 
 pub data Record {

@@ -1,6 +1,6 @@
 // Writes the lines that a client is sent.
 import ./differences { Differences }
-import ./findings { Dangling, Findings, Verdict }
+import ./findings { Dangling, Findings, Orphan, Verdict }
 import ./names { Name }
 import ./orders
 import ./records { Record, Status, Step }
@@ -64,7 +64,7 @@ pub fn Reply.explain(edit self, name: Name, found: Findings) {
   @line(status_line(found.record.status))
   for line in found.record.winners.map((_, step) => value_line(step)).sorted() { @line(line) }
   for verdict in found.verdicts { @line(verdict_line(verdict)) }
-  for line in found.dangling.map(dangling_line).sorted() { @line(line) }
+  @warnings(found)
 }
 
 pub fn Reply.problems(edit self, name: Name, found: Findings) {
@@ -75,6 +75,11 @@ pub fn Reply.problems(edit self, name: Name, found: Findings) {
     if verdict.loss is not none { @line(verdict_line(verdict)) }
   }
 
+  @warnings(found)
+}
+
+fn Reply.warnings(edit self, found: Findings) {
+  for line in found.orphans.map(orphan_line).sorted() { @line(line) }
   for line in found.dangling.map(dangling_line).sorted() { @line(line) }
 }
 
@@ -116,6 +121,13 @@ fn verdict_line(verdict: Verdict) -> Text {
   "LOST {change} {loss.cause.name.upper_ascii()} BY {loss.by}"
 }
 
+fn orphan_line(orphan: Orphan) -> Text {
+  "ORPHANED {value_line(orphan.step)} UNLOADED {orphan.unloaded}"
+}
+
 fn dangling_line(dangling: Dangling) -> Text {
-  "DANGLING {value_line(dangling.step)} DELETED BY {dangling.deleted_by}"
+  match dangling.absence {
+    :deleted(by) => "DANGLING {value_line(dangling.step)} DELETED BY {by}"
+    :missing(mod) => "DANGLING {value_line(dangling.step)} UNLOADED {mod}"
+  }
 }

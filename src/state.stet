@@ -145,8 +145,32 @@ pub fn State.status(self, record: Name, order: Order) -> Status {
   if change is :add { :added(mod) } else { :deleted(mod) }
 }
 
-// The number of rows that `status` reads, which includes those of mods that aren't loaded.
+// Returns the first mod in byte order that adds the record, whether or not it's loaded.
+pub fn State.first_to_add(self, record: Name) -> Name? {
+  claim if @is_valid() {
+    match result {
+      some(first) => @is_first_to_add(first, record)
+      none => every mod: Name { not @adds(mod, record) }
+    }
+  }
+
+  for row in @adds_and_deletes.all().under(record) {
+    invariant every mod: Name {
+      if @is_valid() and @adds(mod, record) { _rest.rows_left().has((record, mod)) }
+    }
+
+    if row.value() is :add { return row.key().1 }
+  }
+
+  none
+}
+
+// The number of rows that `status` and `first_to_add` may read, whichever mods are loaded.
 pub fn State.count_adds_and_deletes(self, record: Name) -> Int {
+  claim if @is_valid() and result == 0 {
+    every mod: Name { not @adds(mod, record) and not @deletes(mod, record) }
+  }
+
   @adds_and_deletes.count_under(record)
 }
 
@@ -294,6 +318,12 @@ pub spec fn State.patch(self, record: Name, mod: Name) -> [Change] {
 }
 
 pub spec fn State.adds(self, mod: Name, record: Name) -> Bool { @patch(record, mod).has(:add) }
+
+pub spec fn State.is_first_to_add(self, first: Name, record: Name) -> Bool {
+  @adds(first, record) and every mod: Name {
+    if @adds(mod, record) { first <= mod }
+  }
+}
 
 pub spec fn State.deletes(self, mod: Name, record: Name) -> Bool {
   @patch(record, mod).has(:delete)

@@ -37,6 +37,28 @@ proof fn last_add_or_delete_decides(state: State, record: Name, mods: [Name]) {
   }
 }
 
+pub proof fn State.status_is_from_a_loaded_mod(self, record: Name, mods: [Name]) {
+  claim if @is_valid() {
+    (records.status_after(@history_under(record, mods)) is :original)
+      == every mod in mods { not @adds(mod, record) and not @deletes(mod, record) }
+  }
+
+  last_add_or_delete_decides(self, record, mods)
+}
+
+// If any mod adds a record, one of them is the first.
+pub spec fn State.first_adder(self, record: Name) -> Name? {
+  claim if @is_valid() {
+    match result {
+      some(first) => @is_first_to_add(first, record)
+      none => every mod: Name { not @adds(mod, record) }
+    }
+  }
+
+  entries = @mods.entries()
+  entries[try entries.find_where(((mod, _)) => @adds(mod, record))].0
+}
+
 proof fn histories_are_consistent(state: State, record: Name, mods: [Name]) {
   spec history = state.history_under(record, mods)
   claim every step in history { mods.has(step.mod) }

@@ -1,4 +1,4 @@
-// Finds the status of each record that's referred to. That reads all of the record's ADDs and
+// Finds whether each record that's referred to is there. That reads all of the record's ADDs and
 // DELETEs, so a scan remembers the answer if there are many, and doesn't pay for every reference.
 import ./names { Name }
 import ./orders { Order }
@@ -8,8 +8,11 @@ import ./state { State }
 // Remembering records that have no more than this would take much memory, and save little time.
 const few_rows = 4
 
-// Statuses in one pack, under one order.
-pub type Known { statuses: Map<Name, Status> = Map() }
+// Why a record isn't there. A missing one is added by the mod `unloaded`.
+pub type Absence = deleted(by: Name) | missing(unloaded: Name)
+
+// Statuses in one pack, under one order. A record that's there has none for its absence.
+pub type Known { statuses: Map<Name, Absence?> = Map() }
 
 pub fn Known.new() -> Known {
   claim result.is_empty()
@@ -19,7 +22,7 @@ pub fn Known.new() -> Known {
 
 pub fn Known.add_all(edit self, more: Known) {
   claim every record, status in @statuses {
-    (old self).statuses.get(record) == status or more.statuses.get(record) == status
+    (old self).statuses.get(record) == some(status) or more.statuses.get(record) == some(status)
   }
 
   for record, status in more.statuses { @statuses[record] = status }
@@ -34,18 +37,34 @@ pub fn Finder.new(known: Known) -> Finder {
   Finder { known, learned: Known() }
 }
 
-pub fn Finder.status(edit self, state: State, order: Order, record: Name) -> Status {
+pub fn Finder.absence(edit self, state: State, order: Order, record: Name) -> Absence? {
   claim if (old self).fits(state, order) {
-    @fits(state, order) and result == status_of(state, order, record)
+    @fits(state, order) and is_right(result, state, order, record)
   }
 
-  if (@known.statuses.get(record) else @learned.statuses.get(record)) is some(status) {
-    return status
-  }
+  if @known.statuses.get(record) is some(absence) { return absence }
+  if @learned.statuses.get(record) is some(absence) { return absence }
 
-  status = state.status(record, order)
-  if state.count_adds_and_deletes(record) > few_rows { @learned.statuses[record] = status }
-  status
+  // Most of the game's records have no rows, and so need no more reads.
+  rows = state.count_adds_and_deletes(record)
+  proof missing_is_original(state, order, record)
+  proof state.status_is_from_a_loaded_mod(record, order.mods())
+  if rows == 0 { return none }
+
+  absence = find_absence(state, order, record)
+  if rows > few_rows { @learned.statuses[record] = absence }
+  absence
+}
+
+fn find_absence(state: State, order: Order, record: Name) -> Absence? {
+  claim if state.is_valid() { is_right(result, state, order, record) }
+
+  proof missing_is_original(state, order, record)
+  match state.status(record, order) {
+    :added(_) => none
+    :deleted(by) => :deleted(by)
+    :original => :missing(try state.first_to_add(record))
+  }
 }
 
 // ## What's proved
@@ -61,10 +80,44 @@ pub spec fn is_missing(state: State, order: Order, record: Name) -> Bool {
   }) and any mod: Name { state.adds(mod, record) and not order.mods().has(mod) }
 }
 
+// When every mod in the pack is loaded, nothing is missing.
+pub proof fn nothing_is_missing_from_the_whole_pack(state: State, order: Order, record: Name) {
+  require state.is_valid()
+  require every mod: Name {
+    if state.mods.row(mod) is not none { order.mods().has(mod) }
+  }
+
+  claim not is_missing(state, order, record)
+}
+
+// A record is missing exactly when it passes for the game's, and some mod adds it.
+pub proof fn missing_is_original(state: State, order: Order, record: Name) {
+  claim if state.is_valid() {
+    is_missing(state, order, record)
+      == (status_of(state, order, record) is :original
+        and any mod: Name { state.adds(mod, record) })
+  }
+
+  state.status_is_from_a_loaded_mod(record, order.mods())
+}
+
+pub spec fn is_absent(state: State, order: Order, record: Name, absence: Absence) -> Bool {
+  match absence {
+    :deleted(by) => status_of(state, order, record) == :deleted(by)
+    :missing(mod) => is_missing(state, order, record) and state.is_first_to_add(mod, record)
+  }
+}
+
+spec fn is_right(answer: Absence?, state: State, order: Order, record: Name) -> Bool {
+  every absence: Absence {
+    (answer == absence) == is_absent(state, order, record, absence)
+  }
+}
+
 pub spec fn Known.is_empty(self) -> Bool { @statuses.size == 0 }
 
 pub spec fn Known.is_true_of(self, state: State, order: Order) -> Bool {
-  every record, status in @statuses { status == status_of(state, order, record) }
+  every record, absence in @statuses { is_right(absence, state, order, record) }
 }
 
 // The pack is valid, and all that's remembered is true of it.

@@ -297,6 +297,20 @@ test "references to a record take no longer to scan because many mods add it" {
   expect crowded <= 2 * alone
 }
 
+test "references to a missing record take no longer to scan because many mods add or delete it" {
+  var state = State()
+  state.upload_lines("shops", List.filled_by(2_000, i => "SET shop{i} currency @gold"))
+  state.upload_lines("mint", ["ADD gold"])
+  shops = proposed(["shops"])
+  alone = steps_for(() => _ = run_to_end(scan(Frozen.of(copy state), "t", shops), batch_bytes))
+
+  // These come before `mint`, so their DELETEs are read on the way to its ADD.
+  line = each("ADD gold", "DELETE gold")
+  for i in 0..200 { state.upload_lines("coins{i}", [line]) }
+  crowded = steps_for(() => _ = run_to_end(scan(Frozen.of(copy state), "t", shops), batch_bytes))
+  expect crowded <= 2 * alone
+}
+
 // A pack in which each of `mods` changes all of the records that one more mod refers to.
 data Crowd {
   mods: Int where 1 <= it <= 150,

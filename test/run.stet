@@ -65,7 +65,7 @@ fn check_fullest_pack() {
   var client = Client()
   mods = List.filled_by(max_mods - 3, long_name)
   for i, mod in mods {
-    client.upload(mod, ["SET hot x {i}"], "u OK revision={9 + i}")
+    client.upload(mod, ["SET hot x {i}", "ADD gone"], "u OK revision={9 + i}")
   }
 
   ok = "OK revision={8 + mods.size}"
@@ -73,6 +73,12 @@ fn check_fullest_pack() {
   client.call("m MODS", max_mods, "m {ok} mods={max_mods}")
   client.call("e EXPLAIN hot", 3 + mods.size, "e {ok}")
   client.call("c COMPARE {mods.join(",")} {mods.reversed().join(",")}", 3, "c {ok} records=1")
+
+  // Each of a's lines refers to the record that all of those mods add. This takes about a second,
+  // and over a minute if each reference reads every ADD.
+  began = Clock.monotonic()
+  client.call("s SCAN a", 2 * max_lines, "s {ok} records={max_lines}")
+  if Clock.monotonic() - began > 30s { panic("the scan was slow") }
 
   // The largest record, of nearly 1 MiB.
   client.upload(

@@ -128,7 +128,7 @@ connection is closed after 10.
 
 The server may use the machine's memory, or as much as `STET_MEMORY` says. An upload gets
 `ERR unsaved` unless it leaves room to drop the pack's largest mod and to report on a large record,
-which is at most about 420 MB. Calls that need much memory take turns, and get `ERR busy` after
+which is at most about 500 MB. Calls that need much memory take turns, and get `ERR busy` after
 waiting for two minutes, or if they don't fit at all. These rules rest on estimates, so a server that
 is very short of memory may still reset a connection.
 

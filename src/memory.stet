@@ -19,8 +19,11 @@ pub fn to_remove(mod: Name, records: Size, name_bytes: Size) -> Size {
   records * (600 + 14 * mod.size) + 14 * name_bytes
 }
 
-// A short line may be reported three times, each with a long tag and two long names of mods.
-pub fn to_report(bytes: Size) -> Size { 350 * bytes }
+// A short line may be reported four times, each with a long tag and up to two long names of mods.
+pub fn to_explain(bytes: Size) -> Size { 480 * bytes }
+
+// A scan or a comparison reports a line twice at most.
+pub fn to_sweep(bytes: Size) -> Size { 350 * bytes }
 
 // ## Sharing
 
@@ -50,6 +53,6 @@ pub fn has_spare(bytes: Size) -> Bool { (runtime.read(:memory) else 0) + bytes <
 
 // Whether the pack can grow by `bytes`, and leave room for large reports and to remove any mod.
 pub fn has_room_to_keep(bytes: Size, to_remove_any: Size) -> Bool {
-  for_reports = min(limit() / 5, to_report(1 << 20))
+  for_reports = min(limit() / 5, to_explain(1 << 20))
   config.has_memory_for_growth(bytes + max(for_reports, to_remove_any))
 }

@@ -110,7 +110,7 @@ fn Session.carry_out(edit self, edit connection: Connection, tag: Name, request:
       state = database.state()
       return send_report(
         edit connection,
-        state.record_bytes(record),
+        memory.to_explain(state.record_bytes(record)),
         () => work_out(() => queries.explain(state, tag, record, order)),
       )
     }
@@ -127,10 +127,10 @@ fn Session.carry_out(edit self, edit connection: Connection, tag: Name, request:
   send(edit connection, answer)
 }
 
-// Sends a report on `bytes` of the pack's lines, once there's memory to make it. A large report
+// Sends a report, once the `bytes` of memory that it takes to make it are free. A large report
 // keeps its share until it's been read, and a small one doesn't let a slow client hold up others.
 fn send_report<E>(edit connection: Connection, bytes: Size, report: fn() -> Reply fails E) {
-  unsent = memory.when_free(memory.to_report(bytes), () => {
+  unsent = memory.when_free(bytes, () => {
     lines = report()
     if lines.text.size <= memory.small { return some(lines) }
     send(edit connection, lines)
@@ -179,7 +179,7 @@ fn Session.take_turn(edit self, edit connection: Connection) {
 // Returns false once the sweep has finished.
 fn Running.send_batch(edit self, edit connection: Connection) -> Bool {
   var has_more = false
-  send_report(edit connection, @sweep.bytes_after(@progress), () => {
+  send_report(edit connection, memory.to_sweep(@sweep.bytes_after(@progress)), () => {
     batch = work_out(() => @sweep.batch_after(@progress))
     if batch.next is some(next) {
       @sweep.remember(batch.learned)

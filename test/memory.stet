@@ -92,6 +92,23 @@ fn check_calls_that_cannot_fit() {
   client.call("d DROP {long_name(2)}", 0, "d OK revision=4")
 }
 
+// These are the longest replies for a record's size, since each line is orphaned and dangles too.
+fn check_missing_records_at_once() {
+  var client = Client()
+  (items, user, tag) = (30_000, long_name(1), long_name(0))
+  client.upload(user, List.filled_by(items, i => "SET r {i.hex(4)} @g"), "u OK revision=1")
+  client.upload(long_name(2), ["ADD r", "ADD g"], "u OK revision=2")
+
+  _ = tasks.map_index(12, i => {
+    var other = Client()
+    if i % 2 == 0 {
+      other.call("{tag} EXPLAIN r {user}", 2 + 4 * items, "{tag} OK revision=2")
+    } else {
+      other.call("{tag} SCAN {user}", 1 + 2 * items, "{tag} OK revision=2 records=1")
+    }
+  })
+}
+
 // Names and values of any length, about one record or about many.
 fn random_lines(edit rng: random.Rng) -> List<Text> {
   name = "n{rng.below(1_000)}".pad_end(1 + rng.below(120), '_')
@@ -151,6 +168,8 @@ fn with_server<E>(megabytes: Int, check: fn() fails E) {
 fn main() {
   with_server(400, check_large_calls_at_once)
   with_server(70, check_calls_that_cannot_fit)
+  io.remove_tree("data")
+  with_server(400, check_missing_records_at_once)
   io.remove_tree("data")
   with_server(400, check_writes_to_full_pack)
   io.remove_tree("data")

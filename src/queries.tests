@@ -1,194 +1,8 @@
-// Checks the three queries' exact replies against a model, after any series of writes. The model
-// works on the words of the uploads, and calls none of the server's code.
+// Checks the three queries' exact replies against the model, after any series of writes.
 import random
 import runtime
+import ./model { Line, mod_names, pick, random_lines, random_order, record_names }
 import ./mods { Mod }
-
-// With so few of each, mods often collide. A field and a list share each key's name.
-const mod_names: List<Text> = ["m", "m.1", "m2", "Z"]
-const record_names: List<Text> = ["r", "r.1", "s"]
-const key_names: List<Text> = ["x", "y"]
-const values: List<Text> = ["1", "@r", "@s"]
-
-// ## The model
-
-data Line { mod: Text, verb: Text, record: Text, key: Text = "", value: Text = "" }
-
-fn Line.words(self) -> Text { "{@verb} {@key} {@value}".trim_end() }
-
-fn Line.competes_with(self, other: Line) -> Bool {
-  if @verb == "SET" or other.verb == "SET" { return @verb == other.verb and @key == other.key }
-  @key == other.key and @value == other.value
-}
-
-// A record after loading: the line that last added or deleted it, and those that still apply.
-data Loaded { whole: Line? = none, parts: List<Line> = [] }
-
-fn Loaded.verb(self) -> Text { @whole?.verb else "" }
-
-fn lines_about(record: Str, pack: [Line], order: [Text]) -> List<Line> {
-  order.flat_map(mod => pack.filter(line => line.mod == mod and line.record == record))
-}
-
-fn load(record: Str, pack: [Line], order: [Text]) -> Loaded {
-  var loaded = Loaded {}
-  for line in lines_about(record, pack, order) {
-    if line.key == "" {
-      loaded = Loaded { whole: line }
-    } else if loaded.verb() != "DELETE" {
-      loaded.parts.retain(earlier => not earlier.competes_with(line))
-      loaded.parts.push(line)
-    }
-  }
-
-  loaded
-}
-
-fn Loaded.status(self) -> Text {
-  whole = @whole else return "ORIGINAL"
-  if whole.verb == "ADD" { "ADDED BY {whole.mod}" } else { "DELETED BY {whole.mod}" }
-}
-
-fn Line.as_final(self) -> Text {
-  match @verb {
-    "SET" => "FIELD {@key} {@value} FROM {@mod}"
-    "APPEND" => "ITEM {@key} {@value} FROM {@mod}"
-    else => "REMOVED {@key} {@value} BY {@mod}"
-  }
-}
-
-fn Loaded.verdict(self, line: Line) -> Text {
-  change = "{line.mod} {line.words()}"
-  rival = @parts.first_where(part => part.competes_with(line))
-  is_kept = line.verb == @verb()
-    or rival?.words() == line.words()
-    or (line.verb == "REMOVE" and rival is none)
-  if is_kept { return "KEPT {change}" }
-
-  winner = if rival is some(part) { copy part } else { @whole else panic("something undid it") }
-  cause = if winner.verb == "DELETE" {
-    "DELETED"
-  } else if winner.verb == "ADD" and line.verb != "DELETE" {
-    "REPLACED"
-  } else {
-    "OVERRIDDEN"
-  }
-
-  "LOST {change} {cause} BY {winner.mod}"
-}
-
-// Returns the mod to name if the record is missing.
-fn missing_from(record: Str, pack: [Line], order: [Text]) -> Text? {
-  whole = pack.filter(line => line.record == record and line.key == "")
-  if whole.any(line => order.has(line.mod)) { return none }
-  whole.filter(line => line.verb == "ADD").map(line => line.mod).sorted().first()
-}
-
-fn model_explain(record: Str, pack: [Line], order: [Text]) -> List<Text> {
-  loaded = load(record, pack, order)
-  var orphaned = List<Text>(), dangling = List<Text>()
-  for part in loaded.parts {
-    if part.verb == "REMOVE" { continue }
-    if missing_from(record, pack, order) is some(mod) {
-      orphaned.push("ORPHANED {part.as_final()} UNLOADED {mod}")
-    }
-
-    target = part.value.strip_prefix("@") else continue
-    if load(target, pack, order).whole is some(whole) and whole.verb == "DELETE" {
-      dangling.push("DANGLING {part.as_final()} DELETED BY {whole.mod}")
-    }
-
-    if missing_from(target, pack, order) is some(mod) {
-      dangling.push("DANGLING {part.as_final()} UNLOADED {mod}")
-    }
-  }
-
-  var lines: List<Text> = ["RECORD {record}", loaded.status()]
-  lines += loaded.parts.map(part => part.as_final()).sorted()
-  lines += lines_about(record, pack, order).map(line => loaded.verdict(line))
-  lines + orphaned.sorted() + dangling.sorted()
-}
-
-fn model_scan(record: Str, pack: [Line], order: [Text]) -> List<Text> {
-  model_explain(record, pack, order)
-    .filter(line => line.cut(' ').0 is "LOST" | "ORPHANED" | "DANGLING")
-}
-
-// Returns what one side has that the other doesn't.
-fn Loaded.beyond(self, other: Loaded, side: Str) -> List<Text> {
-  parts = @parts.filter(part => {
-    rival = other.parts.first_where(theirs => theirs.competes_with(part))
-    is_absent_anyway = part.verb == "REMOVE" and rival is none and other.verb() != ""
-    rival?.words() != part.words() and not is_absent_anyway
-  })
-
-  var lines = parts.map(part => "{side} {part.as_final()}").sorted()
-  if @verb() != other.verb() { lines.insert(0, "{side} {@status()}") }
-  lines
-}
-
-fn model_compare(
-  record: Str,
-  pack: [Line],
-  first_order: [Text],
-  second_order: [Text],
-) -> List<Text> {
-  (first, second) = (load(record, pack, first_order), load(record, pack, second_order))
-  first.beyond(second, "FIRST") + second.beyond(first, "SECOND")
-}
-
-fn model_sweep(revision: Int, findings_for: fn(Str) -> List<Text>) -> Text {
-  var lines = List<Text>(), count = 0
-  for record in record_names {
-    found = findings_for(record)
-    if found.is_empty() { continue }
-    lines.push("RECORD {record}")
-    lines += found
-    count += 1
-  }
-
-  tagged(lines, "OK revision={revision} records={count}")
-}
-
-fn tagged(lines: [Text], last: Str) -> Text {
-  lines.map(line => "t {line}\n").join("") + "t {last}\n"
-}
-
-// ## Random packs
-
-fn pick(edit rng: random.Rng, choices: [Text]) -> Text { choices[rng.below(choices.size)] }
-
-fn random_lines(edit rng: random.Rng, mod: Str) -> List<Line> {
-  var lines = List<Line>()
-  for record in record_names {
-    verb = pick(edit rng, ["ADD", "DELETE", "", "", ""])
-    if verb != "" { lines.push(Line { mod, verb, record }) }
-    if verb == "DELETE" { continue }
-
-    for _ in 0..rng.below(4) {
-      line = Line {
-        mod,
-        verb: pick(edit rng, ["SET", "APPEND", "REMOVE"]),
-        record,
-        key: pick(edit rng, key_names),
-        value: pick(edit rng, values),
-      }
-
-      if not lines.any(other => other.record == record and other.competes_with(line)) {
-        lines.push(line)
-      }
-    }
-  }
-
-  lines
-}
-
-fn random_order(edit rng: random.Rng, mods: [Text]) -> List<Text> {
-  var order = copy mods
-  rng.shuffle(edit order)
-  while rng.below(5) < 2 { _ = order.pop() }
-  order
-}
 
 // ## The comparison
 
@@ -215,7 +29,7 @@ test "every reply matches the model, as mods are uploaded, replaced and dropped"
       Line { mod, verb: pick(edit rng, ["ADD", "DELETE", "DELETE"]), record }
     })
 
-    state.upload_lines(mod, lines.map(line => "{line.verb} {line.record}"))
+    state.upload_lines(mod, lines.map(line => line.as_uploaded()))
     pack += lines
   }
 
@@ -229,9 +43,7 @@ test "every reply matches the model, as mods are uploaded, replaced and dropped"
     } else {
       lines = random_lines(edit rng, name)
       var mod = Mod()
-      for line in lines {
-        mod.add_line("{line.verb} {line.record} {line.key} {line.value}")
-      }
+      for line in lines { mod.add_line(line.as_uploaded()) }
 
       state.upload(Name(name), mod)
       uploaded.push_unique(name)
@@ -242,11 +54,11 @@ test "every reply matches the model, as mods are uploaded, replaced and dropped"
     order = random_order(edit rng, uploaded)
     for record in record_names {
       expect explain(state, "t", Name(record), proposed(order)).text
-        == tagged(model_explain(record, pack, order), "OK revision={revision}")
+        == model.explain(pack, revision, record, order)
     }
 
-    scanned = model_sweep(revision, record => model_scan(record, pack, order))
-    compared = model_sweep(revision, record => model_compare(record, pack, uploaded, order))
+    scanned = model.scan(pack, revision, order)
+    compared = model.compare(pack, revision, uploaded, order)
 
     // These packs are small, so a batch has to be too if it's to end after each record, or a few.
     for max_bytes in [1, Size(rng.below(200)), batch_bytes] {

@@ -496,6 +496,28 @@ test "comparisons that run during an upload see all of the old mod or all of the
   })
 }
 
+// ## One call and another
+
+test "a scan doesn't use what an earlier one learned under another order" {
+  with_server(() => {
+    for mod in ["a", "b", "c", "d"] { _ = upload("setup", mod, ["ADD gem"]) }
+    _ = upload("setup", "cut", ["DELETE gem"])
+    _ = upload("setup", "user", ["SET npc loot @gem"])
+
+    expect send("ann", "s SCAN a,user") == "s OK revision=6 records=0"
+    expect send("ann", "s SCAN cut,user") == """
+      s RECORD npc
+      s DANGLING FIELD loot @gem FROM user DELETED BY cut
+      s OK revision=6 records=1
+      """
+    expect send("ann", "s SCAN user") == """
+      s RECORD npc
+      s DANGLING FIELD loot @gem FROM user UNLOADED a
+      s OK revision=6 records=1
+      """
+  })
+}
+
 // ## Failures
 
 // This runs many times, with a crash, a power loss or a bad disk at each write and sync in turn.

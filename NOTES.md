@@ -14,6 +14,8 @@ None.
 8. Uploads never take the memory that's needed to drop a mod.
 9. A scan misses no final value that's in a missing record, or that refers to one.
 10. When every mod in the pack is loaded, nothing is missing.
+11. A call's answer depends only on the pack at its revision and on what it asks, never on other
+    queries.
 
 ## Other rules
 - The game's own data isn't uploaded, so any value that a mod sets counts as different from the game's.

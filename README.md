@@ -159,8 +159,10 @@ is very short of memory may still reset a connection.
 - A scan lists exactly the records that have a lost change, an orphaned value or a dangling reference.
   A comparison lists exactly those whose status or values differ, and finds the fields and items that
   do. This is proved of each batch: it lists those records once each and in order, from where the last
-  batch ended to where the next begins, and it always moves on. Running each batch in turn, and
-  passing on what a scan has learned about the records that are referred to, are only tested.
+  batch ended to where the next begins, and it always moves on. Running each batch in turn is
+  only tested.
+- What a call remembers about the records that are referred to is always true of its own revision and
+  order, so nothing that another call learned can change its findings.
 
 These proofs begin at a record and an order, and end at the findings and at which records get a
 `RECORD` line. Reading the record and the order from a request is only tested. So are writing the
@@ -172,11 +174,12 @@ The saved order has only the pack's mods, once each.
 
 ### Only tested
 - The three queries' exact replies are compared with a separate model, on random packs, with batches
-  that end at any record.
+  that end at any record. So are the whole server's, as several connections ask and one writes.
 - Examples cover reading requests, the limits, and what each write does to the saved order.
 - Simulations cover crashes and disk failures during an upload, organizers who act at once, slow
   clients and shutdowns, that a call describes the pack at one moment, and the time limits during a
   long scan that has nothing to report.
-- Counts of steps check that a sweep's work is in proportion to the pack's lines.
+- Counts of steps check that a sweep's work is in proportion to the pack's lines, even if many
+  unloaded mods add a record.
 - test/run.stet runs the largest sizes through the built server, and test/memory.stet runs it short
   of memory.

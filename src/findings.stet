@@ -29,9 +29,10 @@ pub fn Findings.has_problems(self) -> Bool {
 }
 
 pub fn inspect(state: State, order: Order, name: Name, edit finder: Finder) -> Findings {
-  spec fits = (old finder).fits(state, order)
+  proved require finder.fits(state, order)
+
   claim result.are_about(state.history_under(name, order.mods()))
-  claim if fits { finder.fits(state, order) }
+  claim finder.fits(state, order)
 
   // Exactly the final fields and items of a missing record are orphaned, and each is listed once.
   claim if state.is_valid() {
@@ -43,14 +44,14 @@ pub fn inspect(state: State, order: Order, name: Name, edit finder: Finder) -> F
   claim has_no_repeats(result.orphans)
 
   // Exactly those that refer to a deleted or a missing record dangle, and each is listed once.
-  claim if fits {
+  claim if state.is_valid() {
     every found: Dangling {
       result.dangling.has(found) == dangles(state, order, name, found)
     }
   }
 
   claim has_no_repeats(result.dangling)
-  claim if fits { result.has_problems() == is_troubled(state, order, name) }
+  claim if state.is_valid() { result.has_problems() == is_troubled(state, order, name) }
 
   // Two mods that made the same change are never reported as conflicting.
   claim if state.is_valid() {
@@ -93,7 +94,7 @@ pub fn inspect(state: State, order: Order, name: Name, edit finder: Finder) -> F
   prove if state.is_valid() and orphans.size > 0 { is_orphaned(state, order, name, orphans[0]) }
 
   dangling = find_dangling(state, order, record, edit finder)
-  prove if fits and dangling.size > 0 { dangles(state, order, name, dangling[0]) }
+  prove if state.is_valid() and dangling.size > 0 { dangles(state, order, name, dangling[0]) }
   Findings { record, verdicts, orphans, dangling }
 }
 
@@ -140,10 +141,10 @@ fn find_dangling(
   edit finder: Finder,
 ) -> List<Dangling> {
   proved require every slot, step in record.winners { records.touches(step.change, slot) }
+  proved require finder.fits(state, order)
 
-  spec fits = (old finder).fits(state, order)
-  claim if fits { finder.fits(state, order) }
-  claim if fits {
+  claim finder.fits(state, order)
+  claim if state.is_valid() {
     every found: Dangling {
       result.has(found)
         == (found.step.change.slot() is some(slot)
@@ -156,12 +157,12 @@ fn find_dangling(
 
   var dangling = List<Dangling>()
   for _, step in record.winners {
-    invariant if fits { finder.fits(state, order) }
+    invariant finder.fits(state, order)
     invariant every found in dangling {
       found.step.change.slot() is some(slot) and not _rest.has(slot)
     }
 
-    invariant if fits {
+    invariant if state.is_valid() {
       every found: Dangling {
         dangling.has(found)
           == (found.step.change.slot() is some(slot)

@@ -27,6 +27,8 @@ pub type Sweep {
   question: Question,
   known: Known = Known(),  // what its earlier batches learned
 }
+  // What it remembers is true of its own snapshot and order, whatever other calls have asked.
+  claim @question.can_rely_on(@known, @state)
 
 type Question = scan(Order) | compare(Order, Order)
 
@@ -71,7 +73,7 @@ pub fn Sweep.bytes_after(self, progress: Progress) -> Size {
 pub fn Sweep.batch_after(self, progress: Progress, max_bytes: Size = batch_bytes) -> Batch {
   // A batch lists exactly the records that it should, from where the last one ended to where the
   // next will begin. So a sweep lists each of them once, and in order.
-  claim if @can_rely_on(@known) {
+  claim if @state.is_valid() {
     every name: Name {
       result.reply.records.has(name)
         == (@should_list(name)
@@ -80,7 +82,7 @@ pub fn Sweep.batch_after(self, progress: Progress, max_bytes: Size = batch_bytes
     }
   }
 
-  claim if @can_rely_on(@known) { @can_rely_on(result.learned) }
+  claim @can_rely_on(result.learned)
   claim is_ascending(result.reply.records)
   claim if result.next is some(next) {
     next.last_record is some(last)
@@ -101,8 +103,8 @@ pub fn Sweep.batch_after(self, progress: Progress, max_bytes: Size = batch_bytes
       }
     }
 
-    invariant if @can_rely_on(@known) { @can_use(finder) }
-    invariant if @can_rely_on(@known) {
+    invariant @can_use(finder)
+    invariant if @state.is_valid() {
       every name: Name {
         reply.records.has(name)
           == (@should_list(name) and progress.is_before(name) and not _rest.rows_left().has(name))
@@ -127,16 +129,17 @@ pub fn Sweep.batch_after(self, progress: Progress, max_bytes: Size = batch_bytes
 
 // Keeps what one of this sweep's batches learned, for the later ones.
 pub fn Sweep.remember(edit self, learned: Known) {
-  claim if (old self).can_rely_on(old @known) and (old self).can_rely_on(learned) {
-    @can_rely_on(@known)
-  }
+  proved require @can_rely_on(learned)
 
   @known.add_all(learned)
 }
 
 // Returns false if there's nothing to say about the record.
 fn Sweep.report(self, record: Name, edit reply: Reply, edit finder: Finder) -> Bool {
-  claim if @can_use(old finder) { result == @should_list(record) and @can_use(finder) }
+  proved require @can_use(finder)
+
+  claim @can_use(finder)
+  claim if @state.is_valid() { result == @should_list(record) }
   claim reply.records == if result { old reply.records + [record] } else { old reply.records }
 
   match @question {
@@ -169,13 +172,15 @@ spec fn Sweep.should_list(self, name: Name) -> Bool {
   }
 }
 
-// The pack is valid, and these statuses are true of it. A comparison doesn't use any.
-spec fn Sweep.can_rely_on(self, known: Known) -> Bool {
-  @state.is_valid() and if @question is :scan(order) { known.is_true_of(@state, order) }
+// These statuses are true of the pack, under a scan's order. A comparison doesn't use any.
+spec fn Question.can_rely_on(self, known: Known, state: State) -> Bool {
+  if self is :scan(order) { known.is_true_of(state, order) }
 }
 
+spec fn Sweep.can_rely_on(self, known: Known) -> Bool { @question.can_rely_on(known, @state) }
+
 spec fn Sweep.can_use(self, finder: Finder) -> Bool {
-  @state.is_valid() and if @question is :scan(order) { finder.fits(@state, order) }
+  if @question is :scan(order) { finder.fits(@state, order) }
 }
 
 // Whether the sweep has yet to reach this record.

@@ -8,7 +8,7 @@ import server/saved_state
 import ./memory
 import ./names { Name }
 import ./protocol { Call, Request }
-import ./queries { Progress, Sweep }
+import ./queries { Batch, Progress, Sweep }
 import ./refusal { Refusal }
 import ./reply { Reply }
 import ./state { database }
@@ -180,17 +180,22 @@ fn Session.take_turn(edit self, edit connection: Connection) {
 fn Running.send_batch(edit self, edit connection: Connection) -> Bool {
   var has_more = false
   send_report(edit connection, memory.to_sweep(@sweep.bytes_after(@progress)), () => {
-    batch = work_out(() => @sweep.batch_after(@progress))
-    if batch.next is some(next) {
-      @sweep.remember(batch.learned)
-      @progress = next
-      has_more = true
-    }
-
+    batch = @advance()
+    has_more = batch.next is not none
     batch.reply
   })
 
   has_more
+}
+
+fn Running.advance(edit self) -> Batch {
+  batch = work_out(() => @sweep.batch_after(@progress))
+  if batch.next is some(next) {
+    @sweep.remember(batch.learned)
+    @progress = next
+  }
+
+  batch
 }
 
 fn Session.cancel(edit self, edit connection: Connection, tag: Name) {

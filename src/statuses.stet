@@ -38,9 +38,10 @@ pub fn Finder.new(known: Known) -> Finder {
 }
 
 pub fn Finder.absence(edit self, state: State, order: Order, record: Name) -> Absence? {
-  claim if (old self).fits(state, order) {
-    @fits(state, order) and is_right(result, state, order, record)
-  }
+  // This is all that reads what's remembered, so nothing from another pack or order is ever used.
+  proved require @fits(state, order)
+  claim @fits(state, order)
+  claim if state.is_valid() { is_right(result, state, order, record) }
 
   if @known.statuses.get(record) is some(absence) { return absence }
   if @learned.statuses.get(record) is some(absence) { return absence }
@@ -116,11 +117,14 @@ spec fn is_right(answer: Absence?, state: State, order: Order, record: Name) -> 
 
 pub spec fn Known.is_empty(self) -> Bool { @statuses.size == 0 }
 
+// Nothing is known of a pack that isn't valid.
 pub spec fn Known.is_true_of(self, state: State, order: Order) -> Bool {
-  every record, absence in @statuses { is_right(absence, state, order, record) }
+  if state.is_valid() {
+    every record, absence in @statuses { is_right(absence, state, order, record) }
+  }
 }
 
-// The pack is valid, and all that's remembered is true of it.
+// All that's remembered is true of this pack, under this order.
 pub spec fn Finder.fits(self, state: State, order: Order) -> Bool {
-  state.is_valid() and @known.is_true_of(state, order) and @learned.is_true_of(state, order)
+  @known.is_true_of(state, order) and @learned.is_true_of(state, order)
 }

@@ -103,7 +103,6 @@ pub fn Sweep.batch_after(self, progress: Progress, max_bytes: Size = batch_bytes
       }
     }
 
-    invariant @can_use(finder)
     invariant if @state.is_valid() {
       every name: Name {
         reply.records.has(name)

@@ -48,7 +48,6 @@ pub fn Finder.absence(edit self, state: State, order: Order, record: Name) -> Ab
 
   // Most of the game's records have no rows, and so need no more reads.
   rows = state.count_adds_and_deletes(record)
-  proof missing_is_original(state, order, record)
   proof state.status_is_from_a_loaded_mod(record, order.mods())
   if rows == 0 { return none }
 

@@ -161,8 +161,9 @@ is very short of memory may still reset a connection.
   do. This is proved of each batch: it lists those records once each and in order, from where the last
   batch ended to where the next begins, and it always moves on. Running each batch in turn is
   only tested.
-- What a call remembers about the records that are referred to is always true of its own revision and
-  order, so nothing that another call learned can change its findings.
+- When a call remembers whether a record is deleted or missing, that's true of its own revision and
+  order, whatever other calls have learned. That nothing else passes from one call to another is only
+  tested.
 
 These proofs begin at a record and an order, and end at the findings and at which records get a
 `RECORD` line. Reading the record and the order from a request is only tested. So are writing the

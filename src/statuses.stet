@@ -11,7 +11,7 @@ const few_rows = 4
 // Why a record isn't there. A missing one is added by the mod `unloaded`.
 pub type Absence = deleted(by: Name) | missing(unloaded: Name)
 
-// Statuses in one pack, under one order. A record that's there has none for its absence.
+// Why records are absent from one pack, under one order, or none for those that are there.
 pub type Known { statuses: Map<Name, Absence?> = Map() }
 
 pub fn Known.new() -> Known {
@@ -116,7 +116,7 @@ spec fn is_right(answer: Absence?, state: State, order: Order, record: Name) -> 
 
 pub spec fn Known.is_empty(self) -> Bool { @statuses.size == 0 }
 
-// Nothing is known of a pack that isn't valid.
+// This says nothing about a pack that isn't valid.
 pub spec fn Known.is_true_of(self, state: State, order: Order) -> Bool {
   if state.is_valid() {
     every record, absence in @statuses { is_right(absence, state, order, record) }

@@ -154,7 +154,8 @@ test "a sweep's work is in proportion to the pack's lines, however they're sprea
   // A line usually takes about 2,000 steps.
   max_steps = 6_000 * (references.size + crowd.mods * crowd.targets)
   snapshot = Frozen.of(state)
-  order = proposed(random_order(edit rng, mods)[..rng.below(mods.size)])
+  rng.shuffle(edit mods)
+  order = proposed(mods[..rng.below(mods.size)])
   for sweep in [
     scan(snapshot, "t", order),
     scan(snapshot, "t", :saved),

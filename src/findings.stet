@@ -89,7 +89,7 @@ pub fn inspect(state: State, order: Order, name: Name, edit finder: Finder) -> F
     records.winner_supplied_it(history, slot)
   }
 
-  orphans = find_orphans(state, name, record)
+  orphans = find_orphans(state, order, name, record)
   proof statuses.missing_is_original(state, order, name)
   prove if state.is_valid() and orphans.size > 0 { is_orphaned(state, order, name, orphans[0]) }
 
@@ -98,7 +98,7 @@ pub fn inspect(state: State, order: Order, name: Name, edit finder: Finder) -> F
   Findings { record, verdicts, orphans, dangling }
 }
 
-fn find_orphans(state: State, name: Name, record: Record) -> List<Orphan> {
+fn find_orphans(state: State, order: Order, name: Name, record: Record) -> List<Orphan> {
   proved require every slot, step in record.winners { records.touches(step.change, slot) }
 
   claim if state.is_valid() {
@@ -115,7 +115,7 @@ fn find_orphans(state: State, name: Name, record: Record) -> List<Orphan> {
   claim has_no_repeats(result)
 
   if record.status is not :original { return [] }
-  unloaded = state.first_to_add(name) else return []
+  unloaded = state.look_up(name, order).first_to_add else return []
 
   var orphans = List<Orphan>()
   for _, step in record.winners {

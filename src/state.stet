@@ -35,6 +35,13 @@ PatchIndexes is store.Indexes<PatchKey, SavedPatch> {
 // There's one for each record that has a patch.
 pub data RecordSummary { bytes: Size = 0 }
 
+// What a record's ADDs and DELETEs say about it.
+pub data Lookup {
+  status: Status,
+  first_to_add: Name?,  // in byte order, whether or not it's loaded
+  rows_read: Size,      // which includes those of mods that aren't loaded
+}
+
 pub type State {
   // The number of writes so far. Each reply says which revision it describes.
   pub readonly revision: Int = 0,
@@ -124,10 +131,17 @@ pub fn State.history(self, record: Name, order: Order) -> List<Step> {
   loaded.flat_map(((mod, patch)) => patch.map(change => Step { mod, change }))
 }
 
-// Returns the status that the record's whole history gives it, without reading all of that.
-pub fn State.status(self, record: Name, order: Order) -> Status {
+// Finds the status that the record's whole history gives it, without reading all of that.
+pub fn State.look_up(self, record: Name, order: Order) -> Lookup {
   claim if @is_valid() {
-    result == records.status_after(@history_under(record, order.mods()))
+    result.status == records.status_after(@history_under(record, order.mods()))
+  }
+
+  claim if @is_valid() {
+    match result.first_to_add {
+      some(first) => @is_first_to_add(first, record)
+      none => every mod: Name { not @adds(mod, record) }
+    }
   }
 
   rows = @adds_and_deletes.all().under(record).to_list().map((((_, mod), change)) => (mod, change))
@@ -137,41 +151,28 @@ pub fn State.status(self, record: Name, order: Order) -> Status {
     mods_in(rows).has(mod) == (@adds_and_deletes.row((record, mod)) is not none)
   }
 
+  prove every second in 0..rows.size {
+    every first in 0..second { rows[first].0 < rows[second].0 }
+  }
+
+  prove every mod: Name {
+    if @is_valid() and @adds(mod, record) { rows.has((mod, :add)) }
+  }
+
+  first_to_add: Name? = rows.first_where(((_, change)) => change is :add).map(row => copy row.0)
+  prove if @is_valid() and first_to_add is some(first) { @is_first_to_add(first, record) }
+
+  rows_read = rows.size
   loaded = order.arrange(rows)
   prove mods_in(loaded)
     == order.mods().filter(mod => @adds_and_deletes.row((record, mod)) is not none)
   proof last_add_or_delete_decides(self, record, order.mods())
-  (mod, change) = loaded.last() else return :original
-  if change is :add { :added(mod) } else { :deleted(mod) }
-}
-
-// Returns the first mod in byte order that adds the record, whether or not it's loaded.
-pub fn State.first_to_add(self, record: Name) -> Name? {
-  claim if @is_valid() {
-    match result {
-      some(first) => @is_first_to_add(first, record)
-      none => every mod: Name { not @adds(mod, record) }
-    }
+  status: Status = match loaded.last() {
+    none => :original
+    some((mod, change)) => if change is :add { :added(mod) } else { :deleted(mod) }
   }
 
-  for row in @adds_and_deletes.all().under(record) {
-    invariant every mod: Name {
-      if @is_valid() and @adds(mod, record) { _rest.rows_left().has((record, mod)) }
-    }
-
-    if row.value() is :add { return row.key().1 }
-  }
-
-  none
-}
-
-// The number of rows that `status` and `first_to_add` may read, whichever mods are loaded.
-pub fn State.count_adds_and_deletes(self, record: Name) -> Int {
-  claim if @is_valid() and result == 0 {
-    every mod: Name { not @adds(mod, record) and not @deletes(mod, record) }
-  }
-
-  @adds_and_deletes.count_under(record)
+  Lookup { status, first_to_add, rows_read }
 }
 
 fn State.check_has_mod(self, mod: Name) {

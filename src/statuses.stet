@@ -46,25 +46,16 @@ pub fn Finder.absence(edit self, state: State, order: Order, record: Name) -> Ab
   if @known.statuses.get(record) is some(absence) { return absence }
   if @learned.statuses.get(record) is some(absence) { return absence }
 
-  // Most of the game's records have no rows, and so need no more reads.
-  rows = state.count_adds_and_deletes(record)
-  proof state.status_is_from_a_loaded_mod(record, order.mods())
-  if rows == 0 { return none }
-
-  absence = find_absence(state, order, record)
-  if rows > few_rows { @learned.statuses[record] = absence }
-  absence
-}
-
-fn find_absence(state: State, order: Order, record: Name) -> Absence? {
-  claim if state.is_valid() { is_right(result, state, order, record) }
-
+  found = state.look_up(record, order)
   proof missing_is_original(state, order, record)
-  match state.status(record, order) {
+  absence: Absence? = match found.status {
     :added(_) => none
     :deleted(by) => :deleted(by)
-    :original => :missing(try state.first_to_add(record))
+    :original => found.first_to_add.map(mod => Absence.missing(mod))
   }
+
+  if found.rows_read > few_rows { @learned.statuses[record] = absence }
+  absence
 }
 
 // ## What's proved

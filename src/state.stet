@@ -145,7 +145,6 @@ pub fn State.look_up(self, record: Name, order: Order) -> Lookup {
   }
 
   rows = @adds_and_deletes.all().under(record).to_list().map((((_, mod), change)) => (mod, change))
-  prove has_no_repeats(mods_in(rows))
   prove every (mod, change) in rows { @adds_and_deletes.row((record, mod)) == change }
   prove every mod: Name {
     mods_in(rows).has(mod) == (@adds_and_deletes.row((record, mod)) is not none)

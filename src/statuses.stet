@@ -2,7 +2,7 @@
 // DELETEs, so a scan remembers the answer if there are many, and doesn't pay for every reference.
 import ./names { Name }
 import ./orders { Order }
-import ./records { Status }
+import ./records
 import ./state { State }
 
 // Remembering records that have no more than this would take much memory, and save little time.
@@ -60,7 +60,7 @@ pub fn Finder.absence(edit self, state: State, order: Order, record: Name) -> Ab
 
 // ## What's proved
 
-pub spec fn status_of(state: State, order: Order, record: Name) -> Status {
+pub spec fn status_of(state: State, order: Order, record: Name) -> records.Status {
   records.status_after(state.history_under(record, order.mods()))
 }
 

@@ -8,14 +8,21 @@ None.
 2. Every final value names the mod that supplied it.
 3. A scan misses no lost change, and no reference that's left pointing at a deleted record.
 4. Comparing two orders lists exactly the records that differ.
-5. Comparing, scanning and explaining leave the saved order alone.
-6. An upload is saved whole or not at all, and one that was confirmed survives a crash.
+5. Queries, sorting and changes to the rules leave the saved order alone.
+6. An upload, a PREFER or an UNPREFER is saved whole or not at all, and one that was confirmed
+   survives a crash.
 7. A call describes the pack at one moment, whatever other organizers do while it runs.
-8. Uploads never take the memory that's needed to drop a mod.
+8. Uploads and rules never take the memory that's needed to drop a mod.
 9. A scan misses no final value that's in a missing record, or that refers to one.
 10. When every mod in the pack is loaded, nothing is missing.
 11. A call's answer depends only on the pack at its revision and on what it asks, never on other
     queries.
+12. No mod ever outranks itself, whatever organizers do at once.
+13. A rule only names mods that are in the pack.
+14. TRIAGE without a mod leaves out exactly a scan's accepted changes.
+15. SORT gives the same mods, each after all that it outranks, and leaves an order that's already so
+    unchanged.
+16. Rules never change what EXPLAIN, SCAN and COMPARE find.
 
 ## Other rules
 - The game's own data isn't uploaded, so any value that a mod sets counts as different from the game's.
@@ -32,8 +39,12 @@ None.
 - A field and a list may have the same name, and have nothing to do with each other.
 - A line that's repeated in a mod counts once, except toward the limits on size.
 - Replacing a mod that the saved order leaves out doesn't put it back in.
-- A connection's scans and comparisons pause while one of its requests or uploads is arriving or
-  being saved. They finish even if the client has closed its sending side.
+- A `cycle` message gives its chain from the top down, and begins with the first of the losers that
+  outranks the winner. It may not be the shortest chain.
+- A PREFER that adds a rule gets `ERR unsaved` when memory is short, if no other refusal applies.
+- A PAIRS gets `ERR busy` if its pairs don't fit in the memory that's free.
+- A connection's SCAN, COMPARE, TRIAGE and PAIRS calls pause while one of its requests or uploads is
+  arriving or being saved. They finish even if the client has closed its sending side.
 - Four uploads of over 64 KiB are received at once, and three from one address. Another waits for
   two minutes, and then gets `ERR busy`.
 - When memory is short, a client that's slow to read over 8 MiB about one record holds up other large

@@ -1,0 +1,49 @@
+// Works out which mods outrank which. A mod outranks every mod that a chain of rules leads down to.
+import bitset { BitSet }
+import ./names { Name }
+import ./rules { losers_to, Rules }
+
+// Some mods, and all that they outrank. A mod's number is its position in the map, and its set has
+// the numbers of those that it outranks. That's 2 MB at most, however long the chains are.
+pub type Ranking { below: Map<Name, BitSet> = Map() }
+
+pub fn Ranking.new(rules: Rules, mods: [Name]) -> Ranking {
+  var ranking = Ranking {}
+  for mod in mods { _ = ranking.add(rules, mod) }
+
+  ranking
+}
+
+// Returns the mod's number. Each rule is followed once, and no chain is longer than the pack.
+fn Ranking.add(edit self, rules: Rules, mod: Name) -> Size {
+  if @below.position(mod) is some(number) { return Size(number) }
+
+  var outranked = BitSet()
+  for loser in losers_to(rules, mod) {
+    number = @add(rules, loser)
+    outranked.add(number)
+    outranked.add_all(@below.value_at(number))
+  }
+
+  Size(@below.position_or_insert(mod, outranked))
+}
+
+// `upper` has to be one of the mods that were ranked.
+pub fn Ranking.outranks(self, upper: Name, lower: Name) -> Bool {
+  @below.position(lower) is some(number) and @below[upper].has(number)
+}
+
+// Returns the mods of a chain that leads down to `bottom`, from the first of `tops` that has one.
+pub fn find_chain(rules: Rules, tops: [Name], bottom: Name) -> List<Name>? {
+  ranking = Ranking(rules, tops)
+  var mod = copy try tops.first_where(top => ranking.outranks(top, bottom))
+  var chain: List<Name> = [mod]
+  while not rules.has((mod, bottom)) {
+    losers = losers_to(rules, mod)
+    mod = losers.first_where(loser => ranking.outranks(loser, bottom))
+      else panic("the chain goes on")
+    chain.push(mod)
+  }
+
+  chain + [bottom]
+}

@@ -498,6 +498,139 @@ test "comparisons that run during an upload see all of the old mod or all of the
   })
 }
 
+// ## Rules
+
+fn upload_heavy() {
+  _ = upload("setup", "heavy", [
+    "SET sword damage 12",
+    "SET sword weight 8",
+    "SET sword name Iron",
+    "SET axe damage 10",
+    "DELETE bleed",
+  ])
+}
+
+fn upload_rivals() {
+  _ = upload("setup", "sharp", [
+    "SET sword damage 9",
+    "SET sword weight 3",
+    "SET sword name Iron",
+    "APPEND sword effects @bleed",
+    "SET axe damage 7",
+  ])
+  upload_heavy()
+  _ = upload("setup", "patch", ["SET axe damage 8", "SET bleed kind sharp"])
+}
+
+fn rank_rivals() {
+  upload_rivals()
+  expect send("setup", "p PREFER heavy sharp") == "p OK revision=4"
+  expect send("setup", "p PREFER patch heavy") == "p OK revision=5"
+}
+
+fn rank_rivals_and_upload_music() {
+  rank_rivals()
+  expect upload("setup", "Music", ["SET inn song reel"]) == "u OK revision=6"
+}
+
+test "a PREFER or an UNPREFER gets the first refusal that applies, and saves nothing" {
+  with_server(() => {
+    rank_rivals_and_upload_music()
+    expect send("ann", "p PREFER sharp Music,patch")
+      == "p ERR cycle the saved rules put patch OVER heavy OVER sharp"
+    for command in ["PREFER", "UNPREFER"] {
+      for arguments in ["sharp sharp", "ghost heavy,heavy", "sharp *", "sharp -", "sharp"] {
+        expect send("ann", "p {command} {arguments}").starts_with("p ERR bad ")
+      }
+
+      for arguments in ["sharp patch,ghost", "ghost sharp"] {
+        expect send("ann", "p {command} {arguments}") == "p ERR unknown there's no mod named ghost"
+      }
+    }
+
+    expect send("ann", "p UNPREFER patch heavy,sharp")
+      == "p ERR unknown there's no rule patch OVER sharp"
+    expect send("ann", "r RULES") == """
+      r RULE heavy OVER sharp
+      r RULE patch OVER heavy
+      r OK revision=6 rules=2
+      """
+  })
+}
+
+// This ends at revision 11.
+fn revise_rules() {
+  rank_rivals_and_upload_music()
+  expect send("setup", "r REORDER patch,heavy,Music,sharp") == "r OK revision=7"
+  upload_heavy()
+  expect send("setup", "p PREFER Music sharp,patch") == "p OK revision=9"
+  expect send("setup", "p PREFER Music sharp") == "p OK revision=10"
+  expect send("setup", "p UNPREFER Music patch") == "p OK revision=11"
+}
+
+test "a rule is kept once, and survives its mod's replacement and a power failure" {
+  with_server(() => {
+    revise_rules()
+    power_loss()
+    start([])
+    expect send("bob", "r RULES") == """
+      r RULE Music OVER sharp
+      r RULE heavy OVER sharp
+      r RULE patch OVER heavy
+      r OK revision=11 rules=3
+      """
+  })
+}
+
+// This ends at revision 13.
+fn drop_and_restore_heavy() {
+  revise_rules()
+  expect send("setup", "d DROP heavy") == "d OK revision=12"
+  upload_heavy()
+}
+
+test "dropping a mod removes its rules, which cuts the chains through it" {
+  with_server(() => {
+    drop_and_restore_heavy()
+    expect send("ann", "r RULES") == "r RULE Music OVER sharp\nr OK revision=13 rules=1"
+    expect send("ann", "p PREFER sharp patch") == "p OK revision=14"
+  })
+}
+
+test "a rule that a chain implies is still saved, and outlasts the chain" {
+  with_server(() => {
+    rank_rivals()
+    expect send("ann", "p PREFER patch sharp\nd DROP heavy") == "p OK revision=6\nd OK revision=7"
+    expect send("ann", "r RULES") == "r RULE patch OVER sharp\nr OK revision=7 rules=1"
+  })
+}
+
+test "when three organizers save the rules of a cycle at once, just one is refused" {
+  with_server(() => {
+    for mod in ["a", "b", "c"] { _ = upload("ann", mod, []) }
+    replies = simulate(
+      only: [],
+      () => tasks.map(["a b", "b c", "c a"], rule => send(rule[..1], "p PREFER {rule}")),
+    ).sorted()
+    expect replies[0].starts_with("p ERR cycle ")
+    expect replies[1..].join("\n") == "p OK revision=4\np OK revision=5"
+    expect send("ann", "r RULES").ends_with("r OK revision=5 rules=2")
+  })
+}
+
+test "a rule that's saved while its mod is dropped isn't kept" {
+  dropped = each("a", "b")
+  with_server(() => {
+    for mod in ["a", "b"] { _ = upload("ann", mod, []) }
+    (preferred, _) = simulate(
+      only: [],
+      () => tasks.all(() => send("ann", "p PREFER a b"), () => send("bob", "d DROP {dropped}")),
+    )
+    revision = if preferred == "p ERR unknown there's no mod named {dropped}" { 3 } else { 4 }
+    expect send("ann", "r RULES") == "r OK revision={revision} rules=0"
+  })
+}
+
 // ## One call and another
 
 test "a scan doesn't use what an earlier one learned under another order" {
@@ -676,6 +809,31 @@ test "whatever fails, an upload is saved whole or not at all, and a confirmed on
       expect found == kept_old
     } else {
       expect found == saved_new or found == kept_old
+    }
+  })
+}
+
+test "whatever fails, rules change all together or not at all, and a confirmed change is kept" {
+  (request, changed) = each(
+    (
+      "PREFER b c,d",
+      "r RULE a OVER b\nr RULE a OVER c\nr RULE b OVER c\nr RULE b OVER d\nr OK revision=6 rules=4",
+    ),
+    ("UNPREFER a b,c", "r OK revision=6 rules=0"),
+  )
+  with_server(() => {
+    for mod in ["a", "b", "c", "d"] { _ = upload("ann", mod, []) }
+    _ = send("ann", "p PREFER a b,c")
+    reply = simulate(() => send("ann", "p {request}"))
+
+    unchanged = "r RULE a OVER b\nr RULE a OVER c\nr OK revision=5 rules=2"
+    found = send("bob", "r RULES")
+    if reply == "p OK revision=6" {
+      expect found == changed
+    } else if reply.starts_with("p ERR unsaved") {
+      expect found == unchanged
+    } else {
+      expect found == changed or found == unchanged
     }
   })
 }

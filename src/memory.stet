@@ -25,6 +25,9 @@ pub fn to_explain(bytes: Size) -> Size { 480 * bytes }
 // A scan or a comparison reports a line twice at most.
 pub fn to_sweep(bytes: Size) -> Size { 350 * bytes }
 
+// A line that lists a rule has a tag and two mods, which may all have long names.
+pub fn to_list(lines: Size) -> Size { 1_300 * lines }
+
 // ## Sharing
 
 // Work that needs no more than this never waits.

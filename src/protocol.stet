@@ -2,6 +2,7 @@
 import ./names { Name }
 import ./orders { Choice }
 import ./refusal { bad, parse_name }
+import ./rules { Preference }
 
 pub const max_line_size = 2 << 20  // Two of the longest orders fit in this.
 
@@ -11,6 +12,9 @@ pub table Command | usage: Str {
   drop            | "DROP mod"
   order           | "ORDER"
   reorder         | "REORDER order [revision]"
+  rules           | "RULES"
+  prefer          | "PREFER winner losers"
+  unprefer        | "UNPREFER winner losers"
   explain         | "EXPLAIN record [order]"
   scan            | "SCAN [order]"
   compare         | "COMPARE order order"
@@ -23,6 +27,9 @@ pub type Request =
   | drop(mod: Name)
   | show_order
   | reorder(order: Choice, expected_revision: Int?)
+  | list_rules
+  | prefer(Preference)
+  | unprefer(Preference)
   | explain(record: Name, order: Choice)
   | scan(order: Choice)
   | compare(first: Choice, second: Choice)
@@ -45,7 +52,8 @@ pub fn parse_call(line: [u8]) -> Call? {
 pub fn Call.request(self) -> Request {
   // No other command is taken for a write.
   claim if succeeds {
-    (result is :upload(_) | :drop(_) | :reorder(_, _)) == (@command is :upload | :drop | :reorder)
+    (result is :upload(_) | :drop(_) | :reorder(_, _) | :prefer(_) | :unprefer(_))
+      == (@command is :upload | :drop | :reorder | :prefer | :unprefer)
   }
 
   match (@command, @arguments[..]) {
@@ -55,6 +63,9 @@ pub fn Call.request(self) -> Request {
     (:order, []) => :show_order
     (:reorder, [order]) => :reorder(orders.parse(order), none)
     (:reorder, [order, revision]) => :reorder(orders.parse(order), parse_revision(revision))
+    (:rules, []) => :list_rules
+    (:prefer, [winner, losers]) => :prefer(rules.parse(winner, losers))
+    (:unprefer, [winner, losers]) => :unprefer(rules.parse(winner, losers))
     (:explain, [record]) => :explain(parse_name(record, "a record"), :saved)
     (:explain, [record, order]) => :explain(parse_name(record, "a record"), orders.parse(order))
     (:scan, []) => :scan(:saved)

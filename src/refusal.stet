@@ -3,7 +3,8 @@ import ./names { Name }
 
 pub type Code =
   | bad          // The request is malformed.
-  | unknown      // It names a mod that isn't in the pack, or a call that isn't running.
+  | unknown      // It names a mod or a rule that isn't in the pack, or a call that isn't running.
+  | cycle        // A mod would outrank itself.
   | canceled     // The client canceled it.
   | stale        // The pack has changed since the revision that it names.
   | limit        // It's over a limit on size.

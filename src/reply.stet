@@ -52,6 +52,17 @@ pub fn order(tag: Name, state: State) -> Reply {
   ok(tag, state.revision, "order={orders.spelling(state.saved_order)}")
 }
 
+pub fn rules(tag: Name, state: State) -> Reply {
+  var reply = Reply(tag)
+  for row in state.saved_rules.all() {
+    (winner, loser) = row.key()
+    reply.line("RULE {winner} OVER {loser}")
+  }
+
+  reply.finish(state.revision, "rules={state.saved_rules.size()}")
+  reply
+}
+
 // ## Records
 
 fn Reply.begin_record(edit self, name: Name) {

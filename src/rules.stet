@@ -1,6 +1,7 @@
 // A rule says that one mod, the winner, should win over another, the loser.
 import server/store
 import ./names { Name }
+import ./refusal { bad, parse_name }
 
 // A rule is all in its key, which is its winner and then its loser.
 pub type Rules = store.Table<(Name, Name), Rule, store.InMemory, RuleIndexes>
@@ -11,6 +12,24 @@ pub RuleIndexes is store.Indexes<(Name, Name), Rule> {
   fn add_keys(edit self, key: (Name, Name), _rule: Rule) { @loser.add(key.1) }
 }
 
+// The rules that a PREFER or an UNPREFER names, which are one for each loser.
+pub type Preference { pub readonly winner: Name, pub readonly losers: List<Name> }
+
 pub fn losers_to(rules: Rules, winner: Name) -> List<Name> {
   rules.all().under(winner).keys().map(key => key.1)
 }
+
+// The losers are names with commas between them.
+pub fn parse(winner_word: Str, losers_word: Str) -> Preference {
+  winner = parse_name(winner_word, "a mod")
+  var losers = Set<Name>()
+  for part in losers_word.split(',') {
+    loser = parse_name(part, "a mod")
+    if loser == winner or not losers.add(loser) { fail bad("{loser} is named twice") }
+  }
+
+  Preference { winner, losers: losers.keys() }
+}
+
+expect parse("a", "c,b") == Preference { winner: "a", losers: ["c", "b"] }
+expect parse("a", each("*", "-", "b,", "b,b", "b,a")) fails refusal.Refusal { code: :bad, .. }

@@ -93,7 +93,7 @@ fn Session.begin(edit self, edit connection: Connection, call: Call) {
 
 fn Session.carry_out(edit self, edit connection: Connection, tag: Name, request: Request) {
   // No other call saves anything, so comparing orders leaves the saved one alone.
-  claim if request is not :upload(_) | :drop(_) | :reorder(_, _) {
+  claim if request is not :upload(_) | :drop(_) | :reorder(_, _) | :prefer(_) | :unprefer(_) {
     saved_state.Database.change never called
   }
 
@@ -104,8 +104,18 @@ fn Session.carry_out(edit self, edit connection: Connection, tag: Name, request:
       () => reply.ok(tag, writes.save(state => state.drop(mod))),
     )
     :reorder(order, revision) => reply.ok(tag, writes.save(state => state.reorder(order, revision)))
+    :prefer(preference) => reply.ok(tag, writes.save(state => state.prefer(preference)))
+    :unprefer(preference) => reply.ok(tag, writes.save(state => state.unprefer(preference)))
     :list_mods => reply.mods(tag, database.state())
     :show_order => reply.order(tag, database.state())
+    :list_rules => {
+      state = database.state()
+      return send_report(
+        edit connection,
+        memory.to_list(state.saved_rules.size()),
+        () => work_out(() => reply.rules(tag, state)),
+      )
+    }
     :explain(record, order) => {
       state = database.state()
       return send_report(

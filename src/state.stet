@@ -7,12 +7,15 @@ import ./memory
 import ./mods { Mod }
 import ./names { Name }
 import ./orders { Choice, has_no_repeats, mods_in, Order }
+import ./ranking
 import ./records { Status, Step }
 import ./refusal { Refusal }
+import ./rules { losers_to, Preference, Rule, Rules }
 
 part state_lemmas
 
 const max_mods = 4_000
+const max_rules = 50_000
 
 // A call works on one record at a time, so this is what bounds its memory.
 const max_record_bytes = 1 << 20
@@ -51,6 +54,7 @@ pub type State {
   records: store.Table<Name, RecordSummary> = store.Table(),
   // A copy of the patches' ADDs and DELETEs, so that following a reference doesn't read the rest.
   adds_and_deletes: store.Table<PatchKey, Change> = store.Table(),
+  pub readonly saved_rules: Rules = store.Table(),
 }
 
 pub State is store.Tables
@@ -174,6 +178,11 @@ pub fn State.look_up(self, record: Name, order: Order) -> Lookup {
   Lookup { status, first_to_add, rows_read }
 }
 
+fn State.check_has_mods_of(self, preference: Preference) {
+  @check_has_mod(preference.winner)
+  for loser in preference.losers { @check_has_mod(loser) }
+}
+
 fn State.check_has_mod(self, mod: Name) {
   if not @mods.has(mod) {
     fail Refusal { code: :unknown, message: "there's no mod named {mod}" }
@@ -219,6 +228,7 @@ pub fn State.drop(edit self, mod: Name) {
 
   @check_has_mod(mod)
   @remove_patches(mod)
+  @remove_rules(mod)
   @mods.remove(mod)
   @saved_order.retain(other => other != mod)
   @revision += 1
@@ -232,6 +242,38 @@ pub fn State.reorder(edit self, choice: Choice, expected_revision: Int?) {
 
   @saved_order = @order(choice)
   @revision += 1
+}
+
+pub fn State.prefer(edit self, preference: Preference) {
+  @check_has_mods_of(preference)
+
+  // The new rules all have one winner, so a cycle would come back to it by saved rules alone.
+  if ranking.find_chain(@saved_rules, preference.losers, preference.winner) is some(chain) {
+    fail Refusal { code: :cycle, message: "the saved rules put {chain.join(" OVER ")}" }
+  }
+
+  for loser in preference.losers { @saved_rules.put((preference.winner, loser), Rule {}) }
+  if @saved_rules.size() > max_rules {
+    fail Refusal { code: :limit, message: "a pack may have {max_rules} rules" }
+  }
+
+  @revision += 1
+}
+
+pub fn State.unprefer(edit self, preference: Preference) {
+  @check_has_mods_of(preference)
+  winner = preference.winner
+  if preference.losers.first_where(loser => not @saved_rules.has((winner, loser))) is some(loser) {
+    fail Refusal { code: :unknown, message: "there's no rule {winner} OVER {loser}" }
+  }
+
+  for loser in preference.losers { @saved_rules.remove((winner, loser)) }
+  @revision += 1
+}
+
+fn State.remove_rules(edit self, mod: Name) {
+  for loser in losers_to(@saved_rules, mod) { @saved_rules.remove((mod, loser)) }
+  for key in @saved_rules.all_with_key(it => it.loser, mod).keys() { @saved_rules.remove(key) }
 }
 
 // Returns the number of changes.

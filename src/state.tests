@@ -33,3 +33,18 @@ test "the rules refuse a saved order with an unknown or a repeated mod" {
   saved_state.run_rules(before, after, edit tx)
   expect tx.broken_rule is not none
 }
+
+test "a pack may have 50,000 rules, and a cycle is refused before the limit is" {
+  var state = State()
+  losers = List.filled_by(250, i => "loser{i}")
+  for loser in losers { state.upload(Name(loser), Mod()) }
+  for i in 0..200 {
+    state.upload(Name("winner{i}"), Mod())
+    state.prefer(rules.parse("winner{i}", losers.join(",")))
+  }
+
+  state.prefer(rules.parse("winner0", "loser0"))
+  expect state.saved_rules.size() == 50_000
+  expect state.prefer(rules.parse("loser0", "loser1,winner0")) fails Refusal { code: :cycle, .. }
+  expect state.prefer(rules.parse("loser0", "loser1")) fails Refusal { code: :limit, .. }
+}

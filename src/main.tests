@@ -631,6 +631,33 @@ test "a rule that's saved while its mod is dropped isn't kept" {
   })
 }
 
+// ## Sorting
+
+test "SORT proposes an order that keeps the rules, and saves nothing" {
+  with_server(() => {
+    rank_rivals_and_upload_music()
+    expect send("ann", "s SORT") == "s OK revision=6 order=sharp,heavy,patch,Music"
+    expect send("ann", "s SORT -") == "s OK revision=6 order=-"
+    expect send("ann", "s SORT ghost") == "s ERR unknown there's no mod named ghost"
+    expect send("ann", "r REORDER patch,heavy,Music,sharp") == "r OK revision=7"
+    expect send("ann", "s SORT") == """
+      s MOVED heavy AFTER sharp
+      s MOVED patch AFTER heavy
+      s OK revision=7 order=Music,sharp,heavy,patch
+      """
+    expect send("ann", "o ORDER") == "o OK revision=7 order=patch,heavy,Music,sharp"
+  })
+}
+
+test "a chain holds through a mod that isn't loaded" {
+  with_server(() => {
+    rank_rivals_and_upload_music()
+    expect send("ann", "r REORDER patch,heavy,Music,sharp") == "r OK revision=7"
+    expect send("ann", "s SORT patch,sharp,Music")
+      == "s MOVED patch AFTER sharp\ns OK revision=7 order=sharp,patch,Music"
+  })
+}
+
 // ## One call and another
 
 test "a scan doesn't use what an earlier one learned under another order" {

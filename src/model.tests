@@ -1,4 +1,4 @@
-// A model of the three queries, and random packs to try it on. It works on the words of the
+// A model of the queries, and random packs to try it on. It works on the words of the
 // uploads, and calls none of the server's code.
 import random
 
@@ -132,6 +132,16 @@ fn differences(record: Str, pack: [Line], first_order: [Text], second_order: [Te
   first.beyond(second, "FIRST") + second.beyond(first, "SECOND")
 }
 
+// ## Rules
+
+pub data Rule { winner: Text, loser: Text }
+
+pub fn outranks(rules: [Rule], upper: Str, lower: Str) -> Bool {
+  rules.any(
+    rule => rule.winner == upper and (rule.loser == lower or outranks(rules, rule.loser, lower))
+  )
+}
+
 // ## Whole replies, with the tag `t`
 
 pub fn explain(pack: [Line], revision: Int, record: Str, order: [Text]) -> Text {
@@ -144,6 +154,30 @@ pub fn scan(pack: [Line], revision: Int, order: [Text]) -> Text {
 
 pub fn compare(pack: [Line], revision: Int, first: [Text], second: [Text]) -> Text {
   sweep(revision, record => differences(record, pack, first, second))
+}
+
+pub fn list_rules(rules: [Rule], revision: Int) -> Text {
+  lines = rules.map(rule => "RULE {rule.winner} OVER {rule.loser}").sorted()
+  tagged(lines, "OK revision={revision} rules={rules.size}")
+}
+
+pub fn sort(rules: [Rule], revision: Int, order: [Text]) -> Text {
+  var placed = List<Text>(), lines = List<Text>()
+  for _ in order {
+    unplaced = order.filter(mod => not placed.has(mod))
+    placed.push(unplaced.filter(mod => not unplaced.any(other => outranks(rules, mod, other)))[0])
+  }
+
+  for mod in placed {
+    was_at = order.find(mod) else panic("it came from the order")
+    if order[was_at..].any(other => outranks(rules, mod, other)) {
+      outranked = placed.filter(other => outranks(rules, mod, other))
+      lines.push("MOVED {mod} AFTER {outranked[outranked.size - 1]}")
+    }
+  }
+
+  spelling = if placed.is_empty() { "-" } else { placed.join(",") }
+  tagged(lines, "OK revision={revision} order={spelling}")
 }
 
 fn sweep(revision: Int, findings_for: fn(Str) -> List<Text>) -> Text {

@@ -18,6 +18,7 @@ pub table Command | usage: Str {
   explain         | "EXPLAIN record [order]"
   scan            | "SCAN [order]"
   compare         | "COMPARE order order"
+  sort            | "SORT [order]"
   cancel          | "CANCEL tag"
 }
 
@@ -33,6 +34,7 @@ pub type Request =
   | explain(record: Name, order: Choice)
   | scan(order: Choice)
   | compare(first: Choice, second: Choice)
+  | sort(order: Choice)
   | cancel(tag: Name)
 
 // The client chooses each call's tag, and every line of the reply begins with it.
@@ -71,6 +73,8 @@ pub fn Call.request(self) -> Request {
     (:scan, []) => :scan(:saved)
     (:scan, [order]) => :scan(orders.parse(order))
     (:compare, [first, second]) => :compare(orders.parse(first), orders.parse(second))
+    (:sort, []) => :sort(:saved)
+    (:sort, [order]) => :sort(orders.parse(order))
     (:cancel, [tag]) => :cancel(parse_name(tag, "a call"))
     else => fail bad("usage: {@command.usage}")
   }

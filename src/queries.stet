@@ -1,10 +1,11 @@
-// The calls that examine records. Each works on one snapshot of the pack, which it can't change.
+// The calls that examine an order. Each works on one snapshot of the pack, which it can't change.
 import ./differences
 import ./findings
 import ./names { Name }
 import ./orders { Choice, Order }
 import ./records
 import ./reply { Reply }
+import ./sorting
 import ./state { State }
 import ./statuses { Finder, Known }
 
@@ -17,6 +18,10 @@ pub fn explain(state: State, tag: Name, record: Name, order: Choice) -> Reply {
   reply.explain(record, findings.inspect(state, Order(state.order(order)), record, edit finder))
   reply.finish(state.revision)
   reply
+}
+
+pub fn sort(state: State, tag: Name, order: Choice) -> Reply {
+  reply.proposal(tag, state.revision, sorting.propose(state.saved_rules, state.order(order)))
 }
 
 // A call that goes through all of the records, in the order of their names. It does a batch at a

@@ -1,8 +1,10 @@
-// Checks the three queries' exact replies against the model, after any series of writes.
+// Checks the queries' exact replies against the model, after any series of writes.
 import random
 import runtime
 import ./model { Line, mod_names, pick, random_lines, random_order, record_names }
 import ./mods { Mod }
+import ./refusal { Refusal }
+import ./rules
 
 // ## The comparison
 
@@ -65,6 +67,46 @@ test "every reply matches the model, as mods are uploaded, replaced and dropped"
       expect run_to_end(scan(snapshot, "t", proposed(order)), max_bytes) == scanned
       expect run_to_end(compare(snapshot, "t", :saved, proposed(order)), max_bytes) == compared
     }
+  }
+}
+
+test "the rules and SORT match the model, as rules and mods come and go" (seed: u64) {
+  var rng = random.new(seed), state = State(), saved = List<model.Rule>()
+  var mods = mod_names + ["a", "b", "c", "d"]
+  for mod in mods { state.upload(Name(mod), Mod()) }
+
+  var revision = mods.size
+  for _ in 0..25 {
+    rng.shuffle(edit mods)
+    (winner, losers) = (mods[0], mods[1..2 + rng.below(3)])
+    preference = rules.parse(winner, losers.join(","))
+    named = losers.map(loser => model.Rule { winner, loser })
+    match rng.below(10) {
+      0 => {
+        state.drop(Name(winner))
+        state.upload(Name(winner), Mod())
+        saved.retain(rule => rule.winner != winner and rule.loser != winner)
+        revision += 2
+      }
+      1..=3 if named.all(rule => saved.has(rule)) => {
+        state.unprefer(preference)
+        saved.retain(rule => not named.has(rule))
+        revision += 1
+      }
+      1..=3 => expect state.unprefer(preference) fails Refusal { code: :unknown, .. }
+      _ if losers.any(loser => model.outranks(saved, loser, winner)) => {
+        expect state.prefer(preference) fails Refusal { code: :cycle, .. }
+      }
+      else => {
+        state.prefer(preference)
+        for rule in named { saved.push_unique(rule) }
+        revision += 1
+      }
+    }
+
+    order = random_order(edit rng, mods)
+    expect reply.rules("t", state).text == model.list_rules(saved, revision)
+    expect sort(state, "t", proposed(order)).text == model.sort(saved, revision, order)
   }
 }
 

@@ -5,7 +5,7 @@ import ./rules { losers_to, Rules }
 
 // Some mods, and all that they outrank. A mod's number is its position in the map, and its set has
 // the numbers of those that it outranks. That's 2 MB at most, however long the chains are.
-pub type Ranking { below: Map<Name, BitSet> = Map() }
+pub type Ranking { mods: Map<Name, BitSet> = Map() }
 
 pub fn Ranking.new(rules: Rules, mods: [Name]) -> Ranking {
   var ranking = Ranking {}
@@ -16,22 +16,31 @@ pub fn Ranking.new(rules: Rules, mods: [Name]) -> Ranking {
 
 // Returns the mod's number. Each rule is followed once, and no chain is longer than the pack.
 fn Ranking.add(edit self, rules: Rules, mod: Name) -> Size {
-  if @below.position(mod) is some(number) { return Size(number) }
+  if @mods.position(mod) is some(number) { return Size(number) }
 
   var outranked = BitSet()
   for loser in losers_to(rules, mod) {
     number = @add(rules, loser)
     outranked.add(number)
-    outranked.add_all(@below.value_at(number))
+    outranked.add_all(@mods.value_at(number))
   }
 
-  Size(@below.position_or_insert(mod, outranked))
+  Size(@mods.position_or_insert(mod, outranked))
 }
 
 // `upper` has to be one of the mods that were ranked.
 pub fn Ranking.outranks(self, upper: Name, lower: Name) -> Bool {
-  @below.position(lower) is some(number) and @below[upper].has(number)
+  @mods.position(lower) is some(number) and @mods[upper].has(number)
 }
+
+pub fn Ranking.number(self, mod: Name) -> Size {
+  Size(@mods.position(mod) else panic("the mod was ranked"))
+}
+
+pub fn Ranking.name(self, number: Size) -> Name { @mods.key_at(number) }
+
+// The numbers of the mods that this one outranks.
+pub fn Ranking.below(self, number: Size) -> read BitSet { @mods.value_at(number) }
 
 // Returns the mods of a chain that leads down to `bottom`, from the first of `tops` that has one.
 pub fn find_chain(rules: Rules, tops: [Name], bottom: Name) -> List<Name>? {

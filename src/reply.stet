@@ -5,6 +5,7 @@ import ./names { Name }
 import ./orders
 import ./records { Record, Status, Step }
 import ./refusal { Refusal }
+import ./sorting { Proposal }
 import ./state { State }
 
 // Some of the lines that answer one call.
@@ -60,6 +61,13 @@ pub fn rules(tag: Name, state: State) -> Reply {
   }
 
   reply.finish(state.revision, "rules={state.saved_rules.size()}")
+  reply
+}
+
+pub fn proposal(tag: Name, revision: Int, proposed: Proposal) -> Reply {
+  var reply = Reply(tag)
+  for move in proposed.moves { reply.line("MOVED {move.mod} AFTER {move.after}") }
+  reply.finish(revision, "order={orders.spelling(proposed.order)}")
   reply
 }
 

@@ -128,6 +128,10 @@ fn Session.carry_out(edit self, edit connection: Connection, tag: Name, request:
     :compare(first, second) => {
       return @start(edit connection, queries.compare(database.state(), tag, first, second))
     }
+    :sort(order) => {
+      state = database.state()
+      work_out(() => queries.sort(state, tag, order))
+    }
     :cancel(other) => {
       @cancel(edit connection, other)
       reply.ok(tag, database.state().revision)

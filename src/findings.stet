@@ -190,7 +190,7 @@ pub spec fn Findings.are_about(self, history: [Step]) -> Bool {
     and every at in 0..history.size { is_right(@verdicts[at], history, at) }
 }
 
-spec fn is_right(verdict: Verdict, history: [Step], at: Int) -> Bool {
+pub spec fn is_right(verdict: Verdict, history: [Step], at: Int) -> Bool {
   history.get(at) == verdict.step and match verdict.loss {
     none => losses.holds_after(history, verdict.step.change)
     some(loss) => not losses.holds_after(history, verdict.step.change)
@@ -233,12 +233,12 @@ spec fn is_final_value(state: State, order: Order, name: Name, step: Step) -> Bo
     and records.winner_after(state.history_under(name, order.mods()), slot) == step
 }
 
-spec fn is_orphaned(state: State, order: Order, name: Name, found: Orphan) -> Bool {
+pub spec fn is_orphaned(state: State, order: Order, name: Name, found: Orphan) -> Bool {
   is_final_value(state, order, name, found.step)
     and is_absent(state, order, name, :missing(found.unloaded))
 }
 
-spec fn dangles(state: State, order: Order, name: Name, found: Dangling) -> Bool {
+pub spec fn dangles(state: State, order: Order, name: Name, found: Dangling) -> Bool {
   found.step.change.slot() is some(slot)
     and records.winner_after(state.history_under(name, order.mods()), slot) == found.step
     and refers_to_absent(state, order, found)

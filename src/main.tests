@@ -631,6 +631,63 @@ test "a rule that's saved while its mod is dropped isn't kept" {
   })
 }
 
+// ## What's left to settle
+
+test "TRIAGE leaves out the changes that rules accept, and SCAN doesn't" {
+  with_server(() => {
+    upload_rivals()
+    findings = send("ann", "t SCAN").trim_suffix("t OK revision=3 records=3")
+    expect send("ann", "t TRIAGE") == "{findings}t OK revision=3 records=3 accepted=0"
+
+    _ = send("ann", "p PREFER heavy sharp\np PREFER patch heavy")
+    expect send("ann", "t SCAN") == "{findings}t OK revision=5 records=3"
+    expect send("ann", "t TRIAGE") == """
+      t RECORD bleed
+      t LOST patch SET kind sharp DELETED BY heavy
+      t RECORD sword
+      t DANGLING ITEM effects @bleed FROM sharp DELETED BY heavy
+      t OK revision=5 records=2 accepted=4
+      """
+  })
+}
+
+test "TRIAGE with a mod considers only the lines that name it as a mod" {
+  with_server(() => {
+    rank_rivals()
+    expect send("ann", "t TRIAGE * sharp") == """
+      t RECORD sword
+      t DANGLING ITEM effects @bleed FROM sharp DELETED BY heavy
+      t OK revision=5 records=1 accepted=3
+      """
+    expect send("ann", "t TRIAGE * ghost") == "t ERR unknown there's no mod named ghost"
+  })
+}
+
+test "a change is no longer accepted once its chain is cut" {
+  with_server(() => {
+    drop_and_restore_heavy()
+    expect send("ann", "t TRIAGE sharp,patch") == """
+      t RECORD axe
+      t LOST sharp SET damage 7 OVERRIDDEN BY patch
+      t OK revision=13 records=1 accepted=0
+      """
+  })
+}
+
+test "a replaced change may be accepted, but an orphaned value never is" {
+  with_server(() => {
+    drop_and_restore_heavy()
+    _ = upload("ann", "town", ["ADD inn"])
+    _ = send("ann", "p PREFER town Music")
+    expect send("ann", "t TRIAGE Music,town") == "t OK revision=15 records=0 accepted=1"
+    expect send("ann", "t TRIAGE Music town") == """
+      t RECORD inn
+      t ORPHANED FIELD song reel FROM Music UNLOADED town
+      t OK revision=15 records=1 accepted=0
+      """
+  })
+}
+
 // ## Sorting
 
 test "SORT proposes an order that keeps the rules, and saves nothing" {
@@ -653,6 +710,7 @@ test "a chain holds through a mod that isn't loaded" {
   with_server(() => {
     rank_rivals_and_upload_music()
     expect send("ann", "r REORDER patch,heavy,Music,sharp") == "r OK revision=7"
+    expect send("ann", "t TRIAGE sharp,patch") == "t OK revision=7 records=0 accepted=1"
     expect send("ann", "s SORT patch,sharp,Music")
       == "s MOVED patch AFTER sharp\ns OK revision=7 order=sharp,patch,Music"
   })

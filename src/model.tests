@@ -142,6 +142,21 @@ pub fn outranks(rules: [Rule], upper: Str, lower: Str) -> Bool {
   )
 }
 
+// The mods that a scan's line names. A LOST line has its maker, and then the one that's blamed.
+fn mods_named(line: Str) -> List<Text> {
+  words = line.words().list()
+  var mods = List<Text>()
+  for at, word in words {
+    if word is "LOST" | "FROM" | "BY" | "UNLOADED" { mods.push(words[at + 1]) }
+  }
+
+  mods
+}
+
+fn is_accepted(rules: [Rule], line: Str) -> Bool {
+  line.starts_with("LOST ") and outranks(rules, mods_named(line)[1], mods_named(line)[0])
+}
+
 // ## Whole replies, with the tag `t`
 
 pub fn explain(pack: [Line], revision: Int, record: Str, order: [Text]) -> Text {
@@ -159,6 +174,23 @@ pub fn compare(pack: [Line], revision: Int, first: [Text], second: [Text]) -> Te
 pub fn list_rules(rules: [Rule], revision: Int) -> Text {
   lines = rules.map(rule => "RULE {rule.winner} OVER {rule.loser}").sorted()
   tagged(lines, "OK revision={revision} rules={rules.size}")
+}
+
+pub fn triage(pack: [Line], rules: [Rule], revision: Int, order: [Text], mod: Text?) -> Text {
+  accepted = record_names
+    .flat_map(record => considered(record, pack, order, mod))
+    .count(line => is_accepted(rules, line))
+  left = sweep(
+    revision,
+    record => considered(record, pack, order, mod).filter(line => not is_accepted(rules, line)),
+  )
+  "{left.trim_end()} accepted={accepted}\n"
+}
+
+fn considered(record: Str, pack: [Line], order: [Text], mod: Text?) -> List<Text> {
+  lines = problems(record, pack, order)
+  name = mod else return lines
+  lines.filter(line => mods_named(line).has(name))
 }
 
 pub fn sort(rules: [Rule], revision: Int, order: [Text]) -> Text {
@@ -224,6 +256,17 @@ pub fn random_lines(edit rng: random.Rng, mod: Str) -> List<Line> {
   }
 
   lines
+}
+
+// Returns a rule that makes no cycle with the saved ones. It needs two mods or more.
+pub fn random_rule(edit rng: random.Rng, saved: [Rule], mods: [Text]) -> Rule {
+  one = pick(edit rng, mods)
+  other = pick(edit rng, mods.filter(mod => mod != one))
+  if outranks(saved, one, other) {
+    Rule { winner: one, loser: other }
+  } else {
+    Rule { winner: other, loser: one }
+  }
 }
 
 pub fn random_order(edit rng: random.Rng, mods: [Text]) -> List<Text> {

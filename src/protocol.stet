@@ -18,6 +18,7 @@ pub table Command | usage: Str {
   explain         | "EXPLAIN record [order]"
   scan            | "SCAN [order]"
   compare         | "COMPARE order order"
+  triage          | "TRIAGE [order [mod]]"
   sort            | "SORT [order]"
   cancel          | "CANCEL tag"
 }
@@ -34,6 +35,7 @@ pub type Request =
   | explain(record: Name, order: Choice)
   | scan(order: Choice)
   | compare(first: Choice, second: Choice)
+  | triage(order: Choice, mod: Name?)
   | sort(order: Choice)
   | cancel(tag: Name)
 
@@ -73,6 +75,9 @@ pub fn Call.request(self) -> Request {
     (:scan, []) => :scan(:saved)
     (:scan, [order]) => :scan(orders.parse(order))
     (:compare, [first, second]) => :compare(orders.parse(first), orders.parse(second))
+    (:triage, []) => :triage(:saved, none)
+    (:triage, [order]) => :triage(orders.parse(order), none)
+    (:triage, [order, mod]) => :triage(orders.parse(order), parse_name(mod, "a mod"))
     (:sort, []) => :sort(:saved)
     (:sort, [order]) => :sort(orders.parse(order))
     (:cancel, [tag]) => :cancel(parse_name(tag, "a call"))

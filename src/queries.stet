@@ -3,11 +3,13 @@ import ./differences
 import ./findings
 import ./names { Name }
 import ./orders { Choice, Order }
+import ./ranking { Ranking }
 import ./records
 import ./reply { Reply }
 import ./sorting
 import ./state { State }
 import ./statuses { Finder, Known }
+import ./triage { is_unsettled, Triage }
 
 // A batch ends once its records' lines add up to this, which is about a millisecond of work.
 const batch_bytes = 16 << 10
@@ -35,9 +37,9 @@ pub type Sweep {
   // What it remembers is true of its own snapshot and order, whatever other calls have asked.
   claim @question.can_rely_on(@known, @state)
 
-type Question = scan(Order) | compare(Order, Order)
+type Question = scan(Order) | compare(Order, Order) | triage(Order, Triage)
 
-pub data Progress { last_record: Name? = none, reported: Size = 0 }
+pub data Progress { last_record: Name? = none, reported: Size = 0, accepted: Size = 0 }
 
 // `next` is none once the sweep has finished.
 pub data Batch { reply: Reply, next: Progress?, learned: Known }
@@ -62,6 +64,13 @@ pub fn compare(take state: Frozen<State>, tag: Name, first: Choice, second: Choi
   }
 
   Sweep { tag, question: :compare(Order(state.order(first)), Order(state.order(second))), state }
+}
+
+pub fn triage(take state: Frozen<State>, tag: Name, order: Choice, mod: Name?) -> Sweep {
+  mods = state.order(order)
+  if mod is some(name) { state.check_has_mod(name) }
+  ranking = Ranking(state.saved_rules, mods)
+  Sweep { tag, question: :triage(Order(mods), Triage { ranking, mod }), state }
 }
 
 // The size of the lines that the next batch will go through.
@@ -99,7 +108,8 @@ pub fn Sweep.batch_after(self, progress: Progress, max_bytes: Size = batch_bytes
     if @state.is_valid() and not @state.has_record(name) { not @should_list(name) }
   }
 
-  var reply = Reply(@tag), finder = Finder(@known), reported = progress.reported, bytes = 0
+  var reply = Reply(@tag), finder = Finder(@known), bytes = 0
+  var reported = progress.reported, accepted = progress.accepted
   for row in @state.records_after(progress.last_record) {
     invariant reported == progress.reported + reply.records.size
     invariant every listed in reply.records {
@@ -116,18 +126,22 @@ pub fn Sweep.batch_after(self, progress: Progress, max_bytes: Size = batch_bytes
     }
 
     record = row.key()
-    if @report(record, edit reply, edit finder) { reported += 1 }
+    if @report(record, edit reply, edit finder, edit accepted) { reported += 1 }
     bytes += row.value().bytes
     if bytes >= max_bytes {
       return Batch {
         reply,
-        next: Progress { last_record: record, reported },
+        next: Progress { last_record: record, reported, accepted },
         learned: finder.learned,
       }
     }
   }
 
-  reply.finish(@state.revision, "records={reported}")
+  reply.finish(@state.revision, match @question {
+    :scan(_) | :compare(_, _) => "records={reported}"
+    :triage(_, _) => "records={reported} accepted={accepted}"
+  })
+
   Batch { reply, next: none, learned: finder.learned }
 }
 
@@ -139,7 +153,13 @@ pub fn Sweep.remember(edit self, learned: Known) {
 }
 
 // Returns false if there's nothing to say about the record.
-fn Sweep.report(self, record: Name, edit reply: Reply, edit finder: Finder) -> Bool {
+fn Sweep.report(
+  self,
+  record: Name,
+  edit reply: Reply,
+  edit finder: Finder,
+  edit accepted: Size,
+) -> Bool {
   proved require @can_use(finder)
 
   claim @can_use(finder)
@@ -149,6 +169,12 @@ fn Sweep.report(self, record: Name, edit reply: Reply, edit finder: Finder) -> B
   match @question {
     :scan(order) => {
       found = findings.inspect(@state, order, record, edit finder)
+      if not found.has_problems() { return false }
+      reply.problems(record, found)
+    }
+    :triage(order, filter) => {
+      var found = findings.inspect(@state, order, record, edit finder)
+      accepted += filter.narrow(edit found)
       if not found.has_problems() { return false }
       reply.problems(record, found)
     }
@@ -169,6 +195,7 @@ spec fn Sweep.should_list(self, name: Name) -> Bool {
   opaque
   match @question {
     :scan(order) => findings.is_troubled(@state, order, name)
+    :triage(order, filter) => is_unsettled(@state, order, name, filter.mod)
     :compare(first, second) => not differences.end_alike(
       @state.history_under(name, first.mods()),
       @state.history_under(name, second.mods()),
@@ -178,13 +205,13 @@ spec fn Sweep.should_list(self, name: Name) -> Bool {
 
 // These statuses are true of the pack, under a scan's order. A comparison doesn't use any.
 spec fn Question.can_rely_on(self, known: Known, state: State) -> Bool {
-  if self is :scan(order) { known.is_true_of(state, order) }
+  if self is :scan(order) | :triage(order, _) { known.is_true_of(state, order) }
 }
 
 spec fn Sweep.can_rely_on(self, known: Known) -> Bool { @question.can_rely_on(known, @state) }
 
 spec fn Sweep.can_use(self, finder: Finder) -> Bool {
-  if @question is :scan(order) { finder.fits(@state, order) }
+  if @question is :scan(order) | :triage(order, _) { finder.fits(@state, order) }
 }
 
 // Whether the sweep has yet to reach this record.

@@ -36,11 +36,14 @@ test "every reply matches the model, as mods are uploaded, replaced and dropped"
   }
 
   state.reorder(proposed([]), none)
-  for revision in unloaded + 2..unloaded + 10 {
+  var saved = List<model.Rule>(), revision = unloaded + 1
+  for _ in 0..8 {
+    revision += 1
     name = pick(edit rng, mod_names)
     pack.retain(line => line.mod != name)
     if uploaded.has(name) and rng.below(4) == 0 {
       uploaded.retain(mod => mod != name)
+      saved.retain(rule => rule.winner != name and rule.loser != name)
       state.drop(Name(name))
     } else {
       lines = random_lines(edit rng, name)
@@ -52,6 +55,13 @@ test "every reply matches the model, as mods are uploaded, replaced and dropped"
       pack += lines
     }
 
+    if uploaded.size >= 2 and rng.below(3) > 0 {
+      rule = model.random_rule(edit rng, saved, uploaded)
+      state.prefer(rules.parse(rule.winner, rule.loser))
+      saved.push_unique(rule)
+      revision += 1
+    }
+
     snapshot = Frozen.of(copy state)
     order = random_order(edit rng, uploaded)
     for record in record_names {
@@ -61,11 +71,15 @@ test "every reply matches the model, as mods are uploaded, replaced and dropped"
 
     scanned = model.scan(pack, revision, order)
     compared = model.compare(pack, revision, uploaded, order)
+    in_pack = state.mods.all().keys()
+    mod: Name? = in_pack.get(rng.below(2 * in_pack.size + 1)).map(mod => copy mod)
+    triaged = model.triage(pack, saved, revision, order, mod)
 
     // These packs are small, so a batch has to be too if it's to end after each record, or a few.
     for max_bytes in [1, Size(rng.below(200)), batch_bytes] {
       expect run_to_end(scan(snapshot, "t", proposed(order)), max_bytes) == scanned
       expect run_to_end(compare(snapshot, "t", :saved, proposed(order)), max_bytes) == compared
+      expect run_to_end(triage(snapshot, "t", proposed(order), mod), max_bytes) == triaged
     }
   }
 }

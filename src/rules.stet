@@ -31,5 +31,26 @@ pub fn parse(winner_word: Str, losers_word: Str) -> Preference {
   Preference { winner, losers: losers.keys() }
 }
 
+// ## What's proved
+
+pub spec fn is_saved(rules: Rules, winner: Name, loser: Name) -> Bool {
+  rules.row((winner, loser)) is not none
+}
+
+pub spec data Chain { mods: List<Name> }
+
+// Each of these mods has a rule over the next.
+pub spec fn is_chain(rules: Rules, mods: [Name], top: Name, bottom: Name) -> Bool {
+  mods.size >= 2
+    and mods[0] == top
+    and mods[mods.size - 1] == bottom
+    and every at in 1..mods.size { is_saved(rules, mods[at - 1], mods[at]) }
+}
+
+pub spec fn outranks(rules: Rules, upper: Name, lower: Name) -> Bool {
+  opaque
+  any chain: Chain { is_chain(rules, chain.mods, upper, lower) }
+}
+
 expect parse("a", "c,b") == Preference { winner: "a", losers: ["c", "b"] }
 expect parse("a", each("*", "-", "b,", "b,b", "b,a")) fails refusal.Refusal { code: :bad, .. }

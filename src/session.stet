@@ -128,6 +128,10 @@ fn Session.carry_out(edit self, edit connection: Connection, tag: Name, request:
     :compare(first, second) => {
       return @start(edit connection, queries.compare(database.state(), tag, first, second))
     }
+    :triage(order, mod) => {
+      state = database.state()
+      return @start(edit connection, work_out(() => queries.triage(state, tag, order, mod)))
+    }
     :sort(order) => {
       state = database.state()
       work_out(() => queries.sort(state, tag, order))

@@ -183,7 +183,7 @@ fn State.check_has_mods_of(self, preference: Preference) {
   for loser in preference.losers { @check_has_mod(loser) }
 }
 
-fn State.check_has_mod(self, mod: Name) {
+pub fn State.check_has_mod(self, mod: Name) {
   if not @mods.has(mod) {
     fail Refusal { code: :unknown, message: "there's no mod named {mod}" }
   }

@@ -11,6 +11,12 @@ const few_rows = 4
 // Why a record isn't there. A missing one is added by the mod `unloaded`.
 pub type Absence = deleted(by: Name) | missing(unloaded: Name)
 
+pub fn Absence.mod(self) -> read Name {
+  match self {
+    :deleted(mod) | :missing(mod) => mod
+  }
+}
+
 // Why records are absent from one pack, under one order, or none for those that are there.
 pub type Known { statuses: Map<Name, Absence?> = Map() }
 

@@ -663,6 +663,49 @@ test "TRIAGE with a mod considers only the lines that name it as a mod" {
   })
 }
 
+test "PAIRS sums up the lost changes in each direction, and says what the rules make of them" {
+  with_server(() => {
+    upload_rivals()
+    expect send("ann", "p PAIRS -") == "p OK revision=3 pairs=0"
+    expect send("ann", "p PAIRS ghost") == "p ERR unknown there's no mod named ghost"
+    expect send("ann", "p PAIRS") == """
+      p PAIR heavy OVER sharp changes=2 records=1 OPEN
+      p PAIR heavy OVER patch changes=1 records=1 OPEN
+      p PAIR patch OVER heavy changes=1 records=1 OPEN
+      p PAIR patch OVER sharp changes=1 records=1 OPEN
+      p OK revision=3 pairs=4
+      """
+
+    _ = send("ann", "p PREFER heavy sharp\np PREFER patch heavy")
+    expect send("ann", "p PAIRS") == """
+      p PAIR heavy OVER sharp changes=2 records=1 ACCEPTED
+      p PAIR heavy OVER patch changes=1 records=1 AGAINST
+      p PAIR patch OVER heavy changes=1 records=1 ACCEPTED
+      p PAIR patch OVER sharp changes=1 records=1 ACCEPTED
+      p OK revision=5 pairs=4
+      """
+  })
+}
+
+test "TRIAGE and PAIRS take turns, can be canceled, and keep the rules that they began with" {
+  with_server(() => {
+    upload_conflicts(200)
+    replies = send(
+      "ann",
+      "a TRIAGE\nb PAIRS\nc {each("TRIAGE", "PAIRS")}\np PREFER two one\nx CANCEL c\nd TRIAGE\ne PAIRS",
+    )
+    before_rule = replies[..replies.find_bytes("p OK") else panic("the rule was saved")]
+    expect before_rule.contains("a RECORD") and not before_rule.contains(" OK ")
+
+    expect lines_of("a", replies).join("\n") == "{expected_scan("a", 200).join("\n")} accepted=0"
+    pair = "PAIR two OVER one changes=200 records=200"
+    expect lines_of("b", replies) == ["b {pair} OPEN", "b OK revision=2 pairs=1"]
+    expect lines_of("c", replies).last() == "c ERR canceled the findings are incomplete"
+    expect lines_of("d", replies) == ["d OK revision=3 records=0 accepted=200"]
+    expect lines_of("e", replies) == ["e {pair} ACCEPTED", "e OK revision=3 pairs=1"]
+  })
+}
+
 test "a change is no longer accepted once its chain is cut" {
   with_server(() => {
     drop_and_restore_heavy()
@@ -713,6 +756,8 @@ test "a chain holds through a mod that isn't loaded" {
     expect send("ann", "t TRIAGE sharp,patch") == "t OK revision=7 records=0 accepted=1"
     expect send("ann", "s SORT patch,sharp,Music")
       == "s MOVED patch AFTER sharp\ns OK revision=7 order=sharp,patch,Music"
+    expect send("ann", "p PAIRS patch,sharp")
+      == "p PAIR sharp OVER patch changes=1 records=1 AGAINST\np OK revision=7 pairs=1"
   })
 }
 

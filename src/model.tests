@@ -193,6 +193,35 @@ fn considered(record: Str, pack: [Line], order: [Text], mod: Text?) -> List<Text
   lines.filter(line => mods_named(line).has(name))
 }
 
+pub fn pairs(pack: [Line], rules: [Rule], revision: Int, order: [Text]) -> Text {
+  lost = record_names.map(
+    record => problems(record, pack, order)
+      .filter(line => line.starts_with("LOST "))
+      .map(line => mods_named(line))
+  )
+  var found = List<(Int, Text)>()
+  for blamed in order {
+    for maker in order {
+      counts = lost.map(in_record => in_record.count(mods => mods == [maker, blamed]))
+      (changes, records) = (counts.sum(), counts.count(count => count > 0))
+      if changes == 0 { continue }
+      state = if outranks(rules, blamed, maker) {
+        "ACCEPTED"
+      } else if outranks(rules, maker, blamed) {
+        "AGAINST"
+      } else {
+        "OPEN"
+      }
+
+      found.push(
+        (-changes, "PAIR {blamed} OVER {maker} changes={changes} records={records} {state}")
+      )
+    }
+  }
+
+  tagged(found.sorted().map(pair => pair.1), "OK revision={revision} pairs={found.size}")
+}
+
 pub fn sort(rules: [Rule], revision: Int, order: [Text]) -> Text {
   var placed = List<Text>(), lines = List<Text>()
   for _ in order {

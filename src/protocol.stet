@@ -18,6 +18,7 @@ pub table Command | usage: Str {
   explain         | "EXPLAIN record [order]"
   scan            | "SCAN [order]"
   compare         | "COMPARE order order"
+  pairs           | "PAIRS [order]"
   triage          | "TRIAGE [order [mod]]"
   sort            | "SORT [order]"
   cancel          | "CANCEL tag"
@@ -35,6 +36,7 @@ pub type Request =
   | explain(record: Name, order: Choice)
   | scan(order: Choice)
   | compare(first: Choice, second: Choice)
+  | pairs(order: Choice)
   | triage(order: Choice, mod: Name?)
   | sort(order: Choice)
   | cancel(tag: Name)
@@ -75,6 +77,8 @@ pub fn Call.request(self) -> Request {
     (:scan, []) => :scan(:saved)
     (:scan, [order]) => :scan(orders.parse(order))
     (:compare, [first, second]) => :compare(orders.parse(first), orders.parse(second))
+    (:pairs, []) => :pairs(:saved)
+    (:pairs, [order]) => :pairs(orders.parse(order))
     (:triage, []) => :triage(:saved, none)
     (:triage, [order]) => :triage(orders.parse(order), none)
     (:triage, [order, mod]) => :triage(orders.parse(order), parse_name(mod, "a mod"))

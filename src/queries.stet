@@ -3,6 +3,7 @@ import ./differences
 import ./findings
 import ./names { Name }
 import ./orders { Choice, Order }
+import ./pairs { Pair, Tally }
 import ./ranking { Ranking }
 import ./records
 import ./reply { Reply }
@@ -13,6 +14,7 @@ import ./triage { is_unsettled, Triage }
 
 // A batch ends once its records' lines add up to this, which is about a millisecond of work.
 const batch_bytes = 16 << 10
+const batch_pairs = 1_000
 
 pub fn explain(state: State, tag: Name, record: Name, order: Choice) -> Reply {
   known = Known()
@@ -37,12 +39,15 @@ pub type Sweep {
   // What it remembers is true of its own snapshot and order, whatever other calls have asked.
   claim @question.can_rely_on(@known, @state)
 
-type Question = scan(Order) | compare(Order, Order) | triage(Order, Triage)
+type Question = scan(Order) | compare(Order, Order) | triage(Order, Triage) | pairs(Order, Ranking)
 
 pub data Progress { last_record: Name? = none, reported: Size = 0, accepted: Size = 0 }
 
-// `next` is none once the sweep has finished.
-pub data Batch { reply: Reply, next: Progress?, learned: Known }
+// `next` is none once the sweep has finished. Only a PAIRS finds `pairs`.
+pub data Batch { reply: Reply, next: Progress?, learned: Known, pairs: List<Pair> }
+
+// What a batch counts, in place of reporting it.
+data Counted { accepted: Size, pairs: List<Pair> = [] }
 
 pub fn scan(take state: Frozen<State>, tag: Name, order: Choice) -> Sweep {
   claim if succeeds {
@@ -71,6 +76,12 @@ pub fn triage(take state: Frozen<State>, tag: Name, order: Choice, mod: Name?) -
   if mod is some(name) { state.check_has_mod(name) }
   ranking = Ranking(state.saved_rules, mods)
   Sweep { tag, question: :triage(Order(mods), Triage { ranking, mod }), state }
+}
+
+// Its batches have no lines. Those come from its `listing`, once all of the pairs are known.
+pub fn find_pairs(take state: Frozen<State>, tag: Name, order: Choice) -> Sweep {
+  mods = state.order(order)
+  Sweep { tag, question: :pairs(Order(mods), Ranking(state.saved_rules, mods)), state }
 }
 
 // The size of the lines that the next batch will go through.
@@ -109,7 +120,7 @@ pub fn Sweep.batch_after(self, progress: Progress, max_bytes: Size = batch_bytes
   }
 
   var reply = Reply(@tag), finder = Finder(@known), bytes = 0
-  var reported = progress.reported, accepted = progress.accepted
+  var reported = progress.reported, counted = Counted { accepted: progress.accepted }
   for row in @state.records_after(progress.last_record) {
     invariant reported == progress.reported + reply.records.size
     invariant every listed in reply.records {
@@ -126,23 +137,25 @@ pub fn Sweep.batch_after(self, progress: Progress, max_bytes: Size = batch_bytes
     }
 
     record = row.key()
-    if @report(record, edit reply, edit finder, edit accepted) { reported += 1 }
+    if @report(record, edit reply, edit finder, edit counted) { reported += 1 }
     bytes += row.value().bytes
     if bytes >= max_bytes {
       return Batch {
         reply,
-        next: Progress { last_record: record, reported, accepted },
+        next: Progress { last_record: record, reported, accepted: counted.accepted },
         learned: finder.learned,
+        pairs: counted.pairs,
       }
     }
   }
 
-  reply.finish(@state.revision, match @question {
-    :scan(_) | :compare(_, _) => "records={reported}"
-    :triage(_, _) => "records={reported} accepted={accepted}"
-  })
+  match @question {
+    :scan(_) | :compare(_, _) => reply.finish(@state.revision, "records={reported}")
+    :triage(_, _) => reply.finish(@state.revision, "records={reported} accepted={counted.accepted}")
+    :pairs(_, _) => {}
+  }
 
-  Batch { reply, next: none, learned: finder.learned }
+  Batch { reply, next: none, learned: finder.learned, pairs: counted.pairs }
 }
 
 // Keeps what one of this sweep's batches learned, for the later ones.
@@ -158,7 +171,7 @@ fn Sweep.report(
   record: Name,
   edit reply: Reply,
   edit finder: Finder,
-  edit accepted: Size,
+  edit counted: Counted,
 ) -> Bool {
   proved require @can_use(finder)
 
@@ -174,9 +187,14 @@ fn Sweep.report(
     }
     :triage(order, filter) => {
       var found = findings.inspect(@state, order, record, edit finder)
-      accepted += filter.narrow(edit found)
+      counted.accepted += filter.narrow(edit found)
       if not found.has_problems() { return false }
       reply.problems(record, found)
+    }
+    :pairs(order, ranking) => {
+      found = findings.inspect(@state, order, record, edit finder)
+      counted.pairs.append(pairs.in_record(ranking, found.verdicts))
+      return false
     }
     :compare(first_order, second_order) => {
       first = records.resolve(@state.history(record, first_order))
@@ -189,6 +207,30 @@ fn Sweep.report(
   true
 }
 
+// ## Listing pairs
+
+// The reply to a PAIRS, which is sent a batch at a time too.
+pub type Listing { tag: Name, revision: Int, ranking: Ranking, pairs: List<Pair>, sent: Size = 0 }
+
+// `tally` has the pairs of all of the sweep's batches.
+pub fn Sweep.listing(self, tally: Tally) -> Listing {
+  :pairs(_, ranking) = @question else panic("only a PAIRS has a listing")
+  Listing { tag: @tag, revision: @state.revision, ranking, pairs: tally.sorted(ranking) }
+}
+
+pub fn Sweep.has_listing(self) -> Bool { @question is :pairs(_, _) }
+
+pub fn Listing.next_batch(edit self, max_pairs: Size = batch_pairs) -> Reply {
+  var reply = Reply(@tag)
+  batch = @pairs[@sent..].first_items(max_pairs)
+  for pair in batch { reply.pair(@ranking, pair) }
+  @sent += batch.size
+  if not @has_more() { reply.finish(@revision, "pairs={@pairs.size}") }
+  reply
+}
+
+pub fn Listing.has_more(self) -> Bool { @sent < @pairs.size }
+
 // ## What's proved
 
 spec fn Sweep.should_list(self, name: Name) -> Bool {
@@ -196,6 +238,7 @@ spec fn Sweep.should_list(self, name: Name) -> Bool {
   match @question {
     :scan(order) => findings.is_troubled(@state, order, name)
     :triage(order, filter) => is_unsettled(@state, order, name, filter.mod)
+    :pairs(_, _) => false
     :compare(first, second) => not differences.end_alike(
       @state.history_under(name, first.mods()),
       @state.history_under(name, second.mods()),
@@ -205,13 +248,13 @@ spec fn Sweep.should_list(self, name: Name) -> Bool {
 
 // These statuses are true of the pack, under a scan's order. A comparison doesn't use any.
 spec fn Question.can_rely_on(self, known: Known, state: State) -> Bool {
-  if self is :scan(order) | :triage(order, _) { known.is_true_of(state, order) }
+  if self is :scan(order) | :triage(order, _) | :pairs(order, _) { known.is_true_of(state, order) }
 }
 
 spec fn Sweep.can_rely_on(self, known: Known) -> Bool { @question.can_rely_on(known, @state) }
 
 spec fn Sweep.can_use(self, finder: Finder) -> Bool {
-  if @question is :scan(order) | :triage(order, _) { finder.fits(@state, order) }
+  if @question is :scan(order) | :triage(order, _) | :pairs(order, _) { finder.fits(@state, order) }
 }
 
 // Whether the sweep has yet to reach this record.

@@ -11,12 +11,20 @@ import ./rules
 fn proposed(order: [Text]) -> Choice { :proposed(order.map(mod => Name(mod))) }
 
 fn run_to_end(take sweep: Sweep, max_bytes: Size) -> Text {
-  var text = "", progress = Progress {}
+  var text = "", progress = Progress {}, tally = Tally()
   loop {
     batch = sweep.batch_after(progress, max_bytes)
     text += batch.reply.text
     sweep.remember(batch.learned)
-    progress = batch.next else return text
+    tally.add(batch.pairs)
+    progress = batch.next else break
+  }
+
+  if not sweep.has_listing() { return text }
+  var listing = sweep.listing(tally)
+  loop {
+    text += listing.next_batch(2).text
+    if not listing.has_more() { return text }
   }
 }
 
@@ -74,12 +82,14 @@ test "every reply matches the model, as mods are uploaded, replaced and dropped"
     in_pack = state.mods.all().keys()
     mod: Name? = in_pack.get(rng.below(2 * in_pack.size + 1)).map(mod => copy mod)
     triaged = model.triage(pack, saved, revision, order, mod)
+    paired = model.pairs(pack, saved, revision, order)
 
     // These packs are small, so a batch has to be too if it's to end after each record, or a few.
     for max_bytes in [1, Size(rng.below(200)), batch_bytes] {
       expect run_to_end(scan(snapshot, "t", proposed(order)), max_bytes) == scanned
       expect run_to_end(compare(snapshot, "t", :saved, proposed(order)), max_bytes) == compared
       expect run_to_end(triage(snapshot, "t", proposed(order), mod), max_bytes) == triaged
+      expect run_to_end(find_pairs(snapshot, "t", proposed(order)), max_bytes) == paired
     }
   }
 }

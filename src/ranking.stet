@@ -33,11 +33,13 @@ pub fn Ranking.outranks(self, upper: Name, lower: Name) -> Bool {
   @mods.position(lower) is some(number) and @mods[upper].has(number)
 }
 
+pub fn Ranking.size(self) -> Size { @mods.size }
+
 pub fn Ranking.number(self, mod: Name) -> Size {
   Size(@mods.position(mod) else panic("the mod was ranked"))
 }
 
-pub fn Ranking.name(self, number: Size) -> Name { @mods.key_at(number) }
+pub fn Ranking.name(self, number: Size) -> read Name { @mods.key_at(number) }
 
 // The numbers of the mods that this one outranks.
 pub fn Ranking.below(self, number: Size) -> read BitSet { @mods.value_at(number) }

@@ -3,6 +3,8 @@ import ./differences { Differences }
 import ./findings { Dangling, Findings, Orphan, Verdict }
 import ./names { Name }
 import ./orders
+import ./pairs { Pair }
+import ./ranking { Ranking }
 import ./records { Record, Status, Step }
 import ./refusal { Refusal }
 import ./sorting { Proposal }
@@ -69,6 +71,14 @@ pub fn proposal(tag: Name, revision: Int, proposed: Proposal) -> Reply {
   for move in proposed.moves { reply.line("MOVED {move.mod} AFTER {move.after}") }
   reply.finish(revision, "order={orders.spelling(proposed.order)}")
   reply
+}
+
+// ## Pairs
+
+pub fn Reply.pair(edit self, ranking: Ranking, pair: Pair) {
+  mods = "{ranking.name(pair.blamed)} OVER {ranking.name(pair.maker)}"
+  standing = pair.standing(ranking).name.upper_ascii()
+  @line("PAIR {mods} changes={pair.count.changes} records={pair.count.records} {standing}")
 }
 
 // ## Records

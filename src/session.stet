@@ -7,8 +7,9 @@ import server/listener { Connection, EndReason }
 import server/saved_state
 import ./memory
 import ./names { Name }
+import ./pairs { Tally }
 import ./protocol { Call, Request }
-import ./queries { Batch, Progress, Sweep }
+import ./queries { Batch, Listing, Progress, Sweep }
 import ./refusal { Refusal }
 import ./reply { Reply }
 import ./state { database }
@@ -42,7 +43,12 @@ QuickTurns is Turns {
 
 default Turns = QuickTurns {}
 
-data Running { sweep: Sweep, progress: Progress = Progress {} }
+data Running {
+  sweep: Sweep,
+  progress: Progress = Progress {},
+  tally: Tally = Tally(),    // what a PAIRS has found so far
+  listing: Listing? = none,  // and its reply, once it has been through the records
+}
 
 type Session { running: Deque<Running> = Deque() }  // in the order of their next turns
 
@@ -128,6 +134,10 @@ fn Session.carry_out(edit self, edit connection: Connection, tag: Name, request:
     :compare(first, second) => {
       return @start(edit connection, queries.compare(database.state(), tag, first, second))
     }
+    :pairs(order) => {
+      state = database.state()
+      return @start(edit connection, work_out(() => queries.find_pairs(state, tag, order)))
+    }
     :triage(order, mod) => {
       state = database.state()
       return @start(edit connection, work_out(() => queries.triage(state, tag, order, mod)))
@@ -196,6 +206,11 @@ fn Session.take_turn(edit self, edit connection: Connection) {
 
 // Returns false once the sweep has finished.
 fn Running.send_batch(edit self, edit connection: Connection) -> Bool {
+  if edit @listing is some(listing) {
+    send(edit connection, listing.next_batch())
+    return listing.has_more()
+  }
+
   var has_more = false
   send_report(edit connection, memory.to_sweep(@sweep.bytes_after(@progress)), () => {
     batch = @advance()
@@ -203,17 +218,24 @@ fn Running.send_batch(edit self, edit connection: Connection) -> Bool {
     batch.reply
   })
 
-  has_more
+  if not has_more and @sweep.has_listing() { @sort_pairs() }
+  has_more or @listing is not none
 }
 
 fn Running.advance(edit self) -> Batch {
   batch = work_out(() => @sweep.batch_after(@progress))
+  @tally.add(batch.pairs)
   if batch.next is some(next) {
     @sweep.remember(batch.learned)
     @progress = next
   }
 
   batch
+}
+
+fn Running.sort_pairs(edit self) {
+  tally = replace(edit @tally, Tally())
+  @listing = work_out(() => @sweep.listing(tally))
 }
 
 fn Session.cancel(edit self, edit connection: Connection, tag: Name) {

@@ -784,10 +784,21 @@ test "a scan doesn't use what an earlier one learned under another order" {
 }
 
 // The pack at one revision.
-data Version { mods: Set<Text> = Set(), lines: List<Line> = [], saved_order: List<Text> = [] }
+data Version {
+  mods: Set<Text> = Set(),
+  lines: List<Line> = [],
+  saved_order: List<Text> = [],
+  rules: List<model.Rule> = [],
+}
 
 // A query's order is none for the saved one.
-type Query = explain(record: Text, order: List<Text>?) | scan(List<Text>?) | compare(List<Text>?)
+type Query =
+  | explain(record: Text, order: List<Text>?)
+  | scan(List<Text>?)
+  | compare(List<Text>?)
+  | triage(order: List<Text>?, mod: Text?)
+  | pairs(List<Text>?)
+  | sort(List<Text>?)
 
 fn spelling(order: List<Text>?) -> Text {
   mods = order else return "*"
@@ -799,15 +810,22 @@ fn Query.request(self) -> Text {
     :explain(record, order) => "EXPLAIN {record} {spelling(order)}"
     :scan(order) => "SCAN {spelling(order)}"
     :compare(order) => "COMPARE * {spelling(order)}"
+    :triage(order, mod) => "TRIAGE {spelling(order)} {mod else ""}"
+    :pairs(order) => "PAIRS {spelling(order)}"
+    :sort(order) => "SORT {spelling(order)}"
   }
 }
 
 fn Query.answer(self, versions: [Version], revision: Int) -> Text {
   (lines, saved) = (versions[revision].lines, versions[revision].saved_order)
+  rules = versions[revision].rules
   match self {
     :explain(record, order) => model.explain(lines, revision, record, order else saved)
     :scan(order) => model.scan(lines, revision, order else saved)
     :compare(order) => model.compare(lines, revision, saved, order else saved)
+    :triage(order, mod) => model.triage(lines, rules, revision, order else saved, mod)
+    :pairs(order) => model.pairs(lines, rules, revision, order else saved)
+    :sort(order) => model.sort(rules, revision, order else saved)
   }
 }
 
@@ -824,6 +842,15 @@ fn plan_upload(edit versions: List<Version>, mod: Text, lines: [Line]) -> Text {
 fn plan_reorder(edit versions: List<Version>, order: List<Text>) -> Text {
   versions.push(Version { ..versions[versions.size - 1], saved_order: order })
   "w REORDER {spelling(order)}"
+}
+
+fn plan_rule(edit rng: random.Rng, edit versions: List<Version>) -> Text {
+  var next = versions[versions.size - 1]
+  rule = model.random_rule(edit rng, next.rules, mod_names)
+  is_saved = next.rules.has(rule)
+  if is_saved { next.rules.retain(other => other != rule) } else { next.rules.push(rule) }
+  versions.push(next)
+  "w {if is_saved { "UNPREFER" } else { "PREFER" }} {rule.winner} {rule.loser}"
 }
 
 // These mods are never loaded. They make a scan remember every status, and end a batch at every
@@ -855,18 +882,19 @@ test "each answer depends only on its query and its revision, whatever else is a
   }
 
   setup.push(plan_reorder(edit versions, mod_names))
+  for _ in 0..3 { setup.push(plan_rule(edit rng, edit versions)) }
 
   // With so few orders, the same query comes back at the same revision and at others.
   orders = List.filled_by(3, _ => random_order(edit rng, mod_names))
   with_server(() => {
     _ = send("setup", setup.join("\n"))
-    for _ in 0..4 {
+    for _ in 0..6 {
       // Three connections ask at once, and none waits for its answers. The first writes too.
       oldest = versions.size - 1
-      queries = List.filled_by(3, _ => List.filled_by(4, _ => random_query(edit rng, orders)))
+      queries = List.filled_by(3, _ => List.filled_by(8, _ => random_query(edit rng, orders)))
       var requests =
         queries.map(asked => List.filled_by(asked.size, i => "t{i} {asked[i].request()}"))
-      write_at = rng.below(5)
+      write_at = rng.below(9)
       requests[0].insert(write_at, random_write(edit rng, edit versions, orders))
 
       replies = tasks.map_index(3, client => send("client-{client}", requests[client].join("\n")))
@@ -891,14 +919,19 @@ test "each answer depends only on its query and its revision, whatever else is a
 
 fn random_query(edit rng: random.Rng, orders: [List<Text>]) -> Query {
   order = orders.get(rng.below(orders.size + 1)).map(order => copy order)
-  match rng.below(4) {
+  match rng.below(8) {
     0 => :explain(pick(edit rng, record_names), order)
     1 => :compare(order)
+    2 => :triage(order, none)
+    3 => :triage(order, pick(edit rng, mod_names))
+    4 => :pairs(order)
+    5 => :sort(order)
     else => :scan(order)
   }
 }
 
 fn random_write(edit rng: random.Rng, edit versions: List<Version>, orders: [List<Text>]) -> Text {
+  if rng.below(3) == 0 { return plan_rule(edit rng, edit versions) }
   if rng.below(3) == 0 {
     return plan_reorder(edit versions, orders[rng.below(orders.size)])
   }

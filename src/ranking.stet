@@ -46,6 +46,9 @@ pub fn Ranking.below(self, number: Size) -> read BitSet { @mods.value_at(number)
 
 // Returns the mods of a chain that leads down to `bottom`, from the first of `tops` that has one.
 pub fn find_chain(rules: Rules, tops: [Name], bottom: Name) -> List<Name>? {
+  // Otherwise, saving a long chain from the bottom up would go through all of it at each rule.
+  if rules.count_by(it => it.loser, bottom) == 0 { return none }
+
   ranking = Ranking(rules, tops)
   var mod = copy try tops.first_where(top => ranking.outranks(top, bottom))
   var chain: List<Name> = [mod]

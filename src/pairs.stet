@@ -6,7 +6,11 @@ import ./ranking { Ranking }
 pub data Count { changes: Size = 0, records: Size = 0 }
 pub data Pair { blamed: Size, maker: Size, count: Count }
 
-pub type Standing = accepted | against | open
+pub table Standing | word: Str {
+  accepted         | "ACCEPTED"
+  against          | "AGAINST"
+  open             | "OPEN"
+}
 
 pub fn Pair.standing(self, ranking: Ranking) -> Standing {
   if ranking.below(@blamed).has(@maker) { return :accepted }

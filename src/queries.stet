@@ -210,12 +210,18 @@ fn Sweep.report(
 // ## Listing pairs
 
 // The reply to a PAIRS, which is sent a batch at a time too.
-pub type Listing { tag: Name, revision: Int, ranking: Ranking, pairs: List<Pair>, sent: Size = 0 }
+pub type Listing {
+  tag: Name,
+  revision: Int,
+  ranking: Ranking,
+  pairs: Frozen<List<Pair>>,  // which would otherwise be copied out of the task that sorts them
+  sent: Size = 0,
+}
 
 // `tally` has the pairs of all of the sweep's batches.
 pub fn Sweep.listing(self, tally: Tally) -> Listing {
   :pairs(_, ranking) = @question else panic("only a PAIRS has a listing")
-  Listing { tag: @tag, revision: @state.revision, ranking, pairs: tally.sorted(ranking) }
+  Listing { tag: @tag, revision: @state.revision, ranking, pairs: Frozen.of(tally.sorted(ranking)) }
 }
 
 pub fn Sweep.has_listing(self) -> Bool { @question is :pairs(_, _) }

@@ -76,9 +76,11 @@ pub fn proposal(tag: Name, revision: Int, proposed: Proposal) -> Reply {
 // ## Pairs
 
 pub fn Reply.pair(edit self, ranking: Ranking, pair: Pair) {
-  mods = "{ranking.name(pair.blamed)} OVER {ranking.name(pair.maker)}"
-  standing = pair.standing(ranking).name.upper_ascii()
-  @line("PAIR {mods} changes={pair.count.changes} records={pair.count.records} {standing}")
+  blamed = ranking.name(pair.blamed)
+  maker = ranking.name(pair.maker)
+  (changes, records) = (pair.count.changes, pair.count.records)
+  standing = pair.standing(ranking).word
+  @line("PAIR {blamed} OVER {maker} changes={changes} records={records} {standing}")
 }
 
 // ## Records

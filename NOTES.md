@@ -42,7 +42,8 @@ None.
 - A `cycle` message gives its chain from the top down, and begins with the first of the losers that
   outranks the winner. It may not be the shortest chain.
 - A PREFER that adds a rule gets `ERR unsaved` when memory is short, if no other refusal applies.
-- A PAIRS gets `ERR busy` if its pairs don't fit in the memory that's free.
+- A TRIAGE or a PAIRS gets `ERR busy`, without waiting, if its connection's TRIAGE and PAIRS calls
+  hold over 8 MiB and there isn't as much again free.
 - A connection's SCAN, COMPARE, TRIAGE and PAIRS calls pause while one of its requests or uploads is
   arriving or being saved. They finish even if the client has closed its sending side.
 - Four uploads of over 64 KiB are received at once, and three from one address. Another waits for

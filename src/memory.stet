@@ -19,6 +19,9 @@ pub fn to_remove(mod: Name, records: Size, name_bytes: Size) -> Size {
   records * (600 + 14 * mod.size) + 14 * name_bytes
 }
 
+// To save them or to remove them, if their mods have the longest names.
+pub fn to_change_rules(count: Size) -> Size { 4_600 * count }
+
 // A short line may be reported four times, each with a long tag and up to two long names of mods.
 pub fn to_explain(bytes: Size) -> Size { 480 * bytes }
 
@@ -27,6 +30,11 @@ pub fn to_sweep(bytes: Size) -> Size { 350 * bytes }
 
 // A line that lists a rule has a tag and two mods, which may all have long names.
 pub fn to_list(lines: Size) -> Size { 1_300 * lines }
+
+// Each mod has its name, and a bit for every other mod.
+pub fn to_rank(mods: Size) -> Size { mods * (400 + mods / 8) }
+
+pub fn to_sort_pairs(count: Size) -> Size { 130 * count }
 
 // ## Sharing
 

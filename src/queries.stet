@@ -84,6 +84,14 @@ pub fn find_pairs(take state: Frozen<State>, tag: Name, order: Choice) -> Sweep 
   Sweep { tag, question: :pairs(Order(mods), Ranking(state.saved_rules, mods)), state }
 }
 
+pub fn Sweep.mods_ranked(self) -> Size {
+  match @question {
+    :scan(_) | :compare(_, _) => 0
+    :triage(_, filter) => filter.ranking.size()
+    :pairs(_, ranking) => ranking.size()
+  }
+}
+
 // The size of the lines that the next batch will go through.
 pub fn Sweep.bytes_after(self, progress: Progress) -> Size {
   var bytes: Size = 0
@@ -210,18 +218,12 @@ fn Sweep.report(
 // ## Listing pairs
 
 // The reply to a PAIRS, which is sent a batch at a time too.
-pub type Listing {
-  tag: Name,
-  revision: Int,
-  ranking: Ranking,
-  pairs: Frozen<List<Pair>>,  // which would otherwise be copied out of the task that sorts them
-  sent: Size = 0,
-}
+pub type Listing { tag: Name, revision: Int, ranking: Ranking, pairs: List<Pair>, sent: Size = 0 }
 
 // `tally` has the pairs of all of the sweep's batches.
 pub fn Sweep.listing(self, tally: Tally) -> Listing {
   :pairs(_, ranking) = @question else panic("only a PAIRS has a listing")
-  Listing { tag: @tag, revision: @state.revision, ranking, pairs: Frozen.of(tally.sorted(ranking)) }
+  Listing { tag: @tag, revision: @state.revision, ranking, pairs: tally.sorted(ranking) }
 }
 
 pub fn Sweep.has_listing(self) -> Bool { @question is :pairs(_, _) }
@@ -234,6 +236,8 @@ pub fn Listing.next_batch(edit self, max_pairs: Size = batch_pairs) -> Reply {
   if not @has_more() { reply.finish(@revision, "pairs={@pairs.size}") }
   reply
 }
+
+pub fn Listing.size(self) -> Size { @pairs.size }
 
 pub fn Listing.has_more(self) -> Bool { @sent < @pairs.size }
 

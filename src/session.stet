@@ -106,12 +106,12 @@ fn Session.carry_out(edit self, edit connection: Connection, tag: Name, request:
   answer = match request {
     :upload(mod) => reply.ok(tag, uploads.receive(edit connection, mod))
     :drop(mod) => memory.when_free(
-      database.state().memory_to_remove(mod),
+      database.state().memory_to_drop(mod),
       () => reply.ok(tag, writes.save(state => state.drop(mod))),
     )
     :reorder(order, revision) => reply.ok(tag, writes.save(state => state.reorder(order, revision)))
-    :prefer(preference) => reply.ok(tag, writes.save(state => state.prefer(preference)))
-    :unprefer(preference) => reply.ok(tag, writes.save(state => state.unprefer(preference)))
+    :prefer(preference) => reply.ok(tag, writes.prefer(preference))
+    :unprefer(preference) => reply.ok(tag, writes.unprefer(preference))
     :list_mods => reply.mods(tag, database.state())
     :show_order => reply.order(tag, database.state())
     :list_rules => {
@@ -172,10 +172,14 @@ fn send_report<E>(edit connection: Connection, bytes: Size, report: fn() -> Repl
 fn work_out<R: Copy + Owned, E: Copy>(query: pure fn() -> R fails E) -> R {
   answer = tasks.isolated(() => cores.compute(query)) catch tasks.StopReport(report) {
     if report.reason is not :memory { fail EndReason.aborted }
-    fail Refusal { code: :busy, message: "the server doesn't have the memory for this call" }
+    fail no_memory()
   }
 
   answer else fail EndReason.aborted
+}
+
+fn no_memory() -> Refusal {
+  Refusal { code: :busy, message: "the server doesn't have the memory for this call" }
 }
 
 // Nothing is held back, since the next call may wait for the disk or work for a long time.
@@ -190,12 +194,29 @@ fn Session.is_running(self, tag: Name) -> Bool { @running.any(running => running
 
 fn Session.start(edit self, edit connection: Connection, take sweep: Sweep) {
   while @running.size >= max_sweeps { @take_turn(edit connection) }
-  @running.push_back(Running { sweep })
+  running = Running { sweep }
+  @check_room_for(running)
+  @running.push_back(running)
+}
+
+// Rankings and pairs stay in the connection's own task, which would be stopped with no reply if it
+// ran out of memory. A large task is stopped sooner, so this leaves room for as much again.
+fn Session.check_room_for(self, running: Running) {
+  if running.memory_kept() == 0 { return }
+  kept = Size(running.memory_kept() + @running.map(other => other.memory_kept()).sum())
+  if kept > memory.small and not memory.has_spare(kept) { fail no_memory() }
+}
+
+fn Running.memory_kept(self) -> Size {
+  memory.to_rank(@sweep.mods_ranked()) + memory.to_sort_pairs(@listing?.size() else @tally.size)
 }
 
 fn Session.take_turn(edit self, edit connection: Connection) {
   var turn = @running.pop_front() else panic("a sweep is running")
-  has_more = turn.send_batch(edit connection) catch Refusal(refusal) {
+  has_more = {
+    if turn.tally.size > 0 { @check_room_for(turn) }
+    turn.send_batch(edit connection)
+  } catch Refusal(refusal) {
     send(edit connection, reply.refusal(turn.sweep.tag, refusal))
     false
   }
@@ -235,7 +256,8 @@ fn Running.advance(edit self) -> Batch {
 
 fn Running.sort_pairs(edit self) {
   tally = replace(edit @tally, Tally())
-  @listing = work_out(() => @sweep.listing(tally))
+  @listing =
+    memory.when_free(memory.to_sort_pairs(tally.size), () => work_out(() => @sweep.listing(tally)))
 }
 
 fn Session.cancel(edit self, edit connection: Connection, tag: Name) {

@@ -103,8 +103,20 @@ pub fn State.memory_to_remove(self, mod: Name) -> Size {
   @mods.get(mod)?.memory_to_remove(mod) else 0
 }
 
-pub fn State.memory_to_remove_any(self) -> Size {
-  @mods.all().to_list().map(((mod, summary)) => summary.memory_to_remove(mod)).max() else 0
+// Unlike a mod that's replaced, one that's dropped loses its rules too.
+pub fn State.memory_to_drop(self, mod: Name) -> Size {
+  its_rules = @saved_rules.count_under(mod) + @saved_rules.count_by(it => it.loser, mod)
+  @memory_to_remove(mod) + memory.to_change_rules(Size(its_rules))
+}
+
+// This is enough for any mod, and for one that's about to be uploaded, which takes `to_remove_new`.
+pub fn State.memory_to_drop_any(self, to_remove_new: Size = 0) -> Size {
+  largest =
+    @mods.all().to_list().map(((mod, summary)) => summary.memory_to_remove(mod)).max() else 0
+
+  // Two mods have one rule between them at most.
+  most_rules = min(@saved_rules.size(), @mods.size())
+  max(largest, to_remove_new) + memory.to_change_rules(most_rules)
 }
 
 fn ModSummary.memory_to_remove(self, mod: Name) -> Size {

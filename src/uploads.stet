@@ -59,7 +59,7 @@ fn Upload.save(self, name: Name) -> Int {
   to_remove = memory.to_remove(name, @mod.patches.size, @mod.name_bytes())
 
   memory.when_free(to_save, () => {
-    to_remove_any = max(to_remove, database.state().memory_to_remove_any())
+    to_remove_any = database.state().memory_to_drop_any(to_remove)
     has_room =
       config.has_memory_for_growth(to_save) and memory.has_room_to_keep(to_add / 6, to_remove_any)
     if not has_room { fail no_memory() }

@@ -1,14 +1,16 @@
 // Saves changes to the pack.
 import error
 import tasks
-import server/rules
+import server/rules as access
+import ./memory
 import ./refusal { Refusal }
+import ./rules { Preference }
 import ./state { database, State }
 
 // Applies `write` to a draft of the pack, waits until that's on disk, and returns its revision.
 pub fn save(write: pure fn(edit State) fails Refusal uses nothing) -> Int {
   // It's isolated so that the client is still answered if the write runs out of memory.
-  tasks.isolated(() => database.change(rules.no_caller(), (state, _) => {
+  tasks.isolated(() => database.change(access.no_caller(), (state, _) => {
     write(edit state)
     state.revision
   })) catch failure {
@@ -21,6 +23,29 @@ pub fn save(write: pure fn(edit State) fails Refusal uses nothing) -> Int {
       tasks.StopReport(report) => fail not_saved(not report.had_side_effect)
     }
   }
+}
+
+// New rules leave as much memory free as an upload does.
+pub fn prefer(preference: Preference) -> Int {
+  bytes = memory.to_change_rules(preference.losers.size)
+  memory.when_free(bytes, () => {
+    has_room = memory.has_room_to_keep(bytes, database.state().memory_to_drop_any() + bytes)
+    save(state => {
+      count = state.saved_rules.size()
+      state.prefer(preference)  // Its refusals come first.
+      if state.saved_rules.size() > count and not has_room {
+        fail Refusal {
+          code: :unsaved,
+          message: "the server doesn't have the memory for these rules",
+        }
+      }
+    })
+  })
+}
+
+pub fn unprefer(preference: Preference) -> Int {
+  bytes = memory.to_change_rules(preference.losers.size)
+  memory.when_free(bytes, () => save(state => state.unprefer(preference)))
 }
 
 fn not_saved(is_certain: Bool) -> Refusal {

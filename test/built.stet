@@ -14,7 +14,7 @@ fn server_port() -> net.Port { settings.port("PORT") else panic("PORT isn't set"
 pub fn Client.new() -> Client { Client { socket: net.connect("127.0.0.1", server_port()) } }
 
 // Reads to the end of a reply, and returns its number of findings and its last line.
-fn Client.read_reply(edit self) -> (Int, Text) {
+pub fn Client.read_reply(edit self) -> (Int, Text) {
   var count = 0
   while @socket.next_line(edit @lines) {
     line = @lines.line().utf8_lossy()

@@ -7,6 +7,7 @@ import tasks
 import ./built { Client, long_name, start_server, upload_request }
 
 const no_room = "u ERR unsaved the server doesn't have the memory for this mod"
+const no_memory = "ERR busy the server doesn't have the memory for this call"
 
 fn small_changes(mod: Str) -> List<Text> {
   List.filled_by(100_000, i => "SET weapons/{mod}/{i.zero_pad(28)} damage 12")
@@ -86,8 +87,8 @@ fn check_large_calls_at_once() {
 // This restarts on what that left, with less memory than any upload would have left free.
 fn check_calls_that_cannot_fit() {
   var client = Client()
-  client.call("e EXPLAIN loot", 0, "e ERR busy the server doesn't have the memory for this call")
-  client.call("s SCAN", 0, "s ERR busy the server doesn't have the memory for this call")
+  client.call("e EXPLAIN loot", 0, "e {no_memory}")
+  client.call("s SCAN", 0, "s {no_memory}")
   client.call("d DROP many", 0, "d ERR unsaved the write couldn't be saved, so nothing has changed")
   client.call("d DROP {long_name(2)}", 0, "d OK revision=4")
 }
@@ -107,6 +108,44 @@ fn check_missing_records_at_once() {
       other.call("{tag} SCAN {user}", 1 + 2 * items, "{tag} OK revision=2 records=1")
     }
   })
+}
+
+// Each of these calls has 95,000 pairs to keep, and they don't all fit at once.
+fn check_pairs_at_once() {
+  var client = Client()
+  mods = List.filled_by(1_000, long_name)
+  for i, mod in mods {
+    lines = List.filled_by(min(100, mods.size - i), record => "SET r{record} x {i}")
+    client.upload(mod, lines, "u OK revision={i + 1}")
+  }
+
+  ok = "OK revision=1000 pairs=94950"
+  client.call("p PAIRS", 94_950, "p {ok}")
+  _ = tasks.map_index(3, _ => {
+    var other = Client()
+    for i in 0..32 { other.socket.add("p{i} PAIRS\n") }
+    for _ in 0..32 {
+      (_, last) = other.read_reply()
+      if not last.ends_with(ok) and not last.ends_with(no_memory) { panic("PAIRS got {last}") }
+    }
+  })
+}
+
+// This restarts on those mods. The first has a rule over each of the others.
+fn check_rules_in_full_pack() {
+  var client = Client()
+  mods = List.filled_by(1_000, long_name)
+  client.call("p PREFER {mods[0]} {mods[1..].join(",")}", 0, "p OK revision=1001")
+  fill_pack()
+
+  before = show_order().revision
+  losers = mods[2..].join(",")
+  cycle = "p ERR cycle the saved rules put {mods[0]} OVER {mods[1]}"
+  unsaved = "p ERR unsaved the server doesn't have the memory for these rules"
+  client.call("p PREFER {mods[1]} {losers},{mods[0]}", 0, cycle)
+  client.call("p PREFER {mods[1]} {losers}", 0, unsaved)
+  client.call("p PREFER {mods[0]} {losers}", 0, "p OK revision={before + 1}")
+  client.call("d DROP {mods[0]}", 0, "d OK revision={before + 2}")
 }
 
 // Names and values of any length, about one record or about many.
@@ -174,6 +213,9 @@ fn main() {
   with_server(400, check_writes_to_full_pack)
   io.remove_tree("data")
   with_server(400, check_dropping_long_names)
+  io.remove_tree("data")
+  with_server(200, check_pairs_at_once)
+  with_server(200, check_rules_in_full_pack)
   io.remove_tree("data")
   with_server(400, check_any_calls_at_once)
 }

@@ -1,0 +1,74 @@
+// Checks the built server with 4,000 mods in one chain of 50,000 rules, all with the longest names.
+import exec
+import ./built { Client, long_name, start_server, upload_request }
+
+const max_mods = 4_000
+const records = 10
+const ok = "OK revision=8020"
+
+// Each mod overrides those before it, and has a rule over each of the last 12 or 13 of them.
+fn fill_pack(edit client: Client, mods: [Text]) {
+  for i, mod in mods {
+    write(edit client, upload_request(mod, List.filled_by(records, r => "SET r{r} x {i}")))
+
+    // Each write checks the saved order, so they're quicker while it's short.
+    if i % 200 == 199 { write(edit client, "r REORDER -") }
+  }
+
+  for i in 1..mods.size {
+    losers = mods[..i].last_items(if i <= 2_090 { 13 } else { 12 })
+    write(edit client, "p PREFER {mods[i]} {losers.join(",")}")
+  }
+
+  write(edit client, "r REORDER {mods.join(",")}")
+}
+
+fn write(edit client: Client, request: Str) {
+  (_, last) = client.try_call(request)
+  if not last.contains(" OK ") { panic("a write got {last}") }
+}
+
+fn time_call(edit client: Client, request: Str, findings: Int, last: Str) -> Duration {
+  began = Clock.monotonic()
+  client.call("t {request}", findings, "t {last}")
+  Clock.monotonic() - began
+}
+
+fn main() {
+  server = start_server(400 << 20)
+  var client = Client()
+  mods = List.filled_by(max_mods, long_name)
+  fill_pack(edit client, mods)
+
+  (bottom, top, backward) = (mods[0], mods[max_mods - 1], mods.reversed())
+  lost = records * (max_mods - 1)
+  scan_time = time_call(edit client, "SCAN", records + lost, "{ok} records={records}")
+  calls: List<(Text, Int, Text)> = [
+    ("RULES", 50_000, "{ok} rules=50000"),
+    ("TRIAGE", 0, "{ok} records=0 accepted={lost}"),
+    ("TRIAGE {bottom},{top}", 0, "{ok} records=0 accepted={records}"),
+    ("TRIAGE {backward.join(",")}", records + lost, "{ok} records={records} accepted=0"),
+    ("PAIRS", max_mods - 1, "{ok} pairs={max_mods - 1}"),
+    ("SORT {backward.join(",")}", max_mods - 1, "{ok} order={mods.join(",")}"),
+    ("PREFER {top} {backward[1..].join(",")}", 0, "ERR limit a pack may have 50000 rules"),
+    ("UNPREFER {top} {backward[1]}", 0, "OK revision=8021"),
+    ("PREFER {backward[2]} {bottom}", 0, "OK revision=8022"),
+    ("PREFER {backward[2]} {backward[3]}", 0, "OK revision=8023"),
+    ("DROP {mods[1_000]}", 0, "OK revision=8024"),
+    ("RULES", 50_000 - 26, "OK revision=8024 rules=49974"),
+  ]
+
+  // Each takes a quarter of a second or less. This leaves a margin for a busy machine.
+  for (request, findings, last) in calls {
+    taken = time_call(edit client, request, findings, last)
+    if taken > scan_time + 3s { panic("{request.first_bytes(20)} took {taken}") }
+  }
+
+  (_, refusal) = client.try_call("p PREFER {bottom} {top}")
+  if not refusal.starts_with("p ERR cycle the saved rules put {top}")
+      or not refusal.ends_with(bottom) {
+    panic("the cycle got {refusal.first_bytes(200)}")
+  }
+
+  if exec.stop(server, :term, 30s) is not :exited(0) { panic("the server didn't stop cleanly") }
+}

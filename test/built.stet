@@ -60,3 +60,38 @@ pub fn start_server(memory: Int) -> exec.Child {
 }
 
 pub fn long_name(number: Int) -> Text { number.zero_pad(128) }
+
+pub fn with_server<E>(megabytes: Int, check: fn() fails E) {
+  server = start_server(megabytes << 20)
+  check()
+  if exec.stop(server, :term, 30s) is not :exited(0) { panic("the server didn't stop cleanly") }
+}
+
+pub const no_room = "u ERR unsaved the server doesn't have the memory for this mod"
+pub const no_memory = "ERR busy the server doesn't have the memory for this call"
+
+// Uploads smaller and smaller mods until there's no room.
+pub fn fill_pack() {
+  var client = Client(), mod = 0
+  for count in [4_000, 400, 40] {
+    loop {
+      mod += 1
+      lines = List.filled_by(count, i => "SET book{mod}_{i} text {"x".repeat(900)}")
+      (_, last) = client.try_call(upload_request("filler{mod}", lines))
+      if last == no_room { break }
+      if not last.starts_with("u OK ") { panic("filler{mod} got {last}") }
+    }
+  }
+}
+
+pub data Order { revision: Int, mods: List<Text> }
+
+pub fn show_order() -> Order {
+  var client = Client()
+  (_, last) = client.try_call("o ORDER")
+  [_, "OK", revision, order] = last.words().list() else panic("ORDER got {last}")
+  Order {
+    revision: revision.trim_prefix("revision=").to_int() else panic("ORDER got {last}"),
+    mods: order.trim_prefix("order=").split(',').map(mod => copy mod),
+  }
+}

@@ -1,42 +1,14 @@
 // Checks that the built server goes on answering when its memory is short, which it never is in a
 // simulation.
-import exec
 import io
 import random
 import tasks
-import ./built { Client, long_name, start_server, upload_request }
-
-const no_room = "u ERR unsaved the server doesn't have the memory for this mod"
-const no_memory = "ERR busy the server doesn't have the memory for this call"
+import ./built {
+  Client, fill_pack, long_name, no_memory, no_room, show_order, upload_request, with_server,
+}
 
 fn small_changes(mod: Str) -> List<Text> {
   List.filled_by(100_000, i => "SET weapons/{mod}/{i.zero_pad(28)} damage 12")
-}
-
-// Uploads smaller and smaller mods until there's no room.
-fn fill_pack() {
-  var client = Client(), mod = 0
-  for count in [4_000, 400, 40] {
-    loop {
-      mod += 1
-      lines = List.filled_by(count, i => "SET book{mod}_{i} text {"x".repeat(900)}")
-      (_, last) = client.try_call(upload_request("filler{mod}", lines))
-      if last == no_room { break }
-      if not last.starts_with("u OK ") { panic("filler{mod} got {last}") }
-    }
-  }
-}
-
-data Order { revision: Int, mods: List<Text> }
-
-fn show_order() -> Order {
-  var client = Client()
-  (_, last) = client.try_call("o ORDER")
-  [_, "OK", revision, order] = last.words().list() else panic("ORDER got {last}")
-  Order {
-    revision: revision.trim_prefix("revision=").to_int() else panic("ORDER got {last}"),
-    mods: order.trim_prefix("order=").split(',').map(mod => copy mod),
-  }
 }
 
 fn check_writes_to_full_pack() {
@@ -110,44 +82,6 @@ fn check_missing_records_at_once() {
   })
 }
 
-// Each of these calls has 95,000 pairs to keep, and they don't all fit at once.
-fn check_pairs_at_once() {
-  var client = Client()
-  mods = List.filled_by(1_000, long_name)
-  for i, mod in mods {
-    lines = List.filled_by(min(100, mods.size - i), record => "SET r{record} x {i}")
-    client.upload(mod, lines, "u OK revision={i + 1}")
-  }
-
-  ok = "OK revision=1000 pairs=94950"
-  client.call("p PAIRS", 94_950, "p {ok}")
-  _ = tasks.map_index(3, _ => {
-    var other = Client()
-    for i in 0..32 { other.socket.add("p{i} PAIRS\n") }
-    for _ in 0..32 {
-      (_, last) = other.read_reply()
-      if not last.ends_with(ok) and not last.ends_with(no_memory) { panic("PAIRS got {last}") }
-    }
-  })
-}
-
-// This restarts on those mods. The first has a rule over each of the others.
-fn check_rules_in_full_pack() {
-  var client = Client()
-  mods = List.filled_by(1_000, long_name)
-  client.call("p PREFER {mods[0]} {mods[1..].join(",")}", 0, "p OK revision=1001")
-  fill_pack()
-
-  before = show_order().revision
-  losers = mods[2..].join(",")
-  cycle = "p ERR cycle the saved rules put {mods[0]} OVER {mods[1]}"
-  unsaved = "p ERR unsaved the server doesn't have the memory for these rules"
-  client.call("p PREFER {mods[1]} {losers},{mods[0]}", 0, cycle)
-  client.call("p PREFER {mods[1]} {losers}", 0, unsaved)
-  client.call("p PREFER {mods[0]} {losers}", 0, "p OK revision={before + 1}")
-  client.call("d DROP {mods[0]}", 0, "d OK revision={before + 2}")
-}
-
 // Names and values of any length, about one record or about many.
 fn random_lines(edit rng: random.Rng) -> List<Text> {
   name = "n{rng.below(1_000)}".pad_end(1 + rng.below(120), '_')
@@ -198,12 +132,6 @@ fn check_any_calls_at_once() {
   }
 }
 
-fn with_server<E>(megabytes: Int, check: fn() fails E) {
-  server = start_server(megabytes << 20)
-  check()
-  if exec.stop(server, :term, 30s) is not :exited(0) { panic("the server didn't stop cleanly") }
-}
-
 fn main() {
   with_server(400, check_large_calls_at_once)
   with_server(70, check_calls_that_cannot_fit)
@@ -213,9 +141,6 @@ fn main() {
   with_server(400, check_writes_to_full_pack)
   io.remove_tree("data")
   with_server(400, check_dropping_long_names)
-  io.remove_tree("data")
-  with_server(200, check_pairs_at_once)
-  with_server(200, check_rules_in_full_pack)
   io.remove_tree("data")
   with_server(400, check_any_calls_at_once)
 }

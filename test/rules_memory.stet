@@ -1,0 +1,46 @@
+// Checks PAIRS and PREFER on the built server when its memory is short.
+import tasks
+import ./built { Client, fill_pack, long_name, no_memory, show_order, with_server }
+
+// Each of these calls has 95,000 pairs to keep, and they don't all fit at once.
+fn check_pairs_at_once() {
+  var client = Client()
+  mods = List.filled_by(1_000, long_name)
+  for i, mod in mods {
+    lines = List.filled_by(min(100, mods.size - i), record => "SET r{record} x {i}")
+    client.upload(mod, lines, "u OK revision={i + 1}")
+  }
+
+  ok = "OK revision=1000 pairs=94950"
+  client.call("p PAIRS", 94_950, "p {ok}")
+  _ = tasks.map_index(3, _ => {
+    var other = Client()
+    for i in 0..32 { other.socket.add("p{i} PAIRS\n") }
+    for _ in 0..32 {
+      (_, last) = other.read_reply()
+      if not last.ends_with(ok) and not last.ends_with(no_memory) { panic("PAIRS got {last}") }
+    }
+  })
+}
+
+// This restarts on those mods. The first has a rule over each of the others.
+fn check_rules_in_full_pack() {
+  var client = Client()
+  mods = List.filled_by(1_000, long_name)
+  client.call("p PREFER {mods[0]} {mods[1..].join(",")}", 0, "p OK revision=1001")
+  fill_pack()
+
+  before = show_order().revision
+  losers = mods[2..].join(",")
+  cycle = "p ERR cycle the saved rules put {mods[0]} OVER {mods[1]}"
+  unsaved = "p ERR unsaved the server doesn't have the memory for these rules"
+  client.call("p PREFER {mods[1]} {losers},{mods[0]}", 0, cycle)
+  client.call("p PREFER {mods[1]} {losers}", 0, unsaved)
+  client.call("p PREFER {mods[0]} {losers}", 0, "p OK revision={before + 1}")
+  client.call("d DROP {mods[0]}", 0, "d OK revision={before + 2}")
+}
+
+fn main() {
+  with_server(200, check_pairs_at_once)
+  with_server(200, check_rules_in_full_pack)
+}

@@ -98,6 +98,10 @@ pub spec fn is_fair_blame(history: [Step], at: Int, loss: Loss) -> Bool {
   }
 }
 
+pub proof fn only_one_blame_is_fair(history: [Step], at: Int, one: Loss, other: Loss) {
+  claim if is_fair_blame(history, at, one) and is_fair_blame(history, at, other) { one == other }
+}
+
 spec fn undoes(theirs: Change, ours: Change, cause: Cause) -> Bool {
   match (ours, theirs) {
     (:add | :set(_, _) | :append(_, _), :delete) => cause is :deleted

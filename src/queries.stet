@@ -38,6 +38,8 @@ pub type Sweep {
 }
   // What it remembers is true of its own snapshot and order, whatever other calls have asked.
   claim @question.can_rely_on(@known, @state)
+  claim if @question is :triage(_, filter) { filter.ranking.is_of(@state.saved_rules) }
+  claim if @question is :pairs(_, ranking) { ranking.is_of(@state.saved_rules) }
 
 type Question = scan(Order) | compare(Order, Order) | triage(Order, Triage) | pairs(Order, Ranking)
 
@@ -72,6 +74,13 @@ pub fn compare(take state: Frozen<State>, tag: Name, first: Choice, second: Choi
 }
 
 pub fn triage(take state: Frozen<State>, tag: Name, order: Choice, mod: Name?) -> Sweep {
+  claim if succeeds {
+    identical(result.state, old state)
+      and result.question is :triage(used, filter)
+      and used.is_for((old state).chosen(order))
+      and filter.mod == mod
+  }
+
   mods = state.order(order)
   if mod is some(name) { state.check_has_mod(name) }
   ranking = Ranking(state.saved_rules, mods)
@@ -194,8 +203,8 @@ fn Sweep.report(
       reply.problems(record, found)
     }
     :triage(order, filter) => {
-      var found = findings.inspect(@state, order, record, edit finder)
-      counted.accepted += filter.narrow(edit found)
+      (found, accepted) = filter.inspect(@state, order, record, edit finder)
+      counted.accepted += accepted
       if not found.has_problems() { return false }
       reply.problems(record, found)
     }

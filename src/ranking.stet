@@ -1,28 +1,53 @@
 // Works out which mods outrank which. A mod outranks every mod that a chain of rules leads down to.
 import bitset { BitSet }
+import ./chains { is_chain, outranks, reaches }
 import ./names { Name }
-import ./rules { losers_to, Rules }
+import ./rules { is_saved, losers_to, Rules }
 
 // Some mods, and all that they outrank. A mod's number is its position in the map, and its set has
 // the numbers of those that it outranks. That's 2 MB at most, however long the chains are.
-pub type Ranking { mods: Map<Name, BitSet> = Map() }
+pub type Ranking { mods: Map<Name, BitSet> = Map(), pub readonly rules: ProofOnly<Rules> }
 
 pub fn Ranking.new(rules: Rules, mods: [Name]) -> Ranking {
-  var ranking = Ranking {}
-  for mod in mods { _ = ranking.add(rules, mod) }
+  claim result.is_of(rules) and result.covers(mods)
+
+  var ranking = Ranking { rules: proof_only(rules) }
+  for done, mod in mods {
+    invariant ranking.is_true_of(rules) and ranking.covers(mods[..done])
+
+    _ = ranking.add(rules, mod)
+  }
 
   ranking
 }
 
-// Returns the mod's number. Each rule is followed once, and no chain is longer than the pack.
+// Returns the mod's number. Each rule is followed once.
 fn Ranking.add(edit self, rules: Rules, mod: Name) -> Size {
+  proved require @is_true_of(rules)
+  claim @is_true_of(rules)
+  claim @extends(old self)
+  claim result < @mods.size and @mods.key_at(result) == mod
+
   if @mods.position(mod) is some(number) { return Size(number) }
 
   var outranked = BitSet()
-  for loser in losers_to(rules, mod) {
+  losers = losers_to(rules, mod)
+  for done, loser in losers {
+    invariant @is_true_of(rules)
+    invariant @extends(old self)
+    invariant @has_numbers(outranked)
+    invariant every lower: Name {
+      @is_in(outranked, lower) == any at in 0..done { reaches(rules, losers[at], lower) }
+    }
+
+    // allow(may-not-terminate): saved rules have no cycle, so no chain is longer than the pack.
     number = @add(rules, loser)
     outranked.add(number)
     outranked.add_all(@mods.value_at(number))
+  }
+
+  prove every lower: Name { @is_in(outranked, lower) == outranks(rules, mod, lower) } by {
+    chains.outranks_through_a_loser(rules, mod, lower)
   }
 
   Size(@mods.position_or_insert(mod, outranked))
@@ -30,7 +55,10 @@ fn Ranking.add(edit self, rules: Rules, mod: Name) -> Size {
 
 // `upper` has to be one of the mods that were ranked.
 pub fn Ranking.outranks(self, upper: Name, lower: Name) -> Bool {
-  @mods.position(lower) is some(number) and @mods[upper].has(number)
+  claim if @is_true_of(@rules) { result == outranks(@rules, upper, lower) }
+
+  outranked = @mods.get(upper) else panic("the mod was ranked")
+  @mods.position(lower) is some(number) and outranked.has(number)
 }
 
 pub fn Ranking.size(self) -> Size { @mods.size }
@@ -46,6 +74,19 @@ pub fn Ranking.below(self, number: Size) -> read BitSet { @mods.value_at(number)
 
 // Returns the mods of a chain that leads down to `bottom`, from the first of `tops` that has one.
 pub fn find_chain(rules: Rules, tops: [Name], bottom: Name) -> List<Name>? {
+  claim (result is none) == every top in tops { not outranks(rules, top, bottom) }
+  claim if result is some(chain) {
+    chain.size > 0 and tops.has(chain[0]) and is_chain(rules, chain, chain[0], bottom)
+  }
+
+  prove every top in tops {
+    if outranks(rules, top, bottom) {
+      any winner: Name { is_saved(rules, winner, bottom) }
+    }
+  } by {
+    chains.outranked_mods_are_losers(rules, top, bottom)
+  }
+
   // Otherwise, saving a long chain from the bottom up would go through all of it at each rule.
   if rules.count_by(it => it.loser, bottom) == 0 { return none }
 
@@ -53,6 +94,9 @@ pub fn find_chain(rules: Rules, tops: [Name], bottom: Name) -> List<Name>? {
   var mod = copy try tops.first_where(top => ranking.outranks(top, bottom))
   var chain: List<Name> = [mod]
   while not rules.has((mod, bottom)) {
+    invariant chain.size > 0 and tops.has(chain[0]) and chain[chain.size - 1] == mod
+    invariant every at in 1..chain.size { is_saved(rules, chain[at - 1], chain[at]) }
+
     losers = losers_to(rules, mod)
     mod = losers.first_where(loser => ranking.outranks(loser, bottom))
       else panic("the chain goes on")
@@ -60,4 +104,39 @@ pub fn find_chain(rules: Rules, tops: [Name], bottom: Name) -> List<Name>? {
   }
 
   chain + [bottom]
+}
+
+// ## What's proved
+
+pub spec fn Ranking.is_of(self, rules: Rules) -> Bool {
+  identical(@rules, rules) and @is_true_of(@rules)
+}
+
+// Each mod's set has exactly the mods that it outranks.
+pub spec fn Ranking.is_true_of(self, rules: Rules) -> Bool {
+  every upper, outranked in @mods {
+    @has_numbers(outranked)
+      and every lower: Name { @is_in(outranked, lower) == outranks(rules, upper, lower) }
+  }
+}
+
+pub spec fn Ranking.has(self, mod: Name) -> Bool { @mods.has(mod) }
+
+pub spec fn Ranking.covers(self, mods: [Name]) -> Bool {
+  every mod in mods { @has(mod) }
+}
+
+spec fn Ranking.is_in(self, numbers: BitSet, mod: Name) -> Bool {
+  @mods.position(mod) is some(number) and numbers.has(number)
+}
+
+spec fn Ranking.has_numbers(self, numbers: BitSet) -> Bool {
+  every number: Int {
+    if numbers.has(number) { number < @mods.size }
+  }
+}
+
+spec fn Ranking.extends(self, before: Ranking) -> Bool {
+  before.mods.size <= @mods.size
+    and every number in 0..before.mods.size { @mods.key_at(number) == before.mods.key_at(number) }
 }

@@ -14,8 +14,11 @@ pub RuleIndexes is store.Indexes<(Name, Name), Rule> {
 
 // The rules that a PREFER or an UNPREFER names, which are one for each loser.
 pub type Preference { pub readonly winner: Name, pub readonly losers: List<Name> }
+  claim not @losers.has(@winner)
 
 pub fn losers_to(rules: Rules, winner: Name) -> List<Name> {
+  claim every loser: Name { result.has(loser) == is_saved(rules, winner, loser) }
+
   rules.all().under(winner).keys().map(key => key.1)
 }
 
@@ -37,19 +40,8 @@ pub spec fn is_saved(rules: Rules, winner: Name, loser: Name) -> Bool {
   rules.row((winner, loser)) is not none
 }
 
-pub spec data Chain { mods: List<Name> }
-
-// Each of these mods has a rule over the next.
-pub spec fn is_chain(rules: Rules, mods: [Name], top: Name, bottom: Name) -> Bool {
-  mods.size >= 2
-    and mods[0] == top
-    and mods[mods.size - 1] == bottom
-    and every at in 1..mods.size { is_saved(rules, mods[at - 1], mods[at]) }
-}
-
-pub spec fn outranks(rules: Rules, upper: Name, lower: Name) -> Bool {
-  opaque
-  any chain: Chain { is_chain(rules, chain.mods, upper, lower) }
+pub spec fn Preference.has(self, winner: Name, loser: Name) -> Bool {
+  winner == @winner and @losers.has(loser)
 }
 
 expect parse("a", "c,b") == Preference { winner: "a", losers: ["c", "b"] }

@@ -1,6 +1,7 @@
 // The saved pack. A write edits a draft of it, which is discarded if the write is refused.
 import server/saved_state
 import server/store
+import ./chains { outranks }
 import ./changes { Change }
 import ./losses
 import ./memory
@@ -10,7 +11,7 @@ import ./orders { Choice, has_no_repeats, mods_in, Order }
 import ./ranking
 import ./records { Status, Step }
 import ./refusal { Refusal }
-import ./rules { losers_to, Preference, Rule, Rules }
+import ./rules { is_saved, Preference, Rule, Rules }
 
 part state_lemmas
 
@@ -71,9 +72,10 @@ pub State is saved_state.Stored {
     tx.guard_rule("the saved order has only the pack's mods", order.all(mod => after.mods.has(mod)))
     tx.guard_rule("the saved order has no mod twice", Set.of(order).size == order.size)
 
-    // This one is proved of every write, and so costs nothing as the server runs.
+    // These are proved of every write, and so cost nothing as the server runs.
     if not tx.skips_proof {
       proved require if before.is_valid() { after.is_valid() }
+      proved require if before.has_sound_rules() { after.has_sound_rules() }
     }
   }
 }
@@ -191,6 +193,10 @@ pub fn State.look_up(self, record: Name, order: Order) -> Lookup {
 }
 
 fn State.check_has_mods_of(self, preference: Preference) {
+  claim succeeds
+    == (@mods.row(preference.winner) is not none
+      and every loser in preference.losers { @mods.row(loser) is not none })
+
   @check_has_mod(preference.winner)
   for loser in preference.losers { @check_has_mod(loser) }
 }
@@ -206,6 +212,9 @@ pub fn State.check_has_mod(self, mod: Name) {
 // Adds a mod at the end of the saved order, or replaces all of the one that has its name.
 pub fn State.upload(edit self, name: Name, mod: Mod) {
   claim if succeeds and (old self).is_valid() { @is_valid() }
+
+  claim identical(@saved_rules, old @saved_rules)
+  claim if succeeds and (old self).has_sound_rules() { @has_sound_rules() }
 
   // The pack has exactly the changes that were uploaded, and none from an earlier version.
   claim if succeeds and (old self).is_valid() {
@@ -237,10 +246,13 @@ pub fn State.upload(edit self, name: Name, mod: Mod) {
 pub fn State.drop(edit self, mod: Name) {
   claim if succeeds and (old self).is_valid() { @is_valid() }
   claim if succeeds { @has_no_patches(mod) and @keeps_other_patches(old self, mod) }
+  claim if succeeds and (old self).has_sound_rules() { @has_sound_rules() }
+  claim if succeeds { @has_only_other_rules(old self, mod) }
 
   @check_has_mod(mod)
   @remove_patches(mod)
-  @remove_rules(mod)
+  @remove_rules_naming(mod)
+  proof chains.removing_makes_no_cycle(old @saved_rules, @saved_rules)
   @mods.remove(mod)
   @saved_order.retain(other => other != mod)
   @revision += 1
@@ -257,6 +269,19 @@ pub fn State.reorder(edit self, choice: Choice, expected_revision: Int?) {
 }
 
 pub fn State.prefer(edit self, preference: Preference) {
+  claim if succeeds and (old self).has_sound_rules() { @has_sound_rules() }
+  claim if succeeds {
+    every winner: Name, loser: Name {
+      is_saved(@saved_rules, winner, loser)
+        == (is_saved(old @saved_rules, winner, loser) or preference.has(winner, loser))
+    }
+  }
+
+  // It's only refused as a cycle if it would make one.
+  claim if fails Refusal { code: :cycle, .. } {
+    any loser in preference.losers { outranks(old @saved_rules, loser, preference.winner) }
+  }
+
   @check_has_mods_of(preference)
 
   // The new rules all have one winner, so a cycle would come back to it by saved rules alone.
@@ -264,7 +289,22 @@ pub fn State.prefer(edit self, preference: Preference) {
     fail Refusal { code: :cycle, message: "the saved rules put {chain.join(" OVER ")}" }
   }
 
-  for loser in preference.losers { @saved_rules.put((preference.winner, loser), Rule {}) }
+  for done, loser in preference.losers {
+    invariant every upper: Name, lower: Name {
+      is_saved(@saved_rules, upper, lower)
+        == (is_saved(old @saved_rules, upper, lower)
+          or (upper == preference.winner and preference.losers[..done].has(lower)))
+    }
+
+    @saved_rules.put((preference.winner, loser), Rule {})
+  }
+
+  prove every winner: Name, loser: Name {
+    is_saved(@saved_rules, winner, loser)
+      == (is_saved(old @saved_rules, winner, loser) or preference.has(winner, loser))
+  }
+
+  proof chains.adding_makes_no_cycle(old @saved_rules, @saved_rules, preference.winner)
   if @saved_rules.size() > max_rules {
     fail Refusal { code: :limit, message: "a pack may have {max_rules} rules" }
   }
@@ -273,19 +313,56 @@ pub fn State.prefer(edit self, preference: Preference) {
 }
 
 pub fn State.unprefer(edit self, preference: Preference) {
+  claim if succeeds and (old self).has_sound_rules() { @has_sound_rules() }
+  claim if succeeds {
+    every winner: Name, loser: Name {
+      is_saved(@saved_rules, winner, loser)
+        == (is_saved(old @saved_rules, winner, loser) and not preference.has(winner, loser))
+    }
+  }
+
   @check_has_mods_of(preference)
   winner = preference.winner
   if preference.losers.first_where(loser => not @saved_rules.has((winner, loser))) is some(loser) {
     fail Refusal { code: :unknown, message: "there's no rule {winner} OVER {loser}" }
   }
 
-  for loser in preference.losers { @saved_rules.remove((winner, loser)) }
+  @remove_rules(preference.losers.map(loser => (copy winner, copy loser)))
+  proof chains.removing_makes_no_cycle(old @saved_rules, @saved_rules)
   @revision += 1
 }
 
-fn State.remove_rules(edit self, mod: Name) {
-  for loser in losers_to(@saved_rules, mod) { @saved_rules.remove((mod, loser)) }
-  for key in @saved_rules.all_with_key(it => it.loser, mod).keys() { @saved_rules.remove(key) }
+fn State.remove_rules_naming(edit self, mod: Name) {
+  claim @has_only_other_rules(old self, mod)
+
+  as_winner = @saved_rules.all().under(mod).keys()
+  as_loser = @saved_rules.all_with_key(it => it.loser, mod).keys()
+  prove every key: (Name, Name) {
+    as_winner.has(key) == (key.0 == mod and @saved_rules.row(key) is not none)
+  }
+
+  prove every key: (Name, Name) {
+    as_loser.has(key) == (key.1 == mod and @saved_rules.row(key) is not none)
+  }
+
+  @remove_rules(as_winner)
+  @remove_rules(as_loser)
+}
+
+fn State.remove_rules(edit self, keys: [(Name, Name)]) {
+  claim every winner: Name, loser: Name {
+    is_saved(@saved_rules, winner, loser)
+      == (is_saved(old @saved_rules, winner, loser) and not keys.has((winner, loser)))
+  }
+
+  for done, key in keys {
+    invariant every winner: Name, loser: Name {
+      is_saved(@saved_rules, winner, loser)
+        == (is_saved(old @saved_rules, winner, loser) and not keys[..done].has((winner, loser)))
+    }
+
+    @saved_rules.remove(key)
+  }
 }
 
 // Returns the number of changes.
@@ -413,6 +490,32 @@ pub spec fn State.is_valid(self) -> Bool {
 }
 
 pub proof fn new_pack_is_valid() { claim State {}.is_valid() }
+
+// No mod outranks itself, and a rule only names the pack's mods. Every write keeps this so too.
+pub spec fn State.has_sound_rules(self) -> Bool {
+  chains.has_no_cycle(@saved_rules) and every winner: Name, loser: Name {
+    if is_saved(@saved_rules, winner, loser) {
+      @mods.row(winner) is not none and @mods.row(loser) is not none
+    }
+  }
+}
+
+// This covers a new pack, and one that was saved before there were rules.
+pub proof fn no_rules_are_sound(state: State) {
+  require every winner: Name, loser: Name { not is_saved(state.saved_rules, winner, loser) }
+  claim state.has_sound_rules()
+
+  prove every mod: Name { not outranks(state.saved_rules, mod, mod) } by {
+    chains.outranked_mods_are_losers(state.saved_rules, mod, mod)
+  }
+}
+
+spec fn State.has_only_other_rules(self, before: State, mod: Name) -> Bool {
+  every winner: Name, loser: Name {
+    is_saved(@saved_rules, winner, loser)
+      == (is_saved(before.saved_rules, winner, loser) and winner != mod and loser != mod)
+  }
+}
 
 // No patch contradicts itself, and the tables that copy from the patches say just what they do.
 spec fn State.copies_match(self) -> Bool {

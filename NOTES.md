@@ -1,7 +1,9 @@
 # Notes
 
 ## Open questions about the spec
-None.
+- Does "about a second more than a scan" hold however many pairs there are? It's taken to be about
+  mods and rules. PAIRS takes about 0.3 s more than a scan for 400,000 pairs, but 2 to 3 s more for 8
+  million, where the scan takes 7 s.
 
 ## Rules that must always hold
 1. Two mods that set a field to the same value are never reported as conflicting.

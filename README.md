@@ -2,7 +2,8 @@
 
 A TCP server for organizers of a shared mod pack. Upload what each mod does to a game's records,
 and it works out which mod wins each field, finds the changes that later mods undo, and compares
-loading orders. Findings stream back by record, and many calls can run at once.
+loading orders. Rules say which overrides are intended, and can sort an order. Findings stream back
+by record, and many calls can run at once.
 
     stet build
     tmp/main --listen 127.0.0.1:7400 --data data
@@ -59,6 +60,12 @@ counts the pack's writes, and says which version the whole reply describes.
 | `EXPLAIN record [order]` | Gives the record's status, its final values, the fate of each change, and its orphaned values and dangling references. |
 | `SCAN [order]` | Streams the records that have lost changes, orphaned values or dangling references. |
 | `COMPARE order order` | Streams the records that differ, with what each side has. |
+| `PREFER winner losers` | Saves a rule that the winner should win over each loser. |
+| `UNPREFER winner losers` | Removes those rules. |
+| `RULES` | Lists the rules in byte order, as `RULE winner OVER loser`. |
+| `PAIRS [order]` | Sums up a scan's lost changes, by pair of mods. |
+| `TRIAGE [order [mod]]` | Streams what a scan would, without the changes that rules accept. |
+| `SORT [order]` | Proposes an order of the same mods that keeps the rules, and saves nothing. |
 | `CANCEL tag` | Ends a scan or a comparison that's running on this connection. |
 
 An **order** is mods' names with commas between them, and later mods load over earlier ones. A mod
@@ -69,10 +76,13 @@ A **name**, of a mod, a record, a field, a list or a call, is 1 to 128 ASCII let
 
 You needn't wait for a reply before the next call, as long as you keep reading. Calls begin in the
 order that you send them. Scans and comparisons then take turns, so their lines are interleaved, but
-one record's lines always stay together. Records come in the byte order of their names.
+one record's lines always stay together. Records come in the byte order of their names. `PAIRS` and
+`TRIAGE` run as scans do, and count as scans for `CANCEL` and the limits.
 
-The error codes are `bad`, `unknown` (no such mod or call), `stale`, `limit`, `busy`, `canceled`,
-`unsaved` and `unconfirmed`. Only after `unconfirmed`, or no reply, may a failed write have been
+The error codes are `bad`, `unknown` (no such mod, rule or call), `cycle`, `stale`, `limit`, `busy`,
+`canceled`, `unsaved` and `unconfirmed`.
+
+Only after `unconfirmed`, or no reply, may a failed write have been
 saved. The server sends `* BYE` and a reason before it closes a connection, as it does for a line
 that isn't a call, or one that reuses a running call's tag.
 
@@ -119,17 +129,53 @@ two limits:
 - A record from a mod that was never uploaded, or was dropped, still passes for the game's.
 - A game's record that an unloaded mod adds afresh is reported as missing.
 
+## Rules
+A mod **outranks** every mod that a chain of rules leads down to, even through mods that aren't
+loaded. A lost change is **accepted** if the mod that's blamed outranks the one that made it. Orphaned
+and dangling values never are. This goes on from the example above:
+
+    > 6 PREFER heavy sharp
+    < 6 OK revision=3
+    > 7 PAIRS
+    < 7 PAIR heavy OVER sharp changes=1 records=1 ACCEPTED
+    < 7 OK revision=3 pairs=1
+    > 8 TRIAGE
+    < 8 RECORD sword
+    < 8 DANGLING ITEM effects @bleed FROM sharp DELETED BY heavy
+    < 8 OK revision=3 records=1 accepted=1
+    > 9 SORT heavy,sharp
+    < 9 MOVED heavy AFTER sharp
+    < 9 OK revision=3 order=sharp,heavy
+
+- `PREFER` and `UNPREFER` take losers with commas between them, and are saved whole or not at all.
+  The first of these refusals applies: `bad` for a wrong form or a mod that's named twice, `unknown`,
+  `cycle` if a mod would outrank itself, and `limit`. A `cycle` message names a chain that's in the
+  way.
+- Replacing a mod keeps its rules, and dropping it removes them. Rules never change the saved order or
+  what `EXPLAIN`, `SCAN` and `COMPARE` find, and `REORDER` may break them.
+- `PAIR blamed OVER maker` is `ACCEPTED`, or `AGAINST` if the maker outranks the blamed mod, or else
+  `OPEN`. Most changes come first, with ties in byte order of the blamed mod and then the maker.
+- `TRIAGE` with a mod considers only the lines that name it after `LOST`, `FROM`, `BY` or `UNLOADED`.
+  `accepted` counts the considered lines that were left out.
+- `SORT` fills each place with the earliest unplaced mod that outranks no unplaced one. Each mod that
+  was before one that it outranks gets a `MOVED` line, with the last that it outranks in the new order.
+
+A pack that an earlier release saved opens with no rules. That release can't open one that has rules.
+
 ## Limits
-A pack has up to 4,000 mods, and a mod up to 100,000 lines and 16 MiB. All of the pack's lines about
-one record may add up to 1 MiB. The pack is held in memory, and saving the largest mod takes about
+A pack has up to 4,000 mods and 50,000 rules, and a mod up to 100,000 lines and 16 MiB. All of the
+pack's lines about one record may add up to 1 MiB.
+
+The pack is held in memory, and saving the largest mod takes about
 500 MB more for a second or so, or 800 MB if it replaces another. A connection runs 32 scans and
 comparisons at once, and more wait. A request or an upload has 5 minutes to arrive, and an idle
 connection is closed after 10.
 
-The server may use the machine's memory, or as much as `STET_MEMORY` says. An upload gets
+The server may use the machine's memory, or as much as `STET_MEMORY` says. An upload or a rule gets
 `ERR unsaved` unless it leaves room to drop the pack's largest mod and to report on a large record,
 which is at most about 500 MB. Calls that need much memory take turns, and get `ERR busy` after
-waiting for two minutes, or if they don't fit at all. These rules rest on estimates, so a server that
+waiting for two minutes, or if they don't fit at all. A `TRIAGE` or a `PAIRS` gets it at once if
+there's no room for what it has to keep. These rules rest on estimates, so a server that
 is very short of memory may still reset a connection.
 
 ## What's proved, and what's tested
@@ -142,8 +188,8 @@ is very short of memory may still reset a connection.
   a mod's `ADD` is applied before its other changes, and that the table of records and the table of
   `ADD`s and `DELETE`s say just what the mods' changes do. Nothing checks this at run time, so a pack
   that an earlier release saved is taken to be valid.
-- Only `UPLOAD`, `DROP` and `REORDER` write to the store, so a comparison leaves the saved order
-  alone.
+- Only `UPLOAD`, `DROP`, `REORDER`, `PREFER` and `UNPREFER` write to the store, so a comparison or a
+  `SORT` leaves the saved order alone.
 
 ### Proved of the findings, for any valid pack and any order
 - A record is worked out from exactly the loaded mods' changes to it, in the order that they load.
@@ -170,17 +216,28 @@ These proofs begin at a record and an order, and end at the findings and at whic
 reply's lines, and which of a record's findings it shows. The proofs take the store's word for how
 its tables behave. Apart from judging a change, they don't rule out a panic.
 
+### Proved of the rules
+- No write makes a mod outrank itself, or leaves a rule that names a mod that isn't in the pack.
+- A `PREFER` that succeeds adds exactly its rules, an `UNPREFER` removes exactly its own, a `DROP`
+  removes exactly those that name its mod, and an upload changes none. A `PREFER` only gets `cycle` if
+  it would make one. The other refusals, and that a valid write is accepted, are only tested.
+- For a valid pack, `TRIAGE` keeps exactly a scan's findings, less the changes that its revision's
+  rules accept, and with a mod, less those that don't name it. Each batch lists exactly the records
+  that have a finding left. Adding up `accepted` and writing the lines are only tested.
+
 ### Checked on every write
 The saved order has only the pack's mods, once each.
 
 ### Only tested
-- The three queries' exact replies are compared with a separate model, on random packs, with batches
+- The queries' exact replies are compared with a separate model, on random packs, with batches
   that end at any record. So are the whole server's, as several connections ask and one writes.
+- That includes all that `PAIRS` gives, which order `SORT` chooses, and its `MOVED` lines.
 - Examples cover reading requests, the limits, and what each write does to the saved order.
-- Simulations cover crashes and disk failures during an upload, organizers who act at once, slow
+- Simulations cover crashes and disk failures during a write, organizers who act at once, slow
   clients and shutdowns, that a call describes the pack at one moment, and the time limits during a
   long scan that has nothing to report.
 - Counts of steps check that a sweep's work is in proportion to the pack's lines, even if many
   unloaded mods add a record.
 - test/run.stet runs the largest sizes through the built server, and test/memory.stet runs it short
-  of memory.
+  of memory. test/rules.stet and test/rules_memory.stet do the same for rules, and the first times
+  each call with 50,000 rules in one chain.

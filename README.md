@@ -224,6 +224,8 @@ its tables behave. Apart from judging a change, they don't rule out a panic.
 - For a valid pack, `TRIAGE` keeps exactly a scan's findings, less the changes that its revision's
   rules accept, and with a mod, less those that don't name it. Each batch lists exactly the records
   that have a finding left. Adding up `accepted` and writing the lines are only tested.
+- `SORT`'s order has the same mods, each after all that it outranks, and one that's already so is
+  unchanged. That it always finds an order is only tested.
 
 ### Checked on every write
 The saved order has only the pack's mods, once each.

@@ -126,6 +126,26 @@ pub spec fn Ranking.covers(self, mods: [Name]) -> Bool {
   every mod in mods { @has(mod) }
 }
 
+pub spec fn Ranking.is_number_of(self, number: Int, mod: Name) -> Bool {
+  @mods.position(mod) == number
+}
+
+pub spec fn Ranking.is_above(self, upper: Size, lower: Size) -> Bool {
+  upper < @mods.size and @mods.value_at(upper).has(lower)
+}
+
+pub proof fn Ranking.numbers_agree(
+  self,
+  rules: Rules,
+  high: Size,
+  upper: Name,
+  low: Size,
+  lower: Name,
+) {
+  require @is_of(rules), @is_number_of(high, upper), @is_number_of(low, lower)
+  claim @is_above(high, low) == outranks(rules, upper, lower)
+}
+
 spec fn Ranking.is_in(self, numbers: BitSet, mod: Name) -> Bool {
   @mods.position(mod) is some(number) and numbers.has(number)
 }

@@ -267,10 +267,11 @@ spec fn Sweep.should_list(self, name: Name) -> Bool {
 
 // These statuses are true of the pack, under a scan's order. A comparison doesn't use any.
 spec fn Question.can_rely_on(self, known: Known, state: State) -> Bool {
+  opaque
   if self is :scan(order) | :triage(order, _) | :pairs(order, _) { known.is_true_of(state, order) }
 }
 
-spec fn Sweep.can_rely_on(self, known: Known) -> Bool { @question.can_rely_on(known, @state) }
+pub spec fn Sweep.can_rely_on(self, known: Known) -> Bool { @question.can_rely_on(known, @state) }
 
 spec fn Sweep.can_use(self, finder: Finder) -> Bool {
   if @question is :scan(order) | :triage(order, _) | :pairs(order, _) { finder.fits(@state, order) }

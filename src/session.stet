@@ -245,12 +245,13 @@ fn Running.send_batch(edit self, edit connection: Connection) -> Bool {
 
 fn Running.advance(edit self) -> Batch {
   batch = work_out(() => @sweep.batch_after(@progress))
-  @tally.add(batch.pairs)
+  prove @sweep.can_rely_on(batch.learned)
   if batch.next is some(next) {
     @sweep.remember(batch.learned)
     @progress = next
   }
 
+  @tally.add(batch.pairs)
   batch
 }
 

@@ -27,6 +27,21 @@ pub fn Triage.inspect(
         and is_open(state.saved_rules, verdict, @mod))
   }
 
+  // No rule hides an orphaned or a dangling value.
+  claim if state.is_valid() {
+    every orphan: Orphan {
+      result.0.orphans.has(orphan)
+        == (findings.is_orphaned(state, order, name, orphan) and orphan_names(orphan, @mod))
+    }
+  }
+
+  claim if state.is_valid() {
+    every dangling: Dangling {
+      result.0.dangling.has(dangling)
+        == (findings.dangles(state, order, name, dangling) and dangling_names(dangling, @mod))
+    }
+  }
+
   claim if state.is_valid() {
     result.0.has_problems() == is_unsettled(state, order, name, @mod)
   }

@@ -227,6 +227,8 @@ its tables behave. Apart from judging a change, they don't rule out a panic.
 - `SORT`'s order has the same mods, each after all that it outranks, and one that's already so is
   unchanged. That it always finds an order is only tested.
 
+Reading the mods and the order from these requests is only tested, and so is writing the replies.
+
 ### Checked on every write
 The saved order has only the pack's mods, once each.
 

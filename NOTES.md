@@ -2,8 +2,8 @@
 
 ## Open questions about the spec
 - Does "about a second more than a scan" hold however many pairs there are? It's taken to be about
-  mods and rules. PAIRS takes about 0.3 s more than a scan for 400,000 pairs, but 2 to 3 s more for 8
-  million, where the scan takes 7 s.
+  mods and rules. PAIRS takes about 0.2 s more than a scan for a million pairs, and 1 s more for 6
+  million. For 8 million it takes about 2 s more, where the scan takes 8 s.
 
 ## Rules that must always hold
 1. Two mods that set a field to the same value are never reported as conflicting.

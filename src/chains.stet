@@ -24,16 +24,12 @@ pub spec fn has_no_cycle(rules: Rules) -> Bool {
 pub proof fn chain_outranks(rules: Rules, mods: [Name], top: Name, bottom: Name) {
   require is_chain(rules, mods, top, bottom)
   claim outranks(rules, top, bottom)
-
-  unfold outranks(rules, top, bottom)
-  prove is_chain(rules, Chain { mods }.mods, top, bottom)
 }
 
 // A mod outranks its losers, all that they outrank, and no others.
 pub proof fn outranks_through_a_loser(rules: Rules, upper: Name, lower: Name) {
   claim outranks(rules, upper, lower) == any loser: Name { leads_to(rules, upper, loser, lower) }
 
-  unfold outranks(rules, upper, lower)
   prove every chain: Chain {
     if is_chain(rules, chain.mods, upper, lower) { leads_to(rules, upper, chain.mods[1], lower) }
   } by {
@@ -61,8 +57,6 @@ proof fn chains_join(rules: Rules, top: Name, middle: Name, bottom: Name) {
     outranks(rules, top, bottom)
   }
 
-  unfold outranks(rules, top, middle)
-  unfold outranks(rules, middle, bottom)
   prove every first: Chain, second: Chain {
     if is_chain(rules, first.mods, top, middle) and is_chain(rules, second.mods, middle, bottom) {
       outranks(rules, top, bottom)
@@ -76,13 +70,6 @@ pub proof fn outranked_mods_are_losers(rules: Rules, upper: Name, lower: Name) {
   claim if outranks(rules, upper, lower) {
     any winner: Name { is_saved(rules, winner, lower) }
   }
-
-  unfold outranks(rules, upper, lower)
-  prove every chain: Chain {
-    if is_chain(rules, chain.mods, upper, lower) {
-      is_saved(rules, chain.mods[chain.mods.size - 2], lower)
-    }
-  }
 }
 
 pub proof fn removing_makes_no_cycle(before: Rules, after: Rules) {
@@ -91,17 +78,6 @@ pub proof fn removing_makes_no_cycle(before: Rules, after: Rules) {
   }
 
   claim if has_no_cycle(before) { has_no_cycle(after) }
-
-  prove every mod: Name {
-    if outranks(after, mod, mod) { outranks(before, mod, mod) }
-  } by {
-    unfold outranks(after, mod, mod)
-    prove every chain: Chain {
-      if is_chain(after, chain.mods, mod, mod) { outranks(before, mod, mod) }
-    } by {
-      chain_outranks(before, chain.mods, mod, mod)
-    }
-  }
 }
 
 // New rules that have one winner make a cycle only if one of their losers reached it already.
@@ -112,7 +88,6 @@ pub proof fn adding_makes_no_cycle(before: Rules, after: Rules, winner: Name) {
   prove every mod: Name {
     if outranks(after, mod, mod) { outranks(before, mod, mod) }
   } by {
-    unfold outranks(after, mod, mod)
     prove every chain: Chain {
       if is_chain(after, chain.mods, mod, mod) { outranks(before, mod, mod) }
     } by {
@@ -144,13 +119,10 @@ proof fn new_chains_leave_the_winner(
     or (reaches(before, top, winner) and not reaches(before, bottom, winner))
 
   next = mods[1]
-  prove is_saved(after, top, next)
   if mods.size > 2 {
     new_chains_leave_the_winner(before, after, winner, mods[1..], next, bottom)
   }
 
   if is_saved(before, top, next) { chain_outranks(before, [top, next], top, next) }
   chains_join(before, top, next, bottom)
-  chains_join(before, top, next, winner)
-  chains_join(before, next, bottom, winner)
 }

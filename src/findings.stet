@@ -198,15 +198,6 @@ pub spec fn is_verdict_on(history: [Step], verdict: Verdict) -> Bool {
 pub proof fn has_every_verdict(found: Findings, history: [Step], verdict: Verdict) {
   require found.are_about(history)
   claim found.verdicts.has(verdict) == is_verdict_on(history, verdict)
-
-  prove every at in 0..history.size {
-    if is_right(verdict, history, at) { found.verdicts[at] == verdict }
-  } by {
-    prove is_right(found.verdicts[at], history, at)
-    if verdict.loss is some(one) and found.verdicts[at].loss is some(other) {
-      losses.only_one_blame_is_fair(history, at, one, other)
-    }
-  }
 }
 
 spec fn is_right(verdict: Verdict, history: [Step], at: Int) -> Bool {

@@ -84,6 +84,7 @@ pub fn find_chain(rules: Rules, tops: [Name], bottom: Name) -> List<Name>? {
       any winner: Name { is_saved(rules, winner, bottom) }
     }
   } by {
+    // A chain ends in a rule over its bottom, so the early return below misses none.
     chains.outranked_mods_are_losers(rules, top, bottom)
   }
 

@@ -245,7 +245,7 @@ fn Running.send_batch(edit self, edit connection: Connection) -> Bool {
 
 fn Running.advance(edit self) -> Batch {
   batch = work_out(() => @sweep.batch_after(@progress))
-  prove @sweep.can_rely_on(batch.learned)
+  prove @sweep.can_rely_on(batch.learned)  // which `remember` requires
   if batch.next is some(next) {
     @sweep.remember(batch.learned)
     @progress = next

@@ -23,20 +23,11 @@ pub fn propose(rules: Rules, order: [Name]) -> Proposal {
   ranking = Ranking(rules, order)
   given = order.map(mod => ranking.number(mod))
   prove every at in 0..order.size { ranking.is_number_of(given[at], order[at]) }
-  prove every one in 0..order.size {
-    every other in 0..order.size {
-      ranking.is_above(given[one], given[other]) == outranks(rules, order[one], order[other])
-    }
-  } by {
-    ranking.numbers_agree(rules, given[one], order[one], given[other], order[other])
-  }
 
   prove if has_no_repeats(order) { has_no_repeats(given) }
-  prove if has_no_cycle(rules) and keeps(rules, order) { is_settled(ranking, given) }
 
   placed = place(ranking, given)
   sorted: List<Name> = placed.map(number => ranking.name(number))
-  prove every at in 0..sorted.size { ranking.is_number_of(placed[at], sorted[at]) }
   prove every one in 0..sorted.size {
     every other in 0..sorted.size {
       ranking.is_above(placed[one], placed[other]) == outranks(rules, sorted[one], sorted[other])

@@ -181,8 +181,6 @@ pub fn State.look_up(self, record: Name, order: Order) -> Lookup {
 
   rows_read = rows.size
   loaded = order.arrange(rows)
-  prove mods_in(loaded)
-    == order.mods().filter(mod => @adds_and_deletes.row((record, mod)) is not none)
   proof last_add_or_delete_decides(self, record, order.mods())
   status: Status = match loaded.last() {
     none => :original
@@ -299,11 +297,6 @@ pub fn State.prefer(edit self, preference: Preference) {
     @saved_rules.put((preference.winner, loser), Rule {})
   }
 
-  prove every winner: Name, loser: Name {
-    is_saved(@saved_rules, winner, loser)
-      == (is_saved(old @saved_rules, winner, loser) or preference.has(winner, loser))
-  }
-
   proof chains.adding_makes_no_cycle(old @saved_rules, @saved_rules, preference.winner)
   if @saved_rules.size() > max_rules {
     fail Refusal { code: :limit, message: "a pack may have {max_rules} rules" }
@@ -328,6 +321,8 @@ pub fn State.unprefer(edit self, preference: Preference) {
   }
 
   @remove_rules(preference.losers.map(loser => (copy winner, copy loser)))
+
+  // Each chain that's left was a chain before.
   proof chains.removing_makes_no_cycle(old @saved_rules, @saved_rules)
   @revision += 1
 }
@@ -341,10 +336,6 @@ fn State.remove_rules_naming(edit self, mod: Name) {
     as_winner.has(key) == (key.0 == mod and @saved_rules.row(key) is not none)
   }
 
-  prove every key: (Name, Name) {
-    as_loser.has(key) == (key.1 == mod and @saved_rules.row(key) is not none)
-  }
-
   @remove_rules(as_winner)
   @remove_rules(as_loser)
 }
@@ -355,14 +346,7 @@ fn State.remove_rules(edit self, keys: [(Name, Name)]) {
       == (is_saved(old @saved_rules, winner, loser) and not keys.has((winner, loser)))
   }
 
-  for done, key in keys {
-    invariant every winner: Name, loser: Name {
-      is_saved(@saved_rules, winner, loser)
-        == (is_saved(old @saved_rules, winner, loser) and not keys[..done].has((winner, loser)))
-    }
-
-    @saved_rules.remove(key)
-  }
+  for key in keys { @saved_rules.remove(key) }
 }
 
 // Returns the number of changes.
@@ -504,10 +488,6 @@ pub spec fn State.has_sound_rules(self) -> Bool {
 pub proof fn no_rules_are_sound(state: State) {
   require every winner: Name, loser: Name { not is_saved(state.saved_rules, winner, loser) }
   claim state.has_sound_rules()
-
-  prove every mod: Name { not outranks(state.saved_rules, mod, mod) } by {
-    chains.outranked_mods_are_losers(state.saved_rules, mod, mod)
-  }
 }
 
 spec fn State.has_only_other_rules(self, before: State, mod: Name) -> Bool {

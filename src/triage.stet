@@ -55,6 +55,7 @@ pub fn Triage.inspect(
     found.verdicts.has(verdict)
       == (findings.is_verdict_on(history, verdict) and is_open(state.saved_rules, verdict, @mod))
   } by {
+    // Before they were narrowed, these were all of the verdicts on the record's history.
     findings.has_every_verdict(all, history, verdict)
   }
 

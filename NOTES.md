@@ -1,9 +1,13 @@
 # Notes
 
 ## Open questions about the spec
-- Does "about a second more than a scan" hold however many pairs there are? It's taken to be about
-  mods and rules. PAIRS takes about 0.2 s more than a scan for a million pairs, and 1 s more for 6
-  million. For 8 million it takes about 2 s more, where the scan takes 8 s.
+- What should ACCEPT do if its rules would make a mod outrank itself? Two mods can each be `OPEN`
+  over the other, as when one deletes a record that a later one changes, and new rules can close a
+  loop with saved ones. Rule 12 comes first, so it gets `ERR cycle` and saves nothing, and the
+  organizer settles one of those pairs with PREFER. It could instead skip some pairs, which would
+  become `AGAINST`, but then the server would be choosing the winners.
+- May other writes wait for an ACCEPT? They do, for about as long as a PAIRS takes, and queries don't.
+  Otherwise each write would make it start again, and it couldn't keep to its time.
 
 ## Rules that must always hold
 1. Two mods that set a field to the same value are never reported as conflicting.
@@ -11,8 +15,8 @@
 3. A scan misses no lost change, and no reference that's left pointing at a deleted record.
 4. Comparing two orders lists exactly the records that differ.
 5. Queries, sorting and changes to the rules leave the saved order alone.
-6. An upload, a PREFER or an UNPREFER is saved whole or not at all, and one that was confirmed
-   survives a crash.
+6. An upload, a PREFER, an UNPREFER or an ACCEPT is saved whole or not at all, and one that was
+   confirmed survives a crash.
 7. A call describes the pack at one moment, whatever other organizers do while it runs.
 8. Uploads and rules never take the memory that's needed to drop a mod.
 9. A scan misses no final value that's in a missing record, or that refers to one.
@@ -25,6 +29,9 @@
 15. SORT gives the same mods, each after all that it outranks, and leaves an order that's already so
     unchanged.
 16. Rules never change what EXPLAIN, SCAN and COMPARE find.
+17. Once an ACCEPT succeeds, no pair of its order is `OPEN` at its revision.
+18. An ACCEPT adds exactly the rules that its reply lists, each for a pair that was `OPEN` just before
+    its write, and removes none.
 
 ## Other rules
 - The game's own data isn't uploaded, so any value that a mod sets counts as different from the game's.
@@ -41,13 +48,17 @@
 - A field and a list may have the same name, and have nothing to do with each other.
 - A line that's repeated in a mod counts once, except toward the limits on size.
 - Replacing a mod that the saved order leaves out doesn't put it back in.
-- A `cycle` message gives its chain from the top down, and begins with the first of the losers that
-  outranks the winner. It may not be the shortest chain.
-- A PREFER that adds a rule gets `ERR unsaved` when memory is short, if no other refusal applies.
+- A `cycle` message gives its chain from the top down. A PREFER's begins with the first of the losers
+  that outranks the winner, and an ACCEPT's begins and ends with one mod. It may not be the shortest.
+- A PREFER or an ACCEPT that adds a rule gets `ERR unsaved` when memory is short, if no other refusal
+  applies.
+- PAIRS takes at most about a second more than a scan, however many mods and rules there are. Millions
+  of pairs may take longer. An ACCEPT takes at most a few seconds more than PAIRS.
 - A TRIAGE or a PAIRS gets `ERR busy`, without waiting, if its connection's TRIAGE and PAIRS calls
   hold over 8 MiB and there isn't as much again free.
 - A connection's SCAN, COMPARE, TRIAGE and PAIRS calls pause while one of its requests or uploads is
-  arriving or being saved. They finish even if the client has closed its sending side.
+  arriving or being saved, and during its ACCEPT. They finish even if the client has closed its
+  sending side.
 - Four uploads of over 64 KiB are received at once, and three from one address. Another waits for
   two minutes, and then gets `ERR busy`.
 - When memory is short, a client that's slow to read over 8 MiB about one record holds up other large

@@ -157,6 +157,15 @@ fn is_accepted(rules: [Rule], line: Str) -> Bool {
   line.starts_with("LOST ") and outranks(rules, mods_named(line)[1], mods_named(line)[0])
 }
 
+// A rule for each line of PAIRS that ends in OPEN, in byte order.
+pub fn open_pairs(pack: [Line], rules: [Rule], order: [Text]) -> List<Rule> {
+  listed = pairs(pack, rules, 0, order)
+  listed.lines().filter(line => line.ends_with(" OPEN")).sorted().map(line => {
+    words = line.words().list()
+    Rule { winner: words[2], loser: words[4] }
+  })
+}
+
 // ## Whole replies, with the tag `t`
 
 pub fn explain(pack: [Line], revision: Int, record: Str, order: [Text]) -> Text {

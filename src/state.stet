@@ -205,6 +205,12 @@ pub fn State.check_has_mod(self, mod: Name) {
   }
 }
 
+pub fn State.check_rule_limit(self, to_add: Size = 0) {
+  if @saved_rules.size() + to_add > max_rules {
+    fail Refusal { code: :limit, message: "a pack may have {max_rules} rules" }
+  }
+}
+
 // ## Writes
 
 // Adds a mod at the end of the saved order, or replaces all of the one that has its name.
@@ -298,10 +304,7 @@ pub fn State.prefer(edit self, preference: Preference) {
   }
 
   proof chains.adding_makes_no_cycle(old @saved_rules, @saved_rules, preference.winner)
-  if @saved_rules.size() > max_rules {
-    fail Refusal { code: :limit, message: "a pack may have {max_rules} rules" }
-  }
-
+  @check_rule_limit()
   @revision += 1
 }
 

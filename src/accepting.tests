@@ -1,7 +1,7 @@
 import random
 import ./model { Line, mod_names, random_lines, random_order }
 import ./mods { Mod }
-import ./refusal { Refusal }
+import ./reply
 import ./rules
 
 fn State.upload_lines(edit self, name: Str, lines: [Text]) {
@@ -28,6 +28,51 @@ test "the open pairs are those that the model's PAIRS lists as OPEN" (seed: u64)
     state.prefer(rules.parse(rule.winner, rule.loser))
     saved.push_unique(rule)
   }
+}
+
+test "a plan saves its rules unless they make a cycle, and then no pair is open" (seed: u64) {
+  var rng = random.new(seed), state = State(), pack = List<Line>(), saved = List<model.Rule>()
+  for mod in mod_names { state.upload_lines(mod, []) }
+
+  var revision = mod_names.size
+  for _ in 0..8 {
+    name = model.pick(edit rng, mod_names)
+    lines = random_lines(edit rng, name)
+    if rng.below(2) == 0 {
+      state.drop(Name(name))
+      saved.retain(rule => rule.winner != name and rule.loser != name)
+      revision += 1
+    }
+
+    state.upload_lines(name, lines.map(line => line.as_uploaded()))
+    pack.retain(line => line.mod != name)
+    pack += lines
+    revision += 1
+
+    order = random_order(edit rng, mod_names)
+    plan = Plan(state, :proposed(order.map(mod => Name(mod))), revision)
+    wanted = saved + model.open_pairs(pack, saved, order)
+    if model.has_cycle(wanted) {
+      var draft = copy state
+      expect plan.apply(edit draft) fails Refusal { code: :cycle, .. }
+      continue
+    }
+
+    plan.apply(edit state)
+    saved = wanted
+    revision += 1
+    expect reply.rules("t", state).text == model.list_rules(saved, revision)
+    expect model.open_pairs(pack, saved, order) == []
+  }
+}
+
+test "a plan isn't applied to another revision" {
+  var state = State()
+  state.upload_lines("one", ["SET axe damage 1"])
+  state.upload_lines("two", ["SET axe damage 2"])
+  plan = Plan(state, :saved, none)
+  state.upload_lines("two", [])
+  expect plan.apply(edit state) fails Refusal { code: :busy, .. }
 }
 
 test "the limit counts the saved rules, and each open pair once" {

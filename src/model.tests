@@ -142,6 +142,13 @@ pub fn outranks(rules: [Rule], upper: Str, lower: Str) -> Bool {
   )
 }
 
+// A rule that leads to no other is on no cycle, so a cycle is what's left once those are taken
+// away.
+pub fn has_cycle(rules: [Rule]) -> Bool {
+  left = rules.filter(rule => rules.any(next => next.winner == rule.loser))
+  if left.size == rules.size { not rules.is_empty() } else { has_cycle(left) }
+}
+
 // The mods that a scan's line names. A LOST line has its maker, and then the one that's blamed.
 fn mods_named(line: Str) -> List<Text> {
   words = line.words().list()

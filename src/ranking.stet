@@ -1,5 +1,6 @@
 // Works out which mods outrank which. A mod outranks every mod that a chain of rules leads down to.
 import bitset { BitSet }
+import graph
 import ./chains { is_chain, outranks, reaches }
 import ./names { Name }
 import ./rules { is_saved, losers_to, Rules }
@@ -105,6 +106,16 @@ pub fn find_chain(rules: Rules, tops: [Name], bottom: Name) -> List<Name>? {
   }
 
   chain + [bottom]
+}
+
+// Returns the mods of a chain that leads from a mod back to itself. Unlike a Ranking, this is for
+// rules that aren't saved yet, and so may have one.
+pub fn find_cycle(rules: Rules) -> List<Name>? {
+  keys = rules.all().keys()
+  match graph.dependency_order(keys.map(key => copy key.0), keys) {
+    :sorted(_) => none
+    :cycle(mods) => mods + [mods[0]]
+  }
 }
 
 // ## What's proved

@@ -21,6 +21,12 @@ test "a chain passes the rules that lead nowhere" {
   expect find_chain(saved, ["b", "z"], "e") is none
 }
 
+test "a cycle is found among other rules, and two chains to one mod aren't taken for one" {
+  expect find_cycle(rules_of([])) is none
+  expect find_cycle(rules_of(["a>b", "a>c", "b>d", "c>d"])) is none
+  expect find_cycle(rules_of(["a>b", "b>c", "b>x", "c>d", "d>b"]))?.join(">") == "b>c>d>b"
+}
+
 test "a chain may go through every mod of a full pack" {
   spellings = List.filled_by(3_999, i => "m{i}>m{i + 1}")
   expect find_chain(rules_of(spellings.map(rule => rule[..])), ["m0"], "m3999")?.size == 4_000

@@ -205,6 +205,12 @@ pub fn State.check_has_mod(self, mod: Name) {
   }
 }
 
+pub fn State.check_revision(self, expected_revision: Int?) {
+  if expected_revision is some(expected) and expected != @revision {
+    fail Refusal { code: :stale, message: "the pack is at revision {@revision}" }
+  }
+}
+
 pub fn State.check_rule_limit(self, to_add: Size = 0) {
   if @saved_rules.size() + to_add > max_rules {
     fail Refusal { code: :limit, message: "a pack may have {max_rules} rules" }
@@ -264,10 +270,7 @@ pub fn State.drop(edit self, mod: Name) {
 
 // With `expected_revision`, one organizer can't undo another's work without having seen it.
 pub fn State.reorder(edit self, choice: Choice, expected_revision: Int?) {
-  if expected_revision is some(expected) and expected != @revision {
-    fail Refusal { code: :stale, message: "the pack is at revision {@revision}" }
-  }
-
+  @check_revision(expected_revision)
   @saved_order = @order(choice)
   @revision += 1
 }
@@ -305,6 +308,22 @@ pub fn State.prefer(edit self, preference: Preference) {
 
   proof chains.adding_makes_no_cycle(old @saved_rules, @saved_rules, preference.winner)
   @check_rule_limit()
+  @revision += 1
+}
+
+// Each key is a winner and a loser. Unlike a PREFER's, these rules may make a cycle by themselves.
+pub fn State.add_rules(edit self, keys: [(Name, Name)]) {
+  for key in keys {
+    @check_has_mod(key.0)
+    @check_has_mod(key.1)
+    @saved_rules.put(key, Rule {})
+  }
+
+  @check_rule_limit()
+  if ranking.find_cycle(@saved_rules) is some(chain) {
+    fail Refusal { code: :cycle, message: "the rules would put {chain.join(" OVER ")}" }
+  }
+
   @revision += 1
 }
 

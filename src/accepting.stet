@@ -10,7 +10,7 @@ import ./state { State }
 import ./statuses { Finder, Known }
 
 // The rules to add to the pack at one revision, each as its winner and its loser.
-pub type Plan { revision: Int, pub readonly rules: List<(Name, Name)> }
+pub type Plan { pub readonly revision: Int, pub readonly rules: List<(Name, Name)> }
 
 pub fn Plan.new(state: State, order: Choice, expected_revision: Int?) -> Plan {
   state.check_revision(expected_revision)

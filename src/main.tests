@@ -761,6 +761,123 @@ test "a chain holds through a mod that isn't loaded" {
   })
 }
 
+// ## Accepting an order
+
+fn upload_four_mods() {
+  _ = upload("setup", "sharp", ["SET sword damage 9", "SET axe damage 7", "SET bow range 20"])
+  _ = upload("setup", "heavy", ["SET sword damage 12", "SET axe damage 10"])
+  _ = upload("setup", "patch", ["SET axe damage 8"])
+  _ = upload("setup", "Music", ["SET bow range 20", "SET inn prize @bow"])
+}
+
+test "an ACCEPT's order and revision are checked as a REORDER's are" {
+  with_server(() => {
+    upload_four_mods()
+    for (arguments, code) in [
+      ("* 3", "stale"),
+      ("sharp,ghost", "unknown"),
+      ("* soon", "bad"),
+      ("sharp,sharp", "bad"),
+      ("ghost 5", "stale"),
+      ("ghost soon", "bad"),
+      ("sharp,sharp 3", "bad"),
+    ] {
+      refusal = send("ann", "a ACCEPT {arguments}")
+      expect refusal.starts_with("a ERR {code} ")
+      expect refusal == send("ann", "a REORDER {arguments}")
+    }
+
+    expect send("ann", "a ACCEPT * 4 now") == "a ERR bad usage: ACCEPT [order [revision]]"
+    expect send("ann", "r RULES") == "r OK revision=4 rules=0"
+  })
+}
+
+test "ACCEPT saves an ordinary rule for each open pair, and leaves the saved order alone" {
+  with_server(() => {
+    upload_four_mods()
+    expect send("ann", "a ACCEPT sharp,heavy 4")
+      == "a RULE heavy OVER sharp\na OK revision=5 added=1"
+    expect send("ann", "o ORDER") == "o OK revision=5 order=sharp,heavy,patch,Music"
+
+    expect send("ann", "a ACCEPT") == """
+      a RULE patch OVER heavy
+      a RULE patch OVER sharp
+      a OK revision=6 added=2
+      """
+    expect send("ann", "t TRIAGE") == "t OK revision=6 records=0 accepted=3"
+
+    // A chain still accepts this pair, and both of the second order's pairs are AGAINST.
+    expect send("ann", "p UNPREFER patch sharp") == "p OK revision=7"
+    expect send("ann", "a ACCEPT") == "a OK revision=8 added=0"
+    expect send("ann", "a ACCEPT patch,heavy,sharp") == "a OK revision=9 added=0"
+    expect send("ann", "a ACCEPT -") == "a OK revision=10 added=0"
+
+    _ = upload("ann", "trim", ["DELETE bow"])
+    expect send("ann", "a ACCEPT * 11") == """
+      a RULE trim OVER Music
+      a RULE trim OVER sharp
+      a OK revision=12 added=2
+      """
+    expect send("ann", "t TRIAGE") == """
+      t RECORD inn
+      t DANGLING FIELD prize @bow FROM Music DELETED BY trim
+      t OK revision=12 records=1 accepted=5
+      """
+
+    power_loss()
+    start([])
+    expect send("bob", "r RULES") == """
+      r RULE heavy OVER sharp
+      r RULE patch OVER heavy
+      r RULE trim OVER Music
+      r RULE trim OVER sharp
+      r OK revision=12 rules=4
+      """
+  })
+}
+
+test "an open pair gets its own rule, even if the other new rules imply it" {
+  with_server(() => {
+    _ = upload("ann", "a", ["SET axe damage 1", "SET bow range 1"])
+    _ = upload("ann", "b", ["SET axe damage 2", "SET bow range 2"])
+    _ = upload("ann", "c", ["SET axe damage 3"])
+    expect send("ann", "a ACCEPT") == """
+      a RULE b OVER a
+      a RULE c OVER a
+      a RULE c OVER b
+      a OK revision=4 added=3
+      """
+  })
+}
+
+test "two mods that are each open over the other can't be accepted until one is preferred" {
+  with_server(() => {
+    upload_rivals()
+    expect send("ann", "a ACCEPT") == "a ERR cycle the rules would put heavy OVER patch OVER heavy"
+    expect send("ann", "r RULES") == "r OK revision=3 rules=0"
+
+    expect send("ann", "p PREFER patch heavy") == "p OK revision=4"
+    expect send("ann", "a ACCEPT") == """
+      a RULE heavy OVER sharp
+      a RULE patch OVER sharp
+      a OK revision=5 added=2
+      """
+  })
+}
+
+test "an ACCEPT can't close a loop with saved rules, even through a mod that isn't loaded" {
+  with_server(() => {
+    _ = upload("ann", "a", ["SET axe damage 1"])
+    _ = upload("ann", "b", ["SET axe damage 2", "SET bow range 2"])
+    _ = upload("ann", "c", ["SET bow range 3"])
+    _ = upload("ann", "x", [])
+    _ = send("ann", "p PREFER a x\np PREFER x c")
+    expect send("ann", "a ACCEPT a,b,c")
+      == "a ERR cycle the rules would put a OVER x OVER c OVER b OVER a"
+    expect send("ann", "r RULES") == "r RULE a OVER x\nr RULE x OVER c\nr OK revision=6 rules=2"
+  })
+}
+
 // ## One call and another
 
 test "a scan doesn't use what an earlier one learned under another order" {
@@ -994,6 +1111,24 @@ test "whatever fails, rules change all together or not at all, and a confirmed c
     if reply == "p OK revision=6" {
       expect found == changed
     } else if reply.starts_with("p ERR unsaved") {
+      expect found == unchanged
+    } else {
+      expect found == changed or found == unchanged
+    }
+  })
+}
+
+test "whatever fails, an ACCEPT is saved whole or not at all, and a confirmed one is kept" {
+  with_server(() => {
+    upload_four_mods()
+    reply = simulate(() => send("ann", "r ACCEPT"))
+
+    rules = "r RULE heavy OVER sharp\nr RULE patch OVER heavy\nr RULE patch OVER sharp"
+    (unchanged, changed) = ("r OK revision=4 rules=0", "{rules}\nr OK revision=5 rules=3")
+    found = send("bob", "r RULES")
+    if reply.contains("RULE") {
+      expect "{rules}\nr OK revision=5 added=3".starts_with(reply) and found == changed
+    } else if reply.starts_with("r ERR unsaved") {
       expect found == unchanged
     } else {
       expect found == changed or found == unchanged

@@ -15,6 +15,7 @@ pub table Command | usage: Str {
   rules           | "RULES"
   prefer          | "PREFER winner losers"
   unprefer        | "UNPREFER winner losers"
+  accept          | "ACCEPT [order [revision]]"
   explain         | "EXPLAIN record [order]"
   scan            | "SCAN [order]"
   compare         | "COMPARE order order"
@@ -33,6 +34,7 @@ pub type Request =
   | list_rules
   | prefer(Preference)
   | unprefer(Preference)
+  | accept(order: Choice, expected_revision: Int?)
   | explain(record: Name, order: Choice)
   | scan(order: Choice)
   | compare(first: Choice, second: Choice)
@@ -58,8 +60,8 @@ pub fn parse_call(line: [u8]) -> Call? {
 pub fn Call.request(self) -> Request {
   // No other command is taken for a write.
   claim if succeeds {
-    (result is :upload(_) | :drop(_) | :reorder(_, _) | :prefer(_) | :unprefer(_))
-      == (@command is :upload | :drop | :reorder | :prefer | :unprefer)
+    (result is :upload(_) | :drop(_) | :reorder(_, _) | :prefer(_) | :unprefer(_) | :accept(_, _))
+      == (@command is :upload | :drop | :reorder | :prefer | :unprefer | :accept)
   }
 
   match (@command, @arguments[..]) {
@@ -72,6 +74,9 @@ pub fn Call.request(self) -> Request {
     (:rules, []) => :list_rules
     (:prefer, [winner, losers]) => :prefer(rules.parse(winner, losers))
     (:unprefer, [winner, losers]) => :unprefer(rules.parse(winner, losers))
+    (:accept, []) => :accept(:saved, none)
+    (:accept, [order]) => :accept(orders.parse(order), none)
+    (:accept, [order, revision]) => :accept(orders.parse(order), parse_revision(revision))
     (:explain, [record]) => :explain(parse_name(record, "a record"), :saved)
     (:explain, [record, order]) => :explain(parse_name(record, "a record"), orders.parse(order))
     (:scan, []) => :scan(:saved)

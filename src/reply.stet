@@ -1,4 +1,5 @@
 // Writes the lines that a client is sent.
+import ./accepting { Plan }
 import ./differences { Differences }
 import ./findings { Dangling, Findings, Orphan, Verdict }
 import ./names { Name }
@@ -57,14 +58,20 @@ pub fn order(tag: Name, state: State) -> Reply {
 
 pub fn rules(tag: Name, state: State) -> Reply {
   var reply = Reply(tag)
-  for row in state.saved_rules.all() {
-    (winner, loser) = row.key()
-    reply.line("RULE {winner} OVER {loser}")
-  }
-
+  for row in state.saved_rules.all() { reply.rule(row.key()) }
   reply.finish(state.revision, "rules={state.saved_rules.size()}")
   reply
 }
+
+// This is for once the plan has been applied, which makes the next revision.
+pub fn accepted(tag: Name, plan: Plan) -> Reply {
+  var reply = Reply(tag)
+  for key in plan.rules { reply.rule(key) }
+  reply.finish(plan.revision + 1, "added={plan.rules.size}")
+  reply
+}
+
+fn Reply.rule(edit self, key: (Name, Name)) { @line("RULE {key.0} OVER {key.1}") }
 
 pub fn proposal(tag: Name, revision: Int, proposed: Proposal) -> Reply {
   var reply = Reply(tag)

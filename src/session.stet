@@ -5,8 +5,10 @@ import net
 import tasks
 import server/listener { Connection, EndReason }
 import server/saved_state
+import ./accepting { Plan }
 import ./memory
 import ./names { Name }
+import ./orders { Choice }
 import ./pairs { Tally }
 import ./protocol { Call, Request }
 import ./queries { Batch, Listing, Progress, Sweep }
@@ -99,7 +101,12 @@ fn Session.begin(edit self, edit connection: Connection, call: Call) {
 
 fn Session.carry_out(edit self, edit connection: Connection, tag: Name, request: Request) {
   // No other call saves anything, so comparing orders leaves the saved one alone.
-  claim if request is not :upload(_) | :drop(_) | :reorder(_, _) | :prefer(_) | :unprefer(_) {
+  claim if request is not :upload(_)
+      | :drop(_)
+      | :reorder(_, _)
+      | :prefer(_)
+      | :unprefer(_)
+      | :accept(_, _) {
     saved_state.Database.change never called
   }
 
@@ -112,6 +119,7 @@ fn Session.carry_out(edit self, edit connection: Connection, tag: Name, request:
     :reorder(order, revision) => reply.ok(tag, writes.save(state => state.reorder(order, revision)))
     :prefer(preference) => reply.ok(tag, writes.prefer(preference))
     :unprefer(preference) => reply.ok(tag, writes.unprefer(preference))
+    :accept(order, revision) => accept(tag, order, revision)
     :list_mods => reply.mods(tag, database.state())
     :show_order => reply.order(tag, database.state())
     :list_rules => {
@@ -153,6 +161,16 @@ fn Session.carry_out(edit self, edit connection: Connection, tag: Name, request:
   }
 
   send(edit connection, answer)
+}
+
+fn accept(tag: Name, order: Choice, expected_revision: Int?) -> Reply {
+  state = database.state()
+  plan = work_out(() => Plan(state, order, expected_revision))
+
+  // The reply is made first, so that a write that was saved can't then be refused.
+  answer = work_out(() => reply.accepted(tag, plan))
+  _ = writes.save(draft => plan.apply(edit draft))
+  answer
 }
 
 // Sends a report, once the `bytes` of memory that it takes to make it are free. A large report

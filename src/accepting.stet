@@ -18,6 +18,7 @@ pub fn Plan.new(state: State, order: Choice, expected_revision: Int?) -> Plan {
 }
 
 pub fn Plan.apply(self, edit state: State) {
+  // Other writes wait for an ACCEPT, but one that was left unconfirmed may still come first.
   if state.revision != @revision {
     fail Refusal { code: :busy, message: "another write was still being saved" }
   }

@@ -878,6 +878,61 @@ test "an ACCEPT can't close a loop with saved rules, even through a mod that isn
   })
 }
 
+test "an ACCEPT that runs during another write takes the pairs from just before its own" {
+  (write, if_first, if_second) = each(
+    ("UPLOAD c\nSET axe damage 3\nEND", "a RULE c OVER a\na RULE c OVER b\n", "a RULE b OVER a\n"),
+    ("DROP a", "", "a RULE b OVER a\n"),
+    ("REORDER b,a", "a RULE a OVER b\n", "a RULE b OVER a\n"),
+    ("PREFER a b", "", "a RULE b OVER a\n"),
+  )
+  with_server(() => {
+    for mod in ["a", "b"] { _ = upload("ann", mod, ["SET axe damage {mod}"]) }
+    (accepted, written) = simulate(
+      only: [],
+      () => tasks.all(() => send("ann", "a ACCEPT"), () => send("bob", "w {write}")),
+    )
+    if written == "w OK revision=3" {
+      expect accepted == "{if_first}a OK revision=4 added={if_first.count("RULE")}"
+    } else {
+      expect accepted == "{if_second}a OK revision=3 added=1"
+      expect written
+        == if write == "PREFER a b" {
+          "w ERR cycle the saved rules put b OVER a"
+        } else {
+          "w OK revision=4"
+        }
+    }
+  })
+}
+
+test "when two organizers accept opposite orders at once, only the first adds a rule" {
+  (revision, second) =
+    each(("", "a OK revision=4 added=0"), ("2", "a ERR stale the pack is at revision 3"))
+  with_server(() => {
+    for mod in ["a", "b"] { _ = upload("ann", mod, ["SET axe damage {mod}"]) }
+    replies = simulate(
+      only: [],
+      () => tasks.map(["a,b", "b,a"], order => send(order[..1], "a ACCEPT {order} {revision}")),
+    )
+    rule = if replies[1] == second { "RULE b OVER a" } else { "RULE a OVER b" }
+    expect replies.sorted() == [second, "a {rule}\na OK revision=3 added=1"]
+    expect send("ann", "r RULES").cut('\n').0 == "r {rule}"
+  })
+}
+
+test "an ACCEPT waits for the writes that are being saved, and queries don't wait for it" {
+  with_server(() => {
+    for mod in ["a", "b"] { _ = upload("ann", mod, ["SET axe damage {mod}"]) }
+    set_disk_fault(:slow(1s))
+    expect write_bytes("bob", "r REORDER b,a\n", 100ms).bytes() == ""
+    expect write_bytes("ann", "a ACCEPT\n", 100ms).bytes() == ""
+    expect write_bytes("cat", "o ORDER\n", 100ms).bytes() == "o OK revision=2 order=a,b\n"
+
+    wait(10s)
+    expect receive("ann") == "a RULE a OVER b\na OK revision=4 added=1\n"
+  })
+}
+
 // ## One call and another
 
 test "a scan doesn't use what an earlier one learned under another order" {
@@ -1133,6 +1188,15 @@ test "whatever fails, an ACCEPT is saved whole or not at all, and a confirmed on
     } else {
       expect found == changed or found == unchanged
     }
+  })
+}
+
+test "whatever became of a write that failed, the next ACCEPT takes the pairs that it left" {
+  with_server(() => {
+    for mod in ["a", "b"] { _ = upload("ann", mod, ["SET axe damage {mod}"]) }
+    _ = simulate(() => send("ann", "r REORDER b,a"))
+    expect "{send("bob", "a ACCEPT")}\n{send("bob", "o ORDER")}" is "a RULE a OVER b\na OK revision=4 added=1\no OK revision=4 order=b,a"
+      | "a RULE b OVER a\na OK revision=3 added=1\no OK revision=3 order=a,b"
   })
 }
 

@@ -112,14 +112,18 @@ fn Session.carry_out(edit self, edit connection: Connection, tag: Name, request:
 
   answer = match request {
     :upload(mod) => reply.ok(tag, uploads.receive(edit connection, mod))
-    :drop(mod) => memory.when_free(
-      database.state().memory_to_drop(mod),
-      () => reply.ok(tag, writes.save(state => state.drop(mod))),
+    :drop(mod) => write(
+      tag,
+      () => memory.when_free(
+        database.state().memory_to_drop(mod),
+        () => writes.save(state => state.drop(mod)),
+      ),
     )
-    :reorder(order, revision) => reply.ok(tag, writes.save(state => state.reorder(order, revision)))
-    :prefer(preference) => reply.ok(tag, writes.prefer(preference))
-    :unprefer(preference) => reply.ok(tag, writes.unprefer(preference))
-    :accept(order, revision) => accept(tag, order, revision)
+    :reorder(order, revision) =>
+      write(tag, () => writes.save(state => state.reorder(order, revision)))
+    :prefer(preference) => write(tag, () => writes.prefer(preference))
+    :unprefer(preference) => write(tag, () => writes.unprefer(preference))
+    :accept(order, revision) => writes.alone(() => accept(tag, order, revision))
     :list_mods => reply.mods(tag, database.state())
     :show_order => reply.order(tag, database.state())
     :list_rules => {
@@ -161,6 +165,11 @@ fn Session.carry_out(edit self, edit connection: Connection, tag: Name, request:
   }
 
   send(edit connection, answer)
+}
+
+// `save` returns the pack's new revision.
+fn write<E>(tag: Name, save: fn() -> Int fails E) -> Reply {
+  reply.ok(tag, writes.with_others(save))
 }
 
 fn accept(tag: Name, order: Choice, expected_revision: Int?) -> Reply {

@@ -39,7 +39,7 @@ fn is_end(line: [u8]) -> Bool { line.trim().equals_no_case_ascii("END") }
 
 fn Upload.read_and_save(edit self, edit connection: listener.Connection, name: Name) -> Int {
   while not @has_ended and @bytes <= small_bytes { @read_line(edit connection) }
-  if @has_ended { return @save(name) }
+  if @has_ended { return writes.with_others(() => @save(name)) }
 
   slots.run_when_free("large uploads", () => 4, 2m, max_per_tenant: 3, () => {
     while not @has_ended {
@@ -48,7 +48,7 @@ fn Upload.read_and_save(edit self, edit connection: listener.Connection, name: N
       @read_line(edit connection)
     }
 
-    @save(name)
+    writes.with_others(() => @save(name))
   }) else fail Refusal { code: :busy, message: "too many large uploads are in progress" }
 }
 

@@ -2,6 +2,7 @@
 import error
 import tasks
 import server/rules as access
+import server/slots
 import ./memory
 import ./refusal { Refusal }
 import ./rules { Preference }
@@ -25,6 +26,31 @@ pub fn save(write: pure fn(edit State) fails Refusal uses nothing) -> Int {
   }
 }
 
+fn not_saved(is_certain: Bool) -> Refusal {
+  if is_certain {
+    Refusal { code: :unsaved, message: "the write couldn't be saved, so nothing has changed" }
+  } else {
+    Refusal { code: :unconfirmed, message: "the write may or may not have been saved" }
+  }
+}
+
+// ## Taking turns
+// An ACCEPT is planned on a snapshot, so it keeps other writes out until it's been saved. Take a
+// turn before waiting for memory, or two writes could each hold what the other is waiting for.
+
+const all_writers = 1 << 40
+
+pub fn with_others<R, E>(write: fn() -> R fails E) -> R { take_turn(1, write) }
+
+pub fn alone<R, E>(write: fn() -> R fails E) -> R { take_turn(all_writers, write) }
+
+fn take_turn<R, E>(share: Size, write: fn() -> R fails E) -> R {
+  slots.run_when_free_by_size("writes", share, all_writers, forever, write)
+    else fail not_saved(true)
+}
+
+// ## Rules
+
 // New rules leave as much memory free as an upload does.
 pub fn prefer(preference: Preference) -> Int {
   bytes = memory.to_change_rules(preference.losers.size)
@@ -46,12 +72,4 @@ pub fn prefer(preference: Preference) -> Int {
 pub fn unprefer(preference: Preference) -> Int {
   bytes = memory.to_change_rules(preference.losers.size)
   memory.when_free(bytes, () => save(state => state.unprefer(preference)))
-}
-
-fn not_saved(is_certain: Bool) -> Refusal {
-  if is_certain {
-    Refusal { code: :unsaved, message: "the write couldn't be saved, so nothing has changed" }
-  } else {
-    Refusal { code: :unconfirmed, message: "the write may or may not have been saved" }
-  }
 }

@@ -50,8 +50,8 @@
 - Replacing a mod that the saved order leaves out doesn't put it back in.
 - A `cycle` message gives its chain from the top down. A PREFER's begins with the first of the losers
   that outranks the winner, and an ACCEPT's begins and ends with one mod. It may not be the shortest.
-- A PREFER or an ACCEPT that adds a rule gets `ERR unsaved` when memory is short, if no other refusal
-  applies.
+- A PREFER that adds a rule gets `ERR unsaved` when memory is short, if no other refusal applies. So
+  does an ACCEPT, even if its rules would make a cycle.
 - PAIRS takes at most about a second more than a scan, however many mods and rules there are. Millions
   of pairs may take longer. An ACCEPT takes at most a few seconds more than PAIRS.
 - A TRIAGE or a PAIRS gets `ERR busy`, without waiting, if its connection's TRIAGE and PAIRS calls
@@ -62,5 +62,6 @@
 - Four uploads of over 64 KiB are received at once, and three from one address. Another waits for
   two minutes, and then gets `ERR busy`.
 - When memory is short, a client that's slow to read over 8 MiB about one record holds up other large
-  calls. A call that waits for memory also pauses its connection's other calls.
+  calls. A call that waits for memory also pauses its connection's other calls, and if it's an ACCEPT,
+  all other writes.
 - A shutdown gives running calls about four seconds. A reply with no `OK` line is incomplete.

@@ -22,6 +22,10 @@ pub fn to_remove(mod: Name, records: Size, name_bytes: Size) -> Size {
 // To save them or to remove them, if their mods have the longest names.
 pub fn to_change_rules(count: Size) -> Size { 4_600 * count }
 
+// An ACCEPT may save so many that it matters how long the names are. The pack keeps up to a
+// quarter.
+pub fn to_add_rules(count: Size, name_bytes: Size) -> Size { 760 * count + 15 * name_bytes }
+
 // A short line may be reported four times, each with a long tag and up to two long names of mods.
 pub fn to_explain(bytes: Size) -> Size { 480 * bytes }
 

@@ -174,11 +174,15 @@ fn write<E>(tag: Name, save: fn() -> Int fails E) -> Reply {
 
 fn accept(tag: Name, order: Choice, expected_revision: Int?) -> Reply {
   state = database.state()
-  plan = work_out(() => Plan(state, order, expected_revision))
+  bytes = work_out(() => state.memory_to_find_rules())
+  (plan, answer) = memory.when_free(bytes, () => work_out(() => {
+    planned = Plan(state, order, expected_revision)
 
-  // The reply is made first, so that a write that was saved can't then be refused.
-  answer = work_out(() => reply.accepted(tag, plan))
-  _ = writes.save(draft => plan.apply(edit draft))
+    // The reply is made first, so that a write that was saved can't then be refused.
+    (planned, reply.accepted(tag, planned))
+  }))
+
+  writes.accept(plan)
   answer
 }
 

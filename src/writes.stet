@@ -1,8 +1,10 @@
 // Saves changes to the pack.
 import error
 import tasks
+import server/config
 import server/rules as access
 import server/slots
+import ./accepting { Plan }
 import ./memory
 import ./refusal { Refusal }
 import ./rules { Preference }
@@ -59,12 +61,7 @@ pub fn prefer(preference: Preference) -> Int {
     save(state => {
       count = state.saved_rules.size()
       state.prefer(preference)  // Its refusals come first.
-      if state.saved_rules.size() > count and not has_room {
-        fail Refusal {
-          code: :unsaved,
-          message: "the server doesn't have the memory for these rules",
-        }
-      }
+      if state.saved_rules.size() > count and not has_room { fail no_room() }
     })
   })
 }
@@ -72,4 +69,22 @@ pub fn prefer(preference: Preference) -> Int {
 pub fn unprefer(preference: Preference) -> Int {
   bytes = memory.to_change_rules(preference.losers.size)
   memory.when_free(bytes, () => save(state => state.unprefer(preference)))
+}
+
+pub fn accept(plan: Plan) {
+  count = plan.rules.size
+  bytes = memory.to_add_rules(count, Size(plan.rules.sum(key => key.0.size + key.1.size)))
+  memory.when_free(bytes, () => {
+    // Any one mod gains at most a rule with each of the others.
+    pack = database.state()
+    to_drop_any = pack.memory_to_drop_any() + memory.to_change_rules(min(count, pack.mods.size()))
+    has_room =
+      config.has_memory_for_growth(bytes) and memory.has_room_to_keep(bytes / 4, to_drop_any)
+    if count > 0 and not has_room { fail no_room() }
+    _ = save(state => plan.apply(edit state))
+  })
+}
+
+fn no_room() -> Refusal {
+  Refusal { code: :unsaved, message: "the server doesn't have the memory for these rules" }
 }

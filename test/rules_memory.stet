@@ -1,4 +1,4 @@
-// Checks PAIRS and PREFER on the built server when its memory is short.
+// Checks PAIRS, PREFER and ACCEPT on the built server when its memory is short.
 import tasks
 import ./built { Client, fill_pack, long_name, no_memory, show_order, with_server }
 
@@ -40,7 +40,21 @@ fn check_rules_in_full_pack() {
   client.call("d DROP {mods[0]}", 0, "d OK revision={before + 2}")
 }
 
+// This restarts on that full pack. Its last 101 mods have about 5,000 open pairs.
+fn check_accepting_in_full_pack() {
+  var client = Client()
+  mods = List.filled_by(101, i => long_name(899 + i))
+  fill_pack()
+
+  before = show_order().revision
+  unsaved = "a ERR unsaved the server doesn't have the memory for these rules"
+  client.call("a ACCEPT {mods.join(",")}", 0, unsaved)
+  client.call("a ACCEPT {mods[0]}", 0, "a OK revision={before + 1} added=0")
+  client.call("d DROP {mods[0]}", 0, "d OK revision={before + 2}")
+}
+
 fn main() {
   with_server(200, check_pairs_at_once)
   with_server(200, check_rules_in_full_pack)
+  with_server(200, check_accepting_in_full_pack)
 }

@@ -10,6 +10,12 @@ fn State.upload_lines(edit self, name: Str, lines: [Text]) {
   @upload(Name(name), mod)
 }
 
+fn plan_for(state: State, order: [Text], max_bytes: Size = queries.batch_bytes) -> Plan {
+  var search = Search(Frozen.of(copy state), "t", :proposed(order.map(mod => Name(mod))), none)
+  while not search.is_done { search.add(search.next_batch(max_bytes)) }
+  search.plan()
+}
+
 test "the open pairs are those that the model's PAIRS lists as OPEN" (seed: u64) {
   var rng = random.new(seed), state = State(), pack = List<Line>(), saved = List<model.Rule>()
   for mod in mod_names {
@@ -20,9 +26,11 @@ test "the open pairs are those that the model's PAIRS lists as OPEN" (seed: u64)
 
   for _ in 0..4 {
     order = random_order(edit rng, mod_names)
-    found = open_pairs(state, order.map(mod => Name(mod)))
-    expect found.map(((winner, loser)) => model.Rule { winner, loser })
-      == model.open_pairs(pack, saved, order)
+    for max_bytes in [1, Size(rng.below(200)), queries.batch_bytes] {
+      found = plan_for(state, order, max_bytes).rules
+      expect found.map(((winner, loser)) => model.Rule { winner, loser })
+        == model.open_pairs(pack, saved, order)
+    }
 
     rule = model.random_rule(edit rng, saved, mod_names)
     state.prefer(rules.parse(rule.winner, rule.loser))
@@ -50,7 +58,7 @@ test "a plan saves its rules unless they make a cycle, and then no pair is open"
     revision += 1
 
     order = random_order(edit rng, mod_names)
-    plan = Plan(state, :proposed(order.map(mod => Name(mod))), revision)
+    plan = plan_for(state, order)
     wanted = saved + model.open_pairs(pack, saved, order)
     if model.has_cycle(wanted) {
       var draft = copy state
@@ -70,7 +78,7 @@ test "a plan isn't applied to another revision" {
   var state = State()
   state.upload_lines("one", ["SET axe damage 1"])
   state.upload_lines("two", ["SET axe damage 2"])
-  plan = Plan(state, :saved, none)
+  plan = plan_for(state, ["one", "two"])
   state.upload_lines("two", [])
   expect plan.apply(edit state) fails Refusal { code: :busy, .. }
 }
@@ -84,10 +92,10 @@ test "the limit counts the saved rules, and each open pair once" {
     state.prefer(rules.parse("winner{i}", losers.join(",")))
   }
 
-  expect open_pairs(state, ["winner0"]) == []
-  expect open_pairs(state, ["winner0", "winner1"]) fails Refusal { code: :limit, .. }
+  expect plan_for(state, ["winner0"]).rules == []
+  expect plan_for(state, ["winner0", "winner1"]) fails Refusal { code: :limit, .. }
 
   state.unprefer(rules.parse("winner0", "loser0"))
-  expect open_pairs(state, ["winner0", "winner1"]) == [("winner1", "winner0")]
-  expect open_pairs(state, ["winner0", "winner1", "winner2"]) fails Refusal { code: :limit, .. }
+  expect plan_for(state, ["winner0", "winner1"]).rules == [("winner1", "winner0")]
+  expect plan_for(state, ["winner0", "winner1", "winner2"]) fails Refusal { code: :limit, .. }
 }

@@ -1304,3 +1304,28 @@ test "a request that stalls during a scan is still timed out" {
     expect write_bytes("ann", "o ORD", 7m).bytes() == "* BYE timed out\n"
   })
 }
+
+test "during a long ACCEPT, queries are answered and other writes wait their turn" {
+  scenarios.run(slow_main, settings: ["--listen", "127.0.0.1:8090"], () => {
+    upload_conflicts(300)
+    expect send("ann", "a ACCEPT") == ""
+    expect send("bob", "d DROP one") == ""
+    expect send("cat", "r RULES") == "r OK revision=2 rules=0"
+
+    expect write_bytes("ann", "", 17m).bytes() == "a RULE two OVER one\na OK revision=3 added=1\n"
+    expect receive("bob") == "d OK revision=4\n"
+  })
+}
+
+test "a shutdown ends a long ACCEPT, which saves nothing" {
+  scenarios.run(slow_main, settings: ["--listen", "127.0.0.1:8090"], () => {
+    upload_conflicts(300)
+    expect send("ann", "a ACCEPT") == ""
+    since = checkpoint()
+    send_sigterm()
+    expect since.exit_codes() == [0]
+
+    start([])
+    expect send("bob", "r RULES") == "r OK revision=2 rules=0"
+  })
+}

@@ -13,7 +13,7 @@ import ./statuses { Finder, Known }
 import ./triage { is_unsettled, Triage }
 
 // A batch ends once its records' lines add up to this, which is about a millisecond of work.
-const batch_bytes = 16 << 10
+pub const batch_bytes = 16 << 10
 const batch_pairs = 1_000
 
 pub fn explain(state: State, tag: Name, record: Name, order: Choice) -> Reply {
@@ -32,7 +32,7 @@ pub fn sort(state: State, tag: Name, order: Choice) -> Reply {
 // time, so that calls can take turns, and so that it only runs as fast as its client reads.
 pub type Sweep {
   pub readonly tag: Name,
-  state: Frozen<State>,
+  pub readonly state: Frozen<State>,
   question: Question,
   known: Known = Known(),  // what its earlier batches learned
 }
@@ -231,8 +231,14 @@ pub type Listing { tag: Name, revision: Int, ranking: Ranking, pairs: List<Pair>
 
 // `tally` has the pairs of all of the sweep's batches.
 pub fn Sweep.listing(self, tally: Tally) -> Listing {
-  :pairs(_, ranking) = @question else panic("only a PAIRS has a listing")
+  ranking = @ranking()
   Listing { tag: @tag, revision: @state.revision, ranking, pairs: tally.sorted(ranking) }
+}
+
+// This gives the numbers that its pairs go by.
+pub fn Sweep.ranking(self) -> read Ranking {
+  :pairs(_, ranking) = @question else panic("the sweep finds pairs")
+  ranking
 }
 
 pub fn Sweep.has_listing(self) -> Bool { @question is :pairs(_, _) }

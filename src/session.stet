@@ -5,7 +5,7 @@ import net
 import tasks
 import server/listener { Connection, EndReason }
 import server/saved_state
-import ./accepting { Plan }
+import ./accepting { Search }
 import ./memory
 import ./names { Name }
 import ./orders { Choice }
@@ -174,11 +174,16 @@ fn write<E>(tag: Name, save: fn() -> Int fails E) -> Reply {
 
 fn accept(tag: Name, order: Choice, expected_revision: Int?) -> Reply {
   state = database.state()
-  bytes = work_out(() => state.memory_to_find_rules())
-  (plan, answer) = memory.when_free(bytes, () => work_out(() => {
-    planned = Plan(state, order, expected_revision)
+  var search = work_out(() => Search(state, tag, order, expected_revision))
+  while not search.is_done {
+    bytes = memory.to_sweep(search.next_bytes())
+    search.add(memory.when_free(bytes, () => work_out(() => search.next_batch())))
+    give_way()
+  }
 
-    // The reply is made first, so that a write that was saved can't then be refused.
+  // The reply is made first, so that a write that was saved can't then be refused.
+  (plan, answer) = memory.when_free(memory.to_list(search.size()), () => work_out(() => {
+    planned = search.plan()
     (planned, reply.accepted(tag, planned))
   }))
 
@@ -253,6 +258,10 @@ fn Session.take_turn(edit self, edit connection: Connection) {
   }
 
   if has_more { @running.push_back(turn) }
+  give_way()
+}
+
+fn give_way() {
   if Turns.give_way() is not :go_on { fail EndReason.aborted }
 }
 

@@ -121,15 +121,6 @@ pub fn State.memory_to_drop_any(self, to_remove_new: Size = 0) -> Size {
   max(largest, to_remove_new) + memory.to_change_rules(most_rules)
 }
 
-// To go through the records, and list as many new rules as there could be.
-pub fn State.memory_to_find_rules(self) -> Size {
-  var largest: Size = 0
-  for row in @records.all() { largest = max(largest, row.value().bytes) }
-
-  mods = @mods.size()
-  memory.to_sweep(largest) + memory.to_rank(mods) + memory.to_list(min(mods * mods, max_rules))
-}
-
 fn ModSummary.memory_to_remove(self, mod: Name) -> Size {
   memory.to_remove(mod, @records, @name_bytes else (@records * names.max_name_size))
 }

@@ -80,6 +80,54 @@ pub proof fn removing_makes_no_cycle(before: Rules, after: Rules) {
   claim if has_no_cycle(before) { has_no_cycle(after) }
 }
 
+pub proof fn adding_keeps_chains(before: Rules, after: Rules, upper: Name, lower: Name) {
+  require every winner: Name, loser: Name {
+    if is_saved(before, winner, loser) { is_saved(after, winner, loser) }
+  }
+
+  claim if outranks(before, upper, lower) { outranks(after, upper, lower) }
+
+  prove every chain: Chain {
+    if is_chain(before, chain.mods, upper, lower) { outranks(after, upper, lower) }
+  } by {
+    chain_outranks(after, chain.mods, upper, lower)
+  }
+}
+
+// Each rule's winner has a higher place than its loser.
+pub spec fn all_descend(rules: Rules, places: Map<Name, Int>) -> Bool {
+  every winner: Name, loser: Name {
+    if is_saved(rules, winner, loser) { (places.get(winner) else 0) > (places.get(loser) else 0) }
+  }
+}
+
+pub proof fn descending_makes_no_cycle(rules: Rules, places: Map<Name, Int>) {
+  require all_descend(rules, places)
+  claim has_no_cycle(rules)
+
+  prove every mod: Name { not outranks(rules, mod, mod) } by {
+    prove every chain: Chain { not is_chain(rules, chain.mods, mod, mod) } by {
+      chains_descend(rules, places, chain.mods, mod, mod)
+    }
+  }
+}
+
+proof fn chains_descend(
+  rules: Rules,
+  places: Map<Name, Int>,
+  mods: [Name],
+  top: Name,
+  bottom: Name,
+) {
+  require all_descend(rules, places)
+  decreases mods.size
+  claim if is_chain(rules, mods, top, bottom) {
+    (places.get(top) else 0) > (places.get(bottom) else 0)
+  }
+
+  if mods.size > 2 { chains_descend(rules, places, mods[1..], mods[1], bottom) }
+}
+
 // New rules that have one winner make a cycle only if one of their losers reached it already.
 pub proof fn adding_makes_no_cycle(before: Rules, after: Rules, winner: Name) {
   require adds_safely(before, after, winner)

@@ -1,7 +1,7 @@
 // Works out which mods outrank which. A mod outranks every mod that a chain of rules leads down to.
 import bitset { BitSet }
 import graph
-import ./chains { is_chain, outranks, reaches }
+import ./chains { has_no_cycle, is_chain, outranks, reaches }
 import ./names { Name }
 import ./rules { is_saved, losers_to, Rules }
 
@@ -111,10 +111,32 @@ pub fn find_chain(rules: Rules, tops: [Name], bottom: Name) -> List<Name>? {
 // Returns the mods of a chain that leads from a mod back to itself. Unlike a Ranking, this is for
 // rules that aren't saved yet, and so may have one.
 pub fn find_cycle(rules: Rules) -> List<Name>? {
+  claim (result is none) == has_no_cycle(rules)
+  claim if result is some(chain) {
+    chain.size > 0 and is_chain(rules, chain, chain[0], chain[0])
+  }
+
+  // The library's answer isn't proved, so either kind is checked.
   keys = rules.all().keys()
   match graph.dependency_order(keys.map(key => copy key.0), keys) {
-    :sorted(_) => none
-    :cycle(mods) => mods + [mods[0]]
+    :sorted(mods) => {
+      var places = Map<Name, Int>()
+      for place, mod in mods { places[mod] = place }
+      if keys.any(key => places[key.0] <= places[key.1]) { panic("the order keeps the rules") }
+      proof chains.descending_makes_no_cycle(rules, places)
+      none
+    }
+    :cycle(mods) => {
+      chain = mods + [mods[0]]
+      for at in 1..chain.size {
+        invariant every done in 1..at { is_saved(rules, chain[done - 1], chain[done]) }
+
+        if not rules.has((chain[at - 1], chain[at])) { panic("the cycle follows the rules") }
+      }
+
+      proof chains.chain_outranks(rules, chain, chain[0], chain[0])
+      chain
+    }
   }
 }
 

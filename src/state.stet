@@ -313,7 +313,30 @@ pub fn State.prefer(edit self, preference: Preference) {
 
 // Each key is a winner and a loser. Unlike a PREFER's, these rules may make a cycle by themselves.
 pub fn State.add_rules(edit self, keys: [(Name, Name)]) {
-  for key in keys {
+  claim if succeeds and (old self).has_sound_rules() { @has_sound_rules() }
+
+  // It's only refused as a cycle if it would make one.
+  claim if succeeds or fails Refusal { code: :cycle, .. } {
+    succeeds == chains.has_no_cycle(@saved_rules) and every winner: Name, loser: Name {
+      is_saved(@saved_rules, winner, loser)
+        == (is_saved(old @saved_rules, winner, loser) or keys.has((winner, loser)))
+    }
+  }
+
+  claim if succeeds {
+    identical(self, State { ..old self, saved_rules: @saved_rules, revision: old @revision + 1 })
+  }
+
+  for done, key in keys {
+    invariant every winner: Name, loser: Name {
+      is_saved(@saved_rules, winner, loser)
+        == (is_saved(old @saved_rules, winner, loser) or keys[..done].has((winner, loser)))
+    }
+
+    invariant every added in keys[..done] {
+      @mods.row(added.0) is not none and @mods.row(added.1) is not none
+    }
+
     @check_has_mod(key.0)
     @check_has_mod(key.1)
     @saved_rules.put(key, Rule {})

@@ -194,6 +194,17 @@ pub spec fn is_verdict_on(history: [Step], verdict: Verdict) -> Bool {
   any at in 0..history.size { is_right(verdict, history, at) }
 }
 
+// This is a change that `maker` made, and that's lost because of `blamed`.
+pub spec fn Verdict.blames(self, blamed: Name, maker: Name) -> Bool {
+  @step.mod == maker and @loss is some(loss) and loss.by == blamed
+}
+
+pub spec fn has_loss(history: [Step], blamed: Name, maker: Name) -> Bool {
+  any verdict: Verdict {
+    is_verdict_on(history, verdict) and verdict.blames(blamed, maker)
+  }
+}
+
 // A step has only one right verdict.
 pub proof fn has_every_verdict(found: Findings, history: [Step], verdict: Verdict) {
   require found.are_about(history)

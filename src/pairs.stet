@@ -1,6 +1,7 @@
 // Sums up a scan's lost changes, by the mod that's blamed and the mod that made them. A pack may
 // have millions of such pairs, so mods go by their numbers in a ranking.
 import ./findings { Verdict }
+import ./names { Name }
 import ./ranking { Ranking }
 
 pub data Count { changes: Size = 0, records: Size = 0 }
@@ -13,14 +14,27 @@ pub table Standing | word: Str {
 }
 
 pub fn Pair.standing(self, ranking: Ranking) -> Standing {
+  claim (result is :open)
+    == not (ranking.is_above(@blamed, @maker) or ranking.is_above(@maker, @blamed))
+
   if ranking.below(@blamed).has(@maker) { return :accepted }
   if ranking.below(@maker).has(@blamed) { :against } else { :open }
 }
 
 // `verdicts` are those of one record.
 pub fn in_record(ranking: Ranking, verdicts: [Verdict]) -> List<Pair> {
+  claim every blamed: Name, maker: Name {
+    lists(result, ranking, blamed, maker)
+      == any verdict in verdicts { verdict.blames(blamed, maker) }
+  }
+
   var lost = Map<(Size, Size), Int>()
-  for verdict in verdicts {
+  for done, verdict in verdicts {
+    invariant every blamed: Name, maker: Name {
+      (ranking.numbers_of(blamed, maker) is some(key) and lost.has(key))
+        == any earlier in verdicts[..done] { earlier.blames(blamed, maker) }
+    }
+
     loss = verdict.loss else continue
     lost.increment((ranking.number(loss.by), ranking.number(verdict.step.mod)))
   }
@@ -63,4 +77,12 @@ pub fn Tally.sorted(self, ranking: Ranking) -> List<Pair> {
 
   pairs.sort_by_int(pair => -pair.count.changes)
   pairs
+}
+
+// ## What's proved
+
+pub spec fn lists(pairs: [Pair], ranking: Ranking, blamed: Name, maker: Name) -> Bool {
+  any pair in pairs {
+    ranking.numbers_of(blamed, maker) == (pair.blamed, pair.maker)
+  }
 }

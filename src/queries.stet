@@ -1,6 +1,6 @@
 // The calls that examine an order. Each works on one snapshot of the pack, which it can't change.
 import ./differences
-import ./findings
+import ./findings { Verdict }
 import ./names { Name }
 import ./orders { Choice, Order }
 import ./pairs { Pair, Tally }
@@ -89,6 +89,12 @@ pub fn triage(take state: Frozen<State>, tag: Name, order: Choice, mod: Name?) -
 
 // Its batches have no lines. Those come from its `listing`, once all of the pairs are known.
 pub fn find_pairs(take state: Frozen<State>, tag: Name, order: Choice) -> Sweep {
+  claim if succeeds {
+    identical(result.state, old state)
+      and result.question is :pairs(used, _)
+      and used.is_for((old state).chosen(order))
+  }
+
   mods = state.order(order)
   Sweep { tag, question: :pairs(Order(mods), Ranking(state.saved_rules, mods)), state }
 }
@@ -124,6 +130,9 @@ pub fn Sweep.batch_after(self, progress: Progress, max_bytes: Size = batch_bytes
     }
   }
 
+  // It finds exactly the pairs of mods that have a lost change in those records.
+  claim @finds_pairs(progress, result.next, result.pairs)
+
   claim @can_rely_on(result.learned)
   claim is_ascending(result.reply.records)
   claim if result.next is some(next) {
@@ -138,6 +147,7 @@ pub fn Sweep.batch_after(self, progress: Progress, max_bytes: Size = batch_bytes
 
   var reply = Reply(@tag), finder = Finder(@known), bytes = 0
   var reported = progress.reported, counted = Counted { accepted: progress.accepted }
+  spec var visited = List<Name>()
   for row in @state.records_after(progress.last_record) {
     invariant reported == progress.reported + reply.records.size
     invariant every listed in reply.records {
@@ -153,16 +163,25 @@ pub fn Sweep.batch_after(self, progress: Progress, max_bytes: Size = batch_bytes
       }
     }
 
+    invariant every name: Name {
+      visited.has(name)
+        == (@state.has_record(name)
+          and progress.is_before(name)
+          and not _rest.rows_left().has(name))
+    }
+
+    invariant every blamed: Name, maker: Name {
+      @lists(counted.pairs, blamed, maker) == any name in visited { @has_loss(name, blamed, maker) }
+    }
+
     record = row.key()
     if @report(record, edit reply, edit finder, edit counted) { reported += 1 }
+    spec visited = visited + [record]
     bytes += row.value().bytes
     if bytes >= max_bytes {
-      return Batch {
-        reply,
-        next: Progress { last_record: record, reported, accepted: counted.accepted },
-        learned: finder.learned,
-        pairs: counted.pairs,
-      }
+      next = Progress { last_record: record, reported, accepted: counted.accepted }
+      proof @visits_find_pairs(visited, progress, next, counted.pairs)
+      return Batch { reply, next, learned: finder.learned, pairs: counted.pairs }
     }
   }
 
@@ -172,6 +191,7 @@ pub fn Sweep.batch_after(self, progress: Progress, max_bytes: Size = batch_bytes
     :pairs(_, _) => {}
   }
 
+  proof @visits_find_pairs(visited, progress, none, counted.pairs)
   Batch { reply, next: none, learned: finder.learned, pairs: counted.pairs }
 }
 
@@ -195,6 +215,10 @@ fn Sweep.report(
   claim @can_use(finder)
   claim if @state.is_valid() { result == @should_list(record) }
   claim reply.records == if result { old reply.records + [record] } else { old reply.records }
+  claim every blamed: Name, maker: Name {
+    @lists(counted.pairs, blamed, maker)
+      == (@lists(old counted.pairs, blamed, maker) or @has_loss(record, blamed, maker))
+  }
 
   match @question {
     :scan(order) => {
@@ -210,6 +234,13 @@ fn Sweep.report(
     }
     :pairs(order, ranking) => {
       found = findings.inspect(@state, order, record, edit finder)
+      prove every verdict: Verdict {
+        found.verdicts.has(verdict)
+          == findings.is_verdict_on(@state.history_under(record, order.mods()), verdict)
+      } by {
+        findings.has_every_verdict(found, @state.history_under(record, order.mods()), verdict)
+      }
+
       counted.pairs.append(pairs.in_record(ranking, found.verdicts))
       return false
     }
@@ -271,6 +302,55 @@ spec fn Sweep.should_list(self, name: Name) -> Bool {
   }
 }
 
+pub spec fn Sweep.finds_pairs(self, from: Progress, to: Progress?, found: [Pair]) -> Bool {
+  opaque
+  if @state.is_valid() {
+    every blamed: Name, maker: Name {
+      @lists(found, blamed, maker) == any name: Name {
+        @has_loss(name, blamed, maker) and is_between(name, from, to)
+      }
+    }
+  }
+}
+
+// A record that isn't in the table has no changes to lose.
+proof fn Sweep.visits_find_pairs(
+  self,
+  visited: [Name],
+  from: Progress,
+  to: Progress?,
+  found: [Pair],
+) {
+  require every name: Name {
+    visited.has(name) == (@state.has_record(name) and is_between(name, from, to))
+  }
+
+  require every blamed: Name, maker: Name {
+    @lists(found, blamed, maker) == any name in visited { @has_loss(name, blamed, maker) }
+  }
+
+  claim @finds_pairs(from, to, found)
+
+  prove every name: Name, blamed: Name, maker: Name {
+    if @state.is_valid() and @has_loss(name, blamed, maker) { @state.has_record(name) }
+  }
+}
+
+pub spec fn is_between(name: Name, from: Progress, to: Progress?) -> Bool {
+  from.is_before(name) and not (to is some(next) and next.is_before(name))
+}
+
+pub spec fn Sweep.has_loss(self, name: Name, blamed: Name, maker: Name) -> Bool {
+  opaque
+  @question is :pairs(order, _)
+    and findings.has_loss(@state.history_under(name, order.mods()), blamed, maker)
+}
+
+pub spec fn Sweep.lists(self, found: [Pair], blamed: Name, maker: Name) -> Bool {
+  opaque
+  @question is :pairs(_, ranking) and pairs.lists(found, ranking, blamed, maker)
+}
+
 // These statuses are true of the pack, under a scan's order. A comparison doesn't use any.
 spec fn Question.can_rely_on(self, known: Known, state: State) -> Bool {
   opaque
@@ -284,7 +364,7 @@ spec fn Sweep.can_use(self, finder: Finder) -> Bool {
 }
 
 // Whether the sweep has yet to reach this record.
-spec fn Progress.is_before(self, name: Name) -> Bool {
+pub spec fn Progress.is_before(self, name: Name) -> Bool {
   if @last_record is some(last) { last < name } else { true }
 }
 

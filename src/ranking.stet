@@ -164,6 +164,10 @@ pub spec fn Ranking.is_number_of(self, number: Int, mod: Name) -> Bool {
   @mods.position(mod) == number
 }
 
+pub spec fn Ranking.numbers_of(self, one: Name, other: Name) -> (Size, Size)? {
+  (Size(try @mods.position(one)), Size(try @mods.position(other)))
+}
+
 pub spec fn Ranking.is_above(self, upper: Size, lower: Size) -> Bool {
   upper < @mods.size and @mods.value_at(upper).has(lower)
 }

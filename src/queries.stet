@@ -198,6 +198,7 @@ pub fn Sweep.batch_after(self, progress: Progress, max_bytes: Size = batch_bytes
 // Keeps what one of this sweep's batches learned, for the later ones.
 pub fn Sweep.remember(edit self, learned: Known) {
   proved require @can_rely_on(learned)
+  claim identical(@state, old @state) and identical(@question, old @question)
 
   @known.add_all(learned)
 }
@@ -344,6 +345,14 @@ pub spec fn Sweep.has_loss(self, name: Name, blamed: Name, maker: Name) -> Bool 
   opaque
   @question is :pairs(order, _)
     and findings.has_loss(@state.history_under(name, order.mods()), blamed, maker)
+}
+
+pub spec fn Sweep.paired_mods(self) -> [Name] {
+  if @question is :pairs(order, _) { order.mods() } else { [] }
+}
+
+pub spec fn Sweep.numbers_of(self, blamed: Name, maker: Name) -> (Size, Size)? {
+  if @question is :pairs(_, ranking) { ranking.numbers_of(blamed, maker) } else { none }
 }
 
 pub spec fn Sweep.lists(self, found: [Pair], blamed: Name, maker: Name) -> Bool {

@@ -176,8 +176,7 @@ fn accept(tag: Name, order: Choice, expected_revision: Int?) -> Reply {
   state = database.state()
   var search = work_out(() => Search(state, tag, order, expected_revision))
   while not search.is_done {
-    bytes = memory.to_sweep(search.next_bytes())
-    search.add(memory.when_free(bytes, () => work_out(() => search.next_batch())))
+    memory.when_free(memory.to_sweep(search.next_bytes()), () => advance(edit search))
     give_way()
   }
 
@@ -189,6 +188,11 @@ fn accept(tag: Name, order: Choice, expected_revision: Int?) -> Reply {
 
   writes.accept(plan)
   answer
+}
+
+fn advance(edit search: Search) {
+  batch = work_out(() => search.next_batch())
+  search.add(batch)
 }
 
 // Sends a report, once the `bytes` of memory that it takes to make it are free. A large report

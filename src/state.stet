@@ -573,6 +573,8 @@ spec fn add_or_delete(patch: [Change]) -> Change? {
   if patch.size > 0 and patch[0] is :add | :delete { patch[0] } else { none }
 }
 
+pub spec fn State.has_patches_of(self, other: State) -> Bool { identical(@patches, other.patches) }
+
 spec fn State.has_no_patches(self, mod: Name) -> Bool {
   every record: Name { @patches.row((record, mod)) is none }
 }

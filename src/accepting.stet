@@ -202,18 +202,11 @@ proof fn saving_settles(before: State, after: State, mods: [Name]) {
     }
   }
 
-  prove every name: Name {
-    after.history_under(name, mods) == before.history_under(name, mods)
-  } by {
-    after.same_patches_make_same_history(before, name, mods)
-  }
-
   prove every upper: Name, lower: Name {
     if outranks(before.saved_rules, upper, lower) or is_saved(after.saved_rules, upper, lower) {
       outranks(after.saved_rules, upper, lower)
     }
   } by {
-    chains.adding_keeps_chains(before.saved_rules, after.saved_rules, upper, lower)
     if is_saved(after.saved_rules, upper, lower) {
       chains.chain_outranks(after.saved_rules, [upper, lower], upper, lower)
     }

@@ -80,20 +80,6 @@ pub proof fn removing_makes_no_cycle(before: Rules, after: Rules) {
   claim if has_no_cycle(before) { has_no_cycle(after) }
 }
 
-pub proof fn adding_keeps_chains(before: Rules, after: Rules, upper: Name, lower: Name) {
-  require every winner: Name, loser: Name {
-    if is_saved(before, winner, loser) { is_saved(after, winner, loser) }
-  }
-
-  claim if outranks(before, upper, lower) { outranks(after, upper, lower) }
-
-  prove every chain: Chain {
-    if is_chain(before, chain.mods, upper, lower) { outranks(after, upper, lower) }
-  } by {
-    chain_outranks(after, chain.mods, upper, lower)
-  }
-}
-
 // Each rule's winner has a higher place than its loser.
 pub spec fn all_descend(rules: Rules, places: Map<Name, Int>) -> Bool {
   every winner: Name, loser: Name {

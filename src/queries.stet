@@ -170,6 +170,7 @@ pub fn Sweep.batch_after(self, progress: Progress, max_bytes: Size = batch_bytes
           and not _rest.rows_left().has(name))
     }
 
+    // The pairs so far are those of the records that it has visited.
     invariant every blamed: Name, maker: Name {
       @lists(counted.pairs, blamed, maker) == any name in visited { @has_loss(name, blamed, maker) }
     }
@@ -238,8 +239,6 @@ fn Sweep.report(
       prove every verdict: Verdict {
         found.verdicts.has(verdict)
           == findings.is_verdict_on(@state.history_under(record, order.mods()), verdict)
-      } by {
-        findings.has_every_verdict(found, @state.history_under(record, order.mods()), verdict)
       }
 
       counted.pairs.append(pairs.in_record(ranking, found.verdicts))

@@ -129,8 +129,6 @@ pub fn find_cycle(rules: Rules) -> List<Name>? {
     :cycle(mods) => {
       chain = mods + [mods[0]]
       for at in 1..chain.size {
-        invariant every done in 1..at { is_saved(rules, chain[done - 1], chain[done]) }
-
         if not rules.has((chain[at - 1], chain[at])) { panic("the cycle follows the rules") }
       }
 

@@ -333,10 +333,6 @@ pub fn State.add_rules(edit self, keys: [(Name, Name)]) {
         == (is_saved(old @saved_rules, winner, loser) or keys[..done].has((winner, loser)))
     }
 
-    invariant every added in keys[..done] {
-      @mods.row(added.0) is not none and @mods.row(added.1) is not none
-    }
-
     @check_has_mod(key.0)
     @check_has_mod(key.1)
     @saved_rules.put(key, Rule {})

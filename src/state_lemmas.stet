@@ -71,8 +71,3 @@ proof fn histories_are_consistent(state: State, record: Name, mods: [Name]) {
     prove if state.is_valid() { losses.no_mod_contradicts_itself(state.steps(record, mod)) }
   }
 }
-
-pub proof fn State.same_patches_make_same_history(self, other: State, record: Name, mods: [Name]) {
-  require @has_patches_of(other)
-  claim @history_under(record, mods) == other.history_under(record, mods)
-}

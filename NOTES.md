@@ -54,6 +54,8 @@
   does an ACCEPT, even if its rules would make a cycle.
 - PAIRS takes at most about a second more than a scan, however many mods and rules there are. Millions
   of pairs may take longer. An ACCEPT takes at most a few seconds more than PAIRS.
+- An ACCEPT gets `ERR busy`, and saves nothing, if a write that was left `unconfirmed` takes effect
+  while it runs.
 - A TRIAGE or a PAIRS gets `ERR busy`, without waiting, if its connection's TRIAGE and PAIRS calls
   hold over 8 MiB and there isn't as much again free.
 - A connection's SCAN, COMPARE, TRIAGE and PAIRS calls pause while one of its requests or uploads is

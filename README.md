@@ -62,6 +62,7 @@ counts the pack's writes, and says which version the whole reply describes.
 | `COMPARE order order` | Streams the records that differ, with what each side has. |
 | `PREFER winner losers` | Saves a rule that the winner should win over each loser. |
 | `UNPREFER winner losers` | Removes those rules. |
+| `ACCEPT [order [revision]]` | Saves a rule for each pair that `PAIRS` would list as `OPEN`, and lists those rules. |
 | `RULES` | Lists the rules in byte order, as `RULE winner OVER loser`. |
 | `PAIRS [order]` | Sums up a scan's lost changes, by pair of mods. |
 | `TRIAGE [order [mod]]` | Streams what a scan would, without the changes that rules accept. |
@@ -162,6 +163,23 @@ and dangling values never are. This goes on from the example above:
 
 A pack that an earlier release saved opens with no rules. That release can't open one that has rules.
 
+### Accepting an order
+`ACCEPT` puts the blamed mod over the maker for each `OPEN` pair, even if the other new rules imply it.
+In place of the `PREFER` above, you could send:
+
+    > 6 ACCEPT * 2
+    < 6 RULE heavy OVER sharp
+    < 6 OK revision=3 added=1
+
+- It's one write, of ordinary rules, and adds one to the revision even if no pair is open. The pairs
+  are those of the pack just before that write, and the saved order stays as it is.
+- The first of these refusals applies: `bad`, `stale` if you gave a revision and anyone has written
+  since, `unknown`, `limit`, and `cycle`. Nothing is saved then.
+- It gets `cycle` if its rules would make a mod outrank itself, as when two mods are each `OPEN` over
+  the other. The message names the loop. Settle it with `PREFER` or `UNPREFER`, and try again.
+- It takes about as long as `PAIRS`, and can't be canceled. Meanwhile other writes wait, and other
+  connections' queries go on.
+
 ## Limits
 A pack has up to 4,000 mods and 50,000 rules, and a mod up to 100,000 lines and 16 MiB. All of the
 pack's lines about one record may add up to 1 MiB.
@@ -188,8 +206,8 @@ is very short of memory may still reset a connection.
   a mod's `ADD` is applied before its other changes, and that the table of records and the table of
   `ADD`s and `DELETE`s say just what the mods' changes do. Nothing checks this at run time, so a pack
   that an earlier release saved is taken to be valid.
-- Only `UPLOAD`, `DROP`, `REORDER`, `PREFER` and `UNPREFER` write to the store, so a comparison or a
-  `SORT` leaves the saved order alone.
+- Only `UPLOAD`, `DROP`, `REORDER`, `PREFER`, `UNPREFER` and `ACCEPT` write to the store, so a
+  comparison or a `SORT` leaves the saved order alone.
 
 ### Proved of the findings, for any valid pack and any order
 - A record is worked out from exactly the loaded mods' changes to it, in the order that they load.
@@ -217,10 +235,17 @@ reply's lines, and which of a record's findings it shows. The proofs take the st
 its tables behave. Apart from judging a change, they don't rule out a panic.
 
 ### Proved of the rules
-- No write makes a mod outrank itself, or leaves a rule that names a mod that isn't in the pack.
+- No write makes a mod outrank itself, or leaves a rule that names a mod that isn't in the pack. For
+  an `ACCEPT`, a library looks for a cycle, and its answer is checked on every call.
 - A `PREFER` that succeeds adds exactly its rules, an `UNPREFER` removes exactly its own, a `DROP`
   removes exactly those that name its mod, and an upload changes none. A `PREFER` only gets `cycle` if
   it would make one. The other refusals, and that a valid write is accepted, are only tested.
+- For a valid pack, an `ACCEPT` that succeeds adds a rule for exactly the open pairs, removes none and
+  leaves the saved order alone. Afterward no pair of its order is open. Here a pair is open if it has a
+  lost change and neither mod outranks the other. That `PAIRS` lists just those as `OPEN`, that the
+  reply lists the saved rules, and the refusals, are only tested.
+- That proof supposes that the pack hasn't changed since the pairs were found. The revision is checked
+  for that on every call.
 - For a valid pack, `TRIAGE` keeps exactly a scan's findings, less the changes that its revision's
   rules accept, and with a mod, less those that don't name it. Each batch lists exactly the records
   that have a finding left. Adding up `accepted` and writing the lines are only tested.
@@ -235,7 +260,8 @@ The saved order has only the pack's mods, once each.
 ### Only tested
 - The queries' exact replies are compared with a separate model, on random packs, with batches
   that end at any record. So are the whole server's, as several connections ask and one writes.
-- That includes all that `PAIRS` gives, which order `SORT` chooses, and its `MOVED` lines.
+- That includes all that `PAIRS` gives, which order `SORT` chooses, and its `MOVED` lines. The model
+  also checks which rules an `ACCEPT` saves, and when they'd make a cycle.
 - Examples cover reading requests, the limits, and what each write does to the saved order.
 - Simulations cover crashes and disk failures during a write, organizers who act at once, slow
   clients and shutdowns, that a call describes the pack at one moment, and the time limits during a
@@ -244,4 +270,5 @@ The saved order has only the pack's mods, once each.
   unloaded mods add a record.
 - test/run.stet runs the largest sizes through the built server, and test/memory.stet runs it short
   of memory. test/rules.stet and test/rules_memory.stet do the same for rules, and the first times
-  each call with 50,000 rules in one chain.
+  each call with 50,000 rules in one chain. test/accept.stet accepts 49,770 pairs at once, and runs
+  `ACCEPT`s while others write.

@@ -245,7 +245,7 @@ its tables behave. Apart from judging a change, they don't rule out a panic.
   lost change and neither mod outranks the other. That `PAIRS` lists just those as `OPEN`, that the
   reply lists the saved rules, and the refusals, are only tested.
 - That proof supposes that the pack hasn't changed since the pairs were found. The revision is checked
-  for that on every call.
+  for that on every call. Handing the rules that were found to the write is only tested.
 - For a valid pack, `TRIAGE` keeps exactly a scan's findings, less the changes that its revision's
   rules accept, and with a mod, less those that don't name it. Each batch lists exactly the records
   that have a finding left. Adding up `accepted` and writing the lines are only tested.

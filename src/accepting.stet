@@ -138,7 +138,7 @@ pub fn Search.plan(self) -> Plan {
 }
 
 pub fn Plan.apply(self, edit state: State) {
-  // It adds exactly its rules, removes none and changes nothing else.
+  // It adds exactly its rules, and removes none.
   claim if succeeds {
     every winner: Name, loser: Name {
       is_saved(state.saved_rules, winner, loser)

@@ -197,62 +197,62 @@ there's no room for what it has to keep. These rules rest on estimates, so a ser
 is very short of memory may still reset a connection.
 
 ## What's proved, and what's tested
-### Proved of the pack
-- A line that can be read is refused exactly when it contradicts an earlier one. Otherwise the mod
-  gains that change and no other. Reading a line, and passing on each of an upload's, is only tested.
-- After an upload, the pack has exactly that mod's changes under its name, and after a `DROP` it has
-  none. No other mod's changes are touched. That a valid write is accepted is only tested.
-- A new pack is *valid*, and every write keeps it so. That means that no mod contradicts itself, that
-  a mod's `ADD` is applied before its other changes, and that the table of records and the table of
-  `ADD`s and `DELETE`s say just what the mods' changes do. Nothing checks this at run time, so a pack
-  that an earlier release saved is taken to be valid.
-- Only `UPLOAD`, `DROP`, `REORDER`, `PREFER`, `UNPREFER` and `ACCEPT` write to the store, so a
-  comparison or a `SORT` leaves the saved order alone.
+### Where the proofs stop
+These gaps apply to everything that's called proved below.
+- Reading a request or a mod's line, handing it to the proved code, and writing the reply's lines are
+  only tested. That includes which of a record's findings a reply shows.
+- Most proofs about a write say what it does if it succeeds. That a good write isn't refused, and which
+  error a bad one gets, are only tested, except where it says otherwise.
+- The proofs rely on the store to keep what it's given. That a write survives a crash, and that a call
+  sees the pack at one moment, are only tested.
+- They don't rule out a panic, except in deciding whether a change is lost.
+- They suppose that the pack is *valid*: no mod contradicts itself, a mod's `ADD` comes before its other
+  changes, and the server's indexes agree with the mods' changes. It's proved that a new pack is valid,
+  and that every write keeps it so. One that an earlier release saved isn't checked.
 
-### Proved of the findings, for any valid pack and any order
+### Proved of the pack
+- A well-formed line is refused as a contradiction exactly when it contradicts an earlier line of its
+  mod. Otherwise the mod gains that change and no other.
+- After an upload, the pack has exactly that mod's changes under its name, and after a `DROP` it has
+  none. No other mod's changes are touched.
+- Only `UPLOAD`, `DROP`, `REORDER`, `PREFER`, `UNPREFER` and `ACCEPT` save anything, so a comparison
+  or a `SORT` leaves the saved order alone.
+
+### Proved of the findings, for any order
 - A record is worked out from exactly the loaded mods' changes to it, in the order that they load.
 - Each final value is the last change to that field or item since the record was added, and names
   the mod that made it.
-- Every change gets a verdict, and counts as lost exactly when the record doesn't end up as it asked.
-- A lost change is blamed on the mod that has the last word, and its cause is what that mod did. That
-  is never a mod that made the same change.
+- Every change is either kept or lost. It's lost exactly when the record doesn't end up as it asked.
+- A lost change is blamed on the mod that has the last word, and its cause is what that mod did. A mod
+  that made the same change is never blamed.
 - Exactly the final fields and items of a missing record are orphaned, and exactly the final values
   that refer to a deleted or a missing record dangle. Each is found once, with the mod that deleted
   the record, or the first in byte order that adds it.
 - When every mod in the pack is loaded, nothing is missing.
 - A scan lists exactly the records that have a lost change, an orphaned value or a dangling reference.
-  A comparison lists exactly those whose status or values differ, and finds the fields and items that
-  do. This is proved of each batch: it lists those records once each and in order, from where the last
-  batch ended to where the next begins, and it always moves on. Running each batch in turn is
-  only tested.
-- When a call remembers whether a record is deleted or missing, that's true of its own revision and
-  order, whatever other calls have learned. That nothing else passes from one call to another is only
-  tested.
-
-These proofs begin at a record and an order, and end at the findings and at which records get a
-`RECORD` line. Reading the record and the order from a request is only tested. So are writing the
-reply's lines, and which of a record's findings it shows. The proofs take the store's word for how
-its tables behave. Apart from judging a change, they don't rule out a panic.
+- A comparison lists exactly the records whose status or values differ, and finds the fields and items
+  that do.
+- A scan, a comparison or a `TRIAGE` works through the records in batches. Each batch lists its records
+  once each and in order, and leaves no gap before the next. Running the batches in turn is only tested.
+- A call never takes a record for deleted or missing because it was so under another call's order or
+  revision. That calls affect each other's answers in no other way is only tested.
 
 ### Proved of the rules
 - No write makes a mod outrank itself, or leaves a rule that names a mod that isn't in the pack. For
-  an `ACCEPT`, a library looks for a cycle, and its answer is checked on every call.
-- A `PREFER` that succeeds adds exactly its rules, an `UNPREFER` removes exactly its own, a `DROP`
-  removes exactly those that name its mod, and an upload changes none. A `PREFER` only gets `cycle` if
-  it would make one. The other refusals, and that a valid write is accepted, are only tested.
-- For a valid pack, an `ACCEPT` that succeeds adds a rule for exactly the open pairs, removes none and
-  leaves the saved order alone. Afterward no pair of its order is open. Here a pair is open if it has a
-  lost change and neither mod outranks the other. That `PAIRS` lists just those as `OPEN`, that the
-  reply lists the saved rules, and the refusals, are only tested.
-- That proof supposes that the pack hasn't changed since the pairs were found. The revision is checked
-  for that on every call. Handing the rules that were found to the write is only tested.
-- For a valid pack, `TRIAGE` keeps exactly a scan's findings, less the changes that its revision's
-  rules accept, and with a mod, less those that don't name it. Each batch lists exactly the records
-  that have a finding left. Adding up `accepted` and writing the lines are only tested.
-- `SORT`'s order has the same mods, each after all that it outranks, and one that's already so is
+  an `ACCEPT`, that there's no cycle is checked on every call, and the proof rests on that check.
+- A `PREFER` adds exactly its rules, an `UNPREFER` removes exactly its own, a `DROP` removes exactly
+  those that name its mod, and an upload changes none.
+- A `PREFER` only gets `cycle` if it would make one.
+- An `ACCEPT` adds a rule for exactly the open pairs, removes none and leaves the saved order alone.
+  Afterward no pair of its order is open. A pair is open if one mod loses a change to the other and
+  neither outranks the other. That `PAIRS` marks just those `OPEN` is only tested.
+- The proof about `ACCEPT` supposes that nobody writes between finding the pairs and saving their rules.
+  That's checked on every call, by the revision. Handing those rules to the write is only tested.
+- `TRIAGE` keeps exactly a scan's findings, less the changes that the rules accept. With a mod, it keeps
+  just those that name it. It lists exactly the records that have a finding left. The total in
+  `accepted=` is only tested.
+- `SORT`'s order has the same mods, each after all that it outranks. An order that's already so is
   unchanged. That it always finds an order is only tested.
-
-Reading the mods and the order from these requests is only tested, and so is writing the replies.
 
 ### Checked on every write
 The saved order has only the pack's mods, once each.

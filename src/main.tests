@@ -850,17 +850,60 @@ test "an open pair gets its own rule, even if the other new rules imply it" {
   })
 }
 
-test "two mods that are each open over the other can't be accepted until one is preferred" {
-  with_server(() => {
-    upload_rivals()
-    expect send("ann", "a ACCEPT") == "a ERR cycle the rules would put heavy OVER patch OVER heavy"
-    expect send("ann", "r RULES") == "r OK revision=3 rules=0"
+fn upload_trim() {
+  _ = upload("setup", "trim", ["DELETE bow", "SET sword damage 9"])
+}
 
-    expect send("ann", "p PREFER patch heavy") == "p OK revision=4"
+fn upload_weapons() {
+  _ = upload("setup", "weapons", ["SET bow range 20", "SET sword damage 12"])
+}
+
+test "when two mods are each open over the other, ACCEPT prefers the one that loads later" {
+  with_server(() => {
+    upload_trim()
+    upload_weapons()
     expect send("ann", "a ACCEPT") == """
-      a RULE heavy OVER sharp
-      a RULE patch OVER sharp
-      a OK revision=5 added=2
+      a RULE weapons OVER trim
+      a SKIPPED trim OVER weapons
+      a OK revision=3 added=1
+      """
+    expect send("ann", "t TRIAGE") == """
+      t RECORD bow
+      t LOST weapons SET range 20 DELETED BY trim
+      t OK revision=3 records=1 accepted=1
+      """
+    expect send("ann", "a ACCEPT") == "a OK revision=4 added=0"
+  })
+}
+
+test "which mod loads later goes by the ACCEPT's own order" {
+  with_server(() => {
+    upload_weapons()
+    _ = upload("setup", "music", ["SET bow sound twang"])
+    upload_trim()
+    expect send("ann", "a ACCEPT trim,weapons,music") == """
+      a RULE trim OVER music
+      a RULE weapons OVER trim
+      a SKIPPED trim OVER weapons
+      a OK revision=4 added=2
+      """
+    expect send("ann", "o ORDER") == "o OK revision=4 order=weapons,music,trim"
+  })
+}
+
+test "of the pairs that close a loop with saved rules, the last in byte order is skipped" {
+  with_server(() => {
+    for (mod, line) in [("a", "x f 1"), ("b", "x f 2"), ("c", "y f 1"), ("d", "y f 2")] {
+      _ = upload("ann", mod, ["SET {line}"])
+    }
+
+    _ = send("ann", "p PREFER a d\np PREFER c b")
+    expect send("ann", "a ACCEPT c,d,a,b")
+      == "a RULE b OVER a\na SKIPPED d OVER c\na OK revision=7 added=1"
+    expect send("ann", "p PAIRS c,d,a,b") == """
+      p PAIR b OVER a changes=1 records=1 ACCEPTED
+      p PAIR d OVER c changes=1 records=1 AGAINST
+      p OK revision=7 pairs=2
       """
   })
 }
@@ -873,8 +916,9 @@ test "an ACCEPT can't close a loop with saved rules, even through a mod that isn
     _ = upload("ann", "x", [])
     _ = send("ann", "p PREFER a x\np PREFER x c")
     expect send("ann", "a ACCEPT a,b,c")
-      == "a ERR cycle the rules would put a OVER x OVER c OVER b OVER a"
-    expect send("ann", "r RULES") == "r RULE a OVER x\nr RULE x OVER c\nr OK revision=6 rules=2"
+      == "a RULE b OVER a\na SKIPPED c OVER b\na OK revision=7 added=1"
+    expect send("ann", "r RULES")
+      == "r RULE a OVER x\nr RULE b OVER a\nr RULE x OVER c\nr OK revision=7 rules=3"
   })
 }
 

@@ -155,6 +155,11 @@ pub fn Plan.apply(self, edit state: State) {
     every blamed: Name, maker: Name { not is_open(state, @mods, blamed, maker) }
   }
 
+  // No loop among the pairs gets it refused.
+  claim if identical(old state, @pack) and @pack.has_sound_rules() {
+    never (fails Refusal { code: :cycle, .. })
+  }
+
   // Other writes wait for an ACCEPT, but one that was left unconfirmed may still come first.
   if state.revision != @revision {
     fail Refusal { code: :busy, message: "another write was still being saved" }

@@ -16,7 +16,7 @@ fn plan_for(state: State, order: [Text], max_bytes: Size = queries.batch_bytes) 
   search.plan()
 }
 
-test "the open pairs are those that the model's PAIRS lists as OPEN" (seed: u64) {
+test "the reply matches the model, wherever the batches end" (seed: u64) {
   var rng = random.new(seed), state = State(), pack = List<Line>(), saved = List<model.Rule>()
   for mod in mod_names {
     lines = random_lines(edit rng, mod)
@@ -27,9 +27,8 @@ test "the open pairs are those that the model's PAIRS lists as OPEN" (seed: u64)
   for _ in 0..4 {
     order = random_order(edit rng, mod_names)
     for max_bytes in [1, Size(rng.below(200)), queries.batch_bytes] {
-      found = plan_for(state, order, max_bytes).rules
-      expect found.map(((winner, loser)) => model.Rule { winner, loser })
-        == model.open_pairs(pack, saved, order)
+      expect reply.accepted("t", plan_for(state, order, max_bytes)).text
+        == model.accept(pack, saved, state.revision + 1, order)
     }
 
     rule = model.random_rule(edit rng, saved, mod_names)
@@ -38,13 +37,14 @@ test "the open pairs are those that the model's PAIRS lists as OPEN" (seed: u64)
   }
 }
 
-test "a plan saves its rules unless they make a cycle, and then no pair is open" (seed: u64) {
+test "any order can be accepted, and then no pair is open and no mod outranks itself" (seed: u64) {
   var rng = random.new(seed), state = State(), pack = List<Line>(), saved = List<model.Rule>()
-  for mod in mod_names { state.upload_lines(mod, []) }
+  mods = mod_names + List.filled_by(rng.below(6), i => "n{i}")
+  for mod in mods { state.upload_lines(mod, []) }
 
-  var revision = mod_names.size
-  for _ in 0..8 {
-    name = model.pick(edit rng, mod_names)
+  var revision = mods.size
+  for _ in 0..2 * mods.size {
+    name = model.pick(edit rng, mods)
     lines = random_lines(edit rng, name)
     if rng.below(2) == 0 {
       state.drop(Name(name))
@@ -57,20 +57,15 @@ test "a plan saves its rules unless they make a cycle, and then no pair is open"
     pack += lines
     revision += 1
 
-    order = random_order(edit rng, mod_names)
+    order = random_order(edit rng, mods)
     plan = plan_for(state, order)
-    wanted = saved + model.open_pairs(pack, saved, order)
-    if model.has_cycle(wanted) {
-      var draft = copy state
-      expect plan.apply(edit draft) fails Refusal { code: :cycle, .. }
-      continue
-    }
-
     plan.apply(edit state)
-    saved = wanted
     revision += 1
+    expect reply.accepted("t", plan).text == model.accept(pack, saved, revision, order)
+
+    saved += model.rules_taken(pack, saved, order)
     expect reply.rules("t", state).text == model.list_rules(saved, revision)
-    expect model.open_pairs(pack, saved, order) == []
+    expect model.open_pairs(pack, saved, order) == [] and not model.has_cycle(saved)
   }
 }
 

@@ -173,6 +173,18 @@ pub fn open_pairs(pack: [Line], rules: [Rule], order: [Text]) -> List<Rule> {
   })
 }
 
+// The rules that an ACCEPT adds, in the order that it takes them.
+pub fn rules_taken(pack: [Line], rules: [Rule], order: [Text]) -> List<Rule> {
+  open = open_pairs(pack, rules, order)
+  first = open.filter(pair => order[..order.find(pair.winner) else 0].has(pair.loser))
+  var taken = List<Rule>()
+  for pair in first + open.filter(pair => not first.has(pair)) {
+    if not outranks(rules + taken, pair.loser, pair.winner) { taken.push(pair) }
+  }
+
+  taken
+}
+
 // ## Whole replies, with the tag `t`
 
 pub fn explain(pack: [Line], revision: Int, record: Str, order: [Text]) -> Text {
@@ -190,6 +202,14 @@ pub fn compare(pack: [Line], revision: Int, first: [Text], second: [Text]) -> Te
 pub fn list_rules(rules: [Rule], revision: Int) -> Text {
   lines = rules.map(rule => "RULE {rule.winner} OVER {rule.loser}").sorted()
   tagged(lines, "OK revision={revision} rules={rules.size}")
+}
+
+// `revision` is the one that the ACCEPT makes.
+pub fn accept(pack: [Line], rules: [Rule], revision: Int, order: [Text]) -> Text {
+  taken = rules_taken(pack, rules, order)
+  lines = open_pairs(pack, rules, order)
+    .map(pair => "{if taken.has(pair) { "RULE" } else { "SKIPPED" }} {pair.winner} OVER {pair.loser}")
+  tagged(lines.sorted(), "OK revision={revision} added={taken.size}")
 }
 
 pub fn triage(pack: [Line], rules: [Rule], revision: Int, order: [Text], mod: Text?) -> Text {

@@ -1,13 +1,7 @@
 # Notes
 
 ## Open questions about the spec
-- What should ACCEPT do if its rules would make a mod outrank itself? Two mods can each be `OPEN`
-  over the other, as when one deletes a record that a later one changes, and new rules can close a
-  loop with saved ones. Rule 12 comes first, so it gets `ERR cycle` and saves nothing, and the
-  organizer settles one of those pairs with PREFER. It could instead skip some pairs, which would
-  become `AGAINST`, but then the server would be choosing the winners.
-- May other writes wait for an ACCEPT? They do, for about as long as a PAIRS takes, and queries don't.
-  Otherwise each write would make it start again, and it couldn't keep to its time.
+None.
 
 ## Rules that must always hold
 1. Two mods that set a field to the same value are never reported as conflicting.
@@ -32,6 +26,7 @@
 17. Once an ACCEPT succeeds, no pair of its order is `OPEN` at its revision.
 18. An ACCEPT adds exactly the rules that its reply lists, each for a pair that was `OPEN` just before
     its write, and removes none.
+19. An ACCEPT skips a pair only if its rule would make a mod outrank itself.
 
 ## Other rules
 - The game's own data isn't uploaded, so any value that a mod sets counts as different from the game's.
@@ -48,10 +43,10 @@
 - A field and a list may have the same name, and have nothing to do with each other.
 - A line that's repeated in a mod counts once, except toward the limits on size.
 - Replacing a mod that the saved order leaves out doesn't put it back in.
-- A `cycle` message gives its chain from the top down. A PREFER's begins with the first of the losers
-  that outranks the winner, and an ACCEPT's begins and ends with one mod. It may not be the shortest.
-- A PREFER that adds a rule gets `ERR unsaved` when memory is short, if no other refusal applies. So
-  does an ACCEPT, even if its rules would make a cycle.
+- A `cycle` message gives its chain from the top down. It begins with the first of the losers
+  that outranks the winner. It may not be the shortest.
+- A PREFER or an ACCEPT that adds a rule gets `ERR unsaved` when memory is short, if no other refusal
+  applies.
 - PAIRS takes at most about a second more than a scan, however many mods and rules there are. Millions
   of pairs may take longer. An ACCEPT takes at most a few seconds more than PAIRS.
 - An ACCEPT gets `ERR busy`, and saves nothing, if a write that was left `unconfirmed` takes effect

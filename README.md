@@ -62,7 +62,7 @@ counts the pack's writes, and says which version the whole reply describes.
 | `COMPARE order order` | Streams the records that differ, with what each side has. |
 | `PREFER winner losers` | Saves a rule that the winner should win over each loser. |
 | `UNPREFER winner losers` | Removes those rules. |
-| `ACCEPT [order [revision]]` | Saves a rule for each pair that `PAIRS` would list as `OPEN`, and lists those rules. |
+| `ACCEPT [order [revision]]` | Saves a rule for each pair that `PAIRS` would list as `OPEN`, unless it would close a loop. |
 | `RULES` | Lists the rules in byte order, as `RULE winner OVER loser`. |
 | `PAIRS [order]` | Sums up a scan's lost changes, by pair of mods. |
 | `TRIAGE [order [mod]]` | Streams what a scan would, without the changes that rules accept. |
@@ -173,10 +173,15 @@ In place of the `PREFER` above, you could send:
 
 - It's one write, of ordinary rules, and adds one to the revision even if no pair is open. The pairs
   are those of the pack just before that write, and the saved order stays as it is.
+- Pairs can form a loop, as when two mods are each `OPEN` over the other. So it first takes the pairs
+  whose blamed mod loads after the maker in the call's order, and then the others, each group in byte
+  order of the blamed mod and then the maker. A pair is skipped if its maker already outranks its
+  blamed mod, by the saved rules and those taken so far. It then stands as `AGAINST`.
+- After the `RULE` lines come `SKIPPED blamed OVER maker` lines. Each kind is in byte order of the
+  blamed mod and then the maker, and `added` counts only the rules.
 - The first of these refusals applies: `bad`, `stale` if you gave a revision and anyone has written
-  since, `unknown`, `limit`, and `cycle`. Nothing is saved then.
-- It gets `cycle` if its rules would make a mod outrank itself, as when two mods are each `OPEN` over
-  the other. The message names the loop. Settle it with `PREFER` or `UNPREFER`, and try again.
+  since, `unknown`, and `limit`. Nothing is saved then. Every `OPEN` pair counts toward the limit, even
+  one that would be skipped.
 - It takes about as long as `PAIRS`, and can't be canceled. Meanwhile other writes wait, and other
   connections' queries go on.
 
@@ -238,14 +243,15 @@ These gaps apply to everything that's called proved below.
   revision. That calls affect each other's answers in no other way is only tested.
 
 ### Proved of the rules
-- No write makes a mod outrank itself, or leaves a rule that names a mod that isn't in the pack. For
-  an `ACCEPT`, that there's no cycle is checked on every call, and the proof rests on that check.
+- No write makes a mod outrank itself, or leaves a rule that names a mod that isn't in the pack.
 - A `PREFER` adds exactly its rules, an `UNPREFER` removes exactly its own, a `DROP` removes exactly
   those that name its mod, and an upload changes none.
-- A `PREFER` only gets `cycle` if it would make one.
-- An `ACCEPT` adds a rule for exactly the open pairs, removes none and leaves the saved order alone.
-  Afterward no pair of its order is open. A pair is open if one mod loses a change to the other and
-  neither outranks the other. That `PAIRS` marks just those `OPEN` is only tested.
+- A `PREFER` only gets `cycle` if it would make one, and an `ACCEPT` never does.
+- An `ACCEPT` adds a rule for exactly the open pairs that it doesn't skip, removes none and leaves the
+  saved order alone. Afterward no pair of its order is open. A pair is open if one mod loses a change to
+  the other and neither outranks the other. That `PAIRS` marks just those `OPEN` is only tested.
+- It only skips a pair whose rule would make a mod outrank itself, beside the rules that it leaves.
+  The order in which it takes the pairs is only tested.
 - The proof about `ACCEPT` supposes that nobody writes between finding the pairs and saving their rules.
   That's checked on every call, by the revision. Handing those rules to the write is only tested.
 - `TRIAGE` keeps exactly a scan's findings, less the changes that the rules accept. With a mod, it keeps
@@ -261,7 +267,7 @@ The saved order has only the pack's mods, once each.
 - The queries' exact replies are compared with a separate model, on random packs, with batches
   that end at any record. So are the whole server's, as several connections ask and one writes.
 - That includes all that `PAIRS` gives, which order `SORT` chooses, and its `MOVED` lines. The model
-  also checks which rules an `ACCEPT` saves, and when they'd make a cycle.
+  also checks which pairs an `ACCEPT` takes, and which it skips.
 - Examples cover reading requests, the limits, and what each write does to the saved order.
 - Simulations cover crashes and disk failures during a write, organizers who act at once, slow
   clients and shutdowns, that a call describes the pack at one moment, and the time limits during a
@@ -270,5 +276,5 @@ The saved order has only the pack's mods, once each.
   unloaded mods add a record.
 - test/run.stet runs the largest sizes through the built server, and test/memory.stet runs it short
   of memory. test/rules.stet and test/rules_memory.stet do the same for rules, and the first times
-  each call with 50,000 rules in one chain. test/accept.stet accepts 49,770 pairs at once, and runs
-  `ACCEPT`s while others write.
+  each call with 50,000 rules in one chain. test/accept.stet accepts 49,770 pairs at once, settles
+  24,976 loops, and runs `ACCEPT`s while others write.

@@ -7,6 +7,7 @@ import ./orders { Choice, has_no_repeats }
 import ./queries { Batch, Progress, Sweep }
 import ./refusal { Refusal }
 import ./rules { is_saved, Rules }
+import ./settling { Key }
 import ./state { State }
 
 // Runs the sweep of a PAIRS, and keeps just the pairs that it would list as OPEN.
@@ -93,17 +94,21 @@ pub fn Search.add(edit self, batch: Batch) {
   @sweep.state.check_rule_limit(@open.size)
 }
 
-// The rules to add to the pack at one revision, in byte order of the winner and then the loser.
+// What to do with the pack's open pairs at one revision. Each list is in byte order of the blamed
+// mod and then the maker.
 pub type Plan {
   pub readonly revision: Int,
-  pub readonly rules: List<(Name, Name)>,
+  pub readonly rules: List<Key>,
+  pub readonly skipped: List<Key>,
   pack: ProofOnly<State>,
   mods: ProofOnly<List<Name>>,
 }
   claim @revision == @pack.revision
+  claim settling.is_fair(@pack.saved_rules, @rules, @skipped)
   claim if @pack.is_valid() {
     every blamed: Name, maker: Name {
-      @rules.has((blamed, maker)) == is_open(@pack, @mods, blamed, maker)
+      (@rules.has((blamed, maker)) or @skipped.has((blamed, maker)))
+        == is_open(@pack, @mods, blamed, maker)
     }
   }
 
@@ -112,10 +117,10 @@ pub fn Search.plan(self) -> Plan {
   claim identical(result.pack, @sweep.state) and result.mods == @sweep.paired_mods()
 
   ranking = @sweep.ranking()
-  var rules = @open.map(((blamed, maker)) => (copy ranking.name(blamed), copy ranking.name(maker)))
-  rules.sort()
+  var open = @open.map(((blamed, maker)) => (copy ranking.name(blamed), copy ranking.name(maker)))
+  open.sort()
   prove every blamed: Name, maker: Name {
-    rules.has((blamed, maker)) == has_pair(@open, @sweep, blamed, maker)
+    open.has((blamed, maker)) == has_pair(@open, @sweep, blamed, maker)
   }
 
   prove every name: Name, blamed: Name, maker: Name {
@@ -125,13 +130,21 @@ pub fn Search.plan(self) -> Plan {
 
   prove if @sweep.state.is_valid() {
     every blamed: Name, maker: Name {
-      rules.has((blamed, maker)) == is_open(@sweep.state, @sweep.paired_mods(), blamed, maker)
+      open.has((blamed, maker)) == is_open(@sweep.state, @sweep.paired_mods(), blamed, maker)
     }
   }
 
+  // Where there's a loop, the pairs that agree with the order are the ones to keep.
+  order = @sweep.paired_order()
+  in_turn = open.filter(pair => order.loads_after(pair.0, pair.1))
+    + open.filter(pair => not order.loads_after(pair.0, pair.1))
+  prove every pair: Key { in_turn.has(pair) == open.has(pair) }
+
+  (rules, skipped) = settling.settle(ranking, in_turn)
   Plan {
     revision: @sweep.state.revision,
     rules,
+    skipped,
     pack: proof_only(@sweep.state),
     mods: proof_only(@sweep.paired_mods()),
   }
@@ -153,6 +166,11 @@ pub fn Plan.apply(self, edit state: State) {
   // No pair is left open. That a revision is always the same pack rests on the store.
   claim if succeeds and identical(old state, @pack) and @pack.is_valid() {
     every blamed: Name, maker: Name { not is_open(state, @mods, blamed, maker) }
+  }
+
+  // A pair is only skipped if its rule would make a mod outrank itself.
+  claim if succeeds and identical(old state, @pack) {
+    every (blamed, maker) in @skipped { outranks(state.saved_rules, maker, blamed) }
   }
 
   // No loop among the pairs gets it refused.

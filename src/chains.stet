@@ -2,7 +2,7 @@
 import ./names { Name }
 import ./rules { is_saved, Rules }
 
-spec data Chain { mods: List<Name> }
+pub spec data Chain { mods: List<Name> }
 
 // Each of these mods has a rule over the next.
 pub spec fn is_chain(rules: Rules, mods: [Name], top: Name, bottom: Name) -> Bool {
@@ -52,7 +52,7 @@ pub spec fn reaches(rules: Rules, upper: Name, lower: Name) -> Bool {
   upper == lower or outranks(rules, upper, lower)
 }
 
-proof fn chains_join(rules: Rules, top: Name, middle: Name, bottom: Name) {
+pub proof fn chains_join(rules: Rules, top: Name, middle: Name, bottom: Name) {
   claim if outranks(rules, top, middle) and outranks(rules, middle, bottom) {
     outranks(rules, top, bottom)
   }

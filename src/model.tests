@@ -207,8 +207,9 @@ pub fn list_rules(rules: [Rule], revision: Int) -> Text {
 // `revision` is the one that the ACCEPT makes.
 pub fn accept(pack: [Line], rules: [Rule], revision: Int, order: [Text]) -> Text {
   taken = rules_taken(pack, rules, order)
-  lines = open_pairs(pack, rules, order)
-    .map(pair => "{if taken.has(pair) { "RULE" } else { "SKIPPED" }} {pair.winner} OVER {pair.loser}")
+  lines = open_pairs(pack, rules, order).map(
+    pair => "{if taken.has(pair) { "RULE" } else { "SKIPPED" }} {pair.winner} OVER {pair.loser}"
+  )
   tagged(lines.sorted(), "OK revision={revision} added={taken.size}")
 }
 

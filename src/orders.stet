@@ -17,6 +17,11 @@ pub fn Order.new(mods: [Name]) -> Order {
   Order { positions }
 }
 
+// Both mods have to be loaded.
+pub fn Order.loads_after(self, mod: Name, other: Name) -> Bool {
+  @positions[mod] > @positions[other]
+}
+
 // Each row is a mod and something of its own. This drops the mods that aren't loaded, and puts the
 // rest in this order.
 pub fn Order.arrange<T: Copy + Owned>(self, take rows: List<(Name, T)>) -> List<(Name, T)> {

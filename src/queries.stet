@@ -272,6 +272,11 @@ pub fn Sweep.ranking(self) -> read Ranking {
   ranking
 }
 
+pub fn Sweep.paired_order(self) -> read Order {
+  :pairs(order, _) = @question else panic("the sweep finds pairs")
+  order
+}
+
 pub fn Sweep.has_listing(self) -> Bool { @question is :pairs(_, _) }
 
 pub fn Listing.next_batch(edit self, max_pairs: Size = batch_pairs) -> Reply {

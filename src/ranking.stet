@@ -54,9 +54,40 @@ fn Ranking.add(edit self, rules: Rules, mod: Name) -> Size {
   Size(@mods.position_or_insert(mod, outranked))
 }
 
+// Ranks the same mods as if this rule were saved too. Both of its mods have to be among them.
+pub fn Ranking.add_rule(edit self, winner: Name, loser: Name) {
+  claim @has_added(old self, winner, loser)
+
+  (high, low) = (@number(winner), @number(loser))
+  var gained = copy @below(low)
+  gained.add(low)
+  spec before = self
+  for number in 0..@mods.size {
+    invariant @mods.size == before.mods.size and @extends(before)
+    invariant every at in 0..@mods.size {
+      every other: Int {
+        @mods.value_at(at).has(other)
+          == (before.mods.value_at(at).has(other)
+            or (at < number
+              and gained.has(other)
+              and before.gains(before.mods.key_at(at), winner, loser)))
+      }
+    }
+
+    // A mod that's over the loser has nothing to gain, so two mods never cost a second union.
+    edit outranked = @mods.value_at(number)
+    if (number == high or outranked.has(high)) and not outranked.has(low) {
+      outranked.add_all(gained)
+    }
+  }
+
+  prove every mod: Name { @mods.position(mod) == before.mods.position(mod) }
+}
+
 // `upper` has to be one of the mods that were ranked.
 pub fn Ranking.outranks(self, upper: Name, lower: Name) -> Bool {
   claim if @is_true_of(@rules) { result == outranks(@rules, upper, lower) }
+  claim result == @is_over(upper, lower)
 
   outranked = @mods.get(upper) else panic("the mod was ranked")
   @mods.position(lower) is some(number) and outranked.has(number)
@@ -153,6 +184,24 @@ pub spec fn Ranking.is_true_of(self, rules: Rules) -> Bool {
 }
 
 pub spec fn Ranking.has(self, mod: Name) -> Bool { @mods.has(mod) }
+
+pub spec fn Ranking.is_over(self, upper: Name, lower: Name) -> Bool {
+  @mods.get(upper) is some(outranked) and @is_in(outranked, lower)
+}
+
+pub spec fn Ranking.has_added(self, before: Ranking, winner: Name, loser: Name) -> Bool {
+  (every mod: Name { @has(mod) == before.has(mod) }) and every upper: Name, lower: Name {
+    @is_over(upper, lower)
+      == (before.is_over(upper, lower)
+        or (before.gains(upper, winner, loser)
+          and (lower == loser or before.is_over(loser, lower))))
+  }
+}
+
+// Whether a rule that puts `winner` over `loser` is news to `mod`.
+spec fn Ranking.gains(self, mod: Name, winner: Name, loser: Name) -> Bool {
+  (mod == winner or @is_over(mod, winner)) and not @is_over(mod, loser)
+}
 
 pub spec fn Ranking.covers(self, mods: [Name]) -> Bool {
   every mod in mods { @has(mod) }

@@ -67,6 +67,7 @@ pub fn rules(tag: Name, state: State) -> Reply {
 pub fn accepted(tag: Name, plan: Plan) -> Reply {
   var reply = Reply(tag)
   for key in plan.rules { reply.rule(key) }
+  for (blamed, maker) in plan.skipped { reply.line("SKIPPED {blamed} OVER {maker}") }
   reply.finish(plan.revision + 1, "added={plan.rules.size}")
   reply
 }

@@ -46,7 +46,24 @@ fn check_writes_at_once() {
   if show_order().revision != 319 + 60 { panic("a write wasn't counted once") }
 }
 
+// Each of these mods loses a change to each of the others, so half of the pairs are skipped.
+fn check_most_loops() {
+  var client = Client()
+  for i in 0..225 {
+    lines =
+      List.filled_by(225, other => if other == i { "DELETE r{i}" } else { "SET r{other} f 1" })
+    client.upload("m{i}", lines, "u OK revision={i + 1}")
+  }
+
+  client.call("a ACCEPT", 0, "a ERR limit a pack may have 50000 rules")
+  client.call("d DROP m0", 0, "d OK revision=226")
+  client.call("a ACCEPT", 224 * 223, "a OK revision=227 added={224 * 223 / 2}")
+  client.call("a ACCEPT", 0, "a OK revision=228 added=0")
+}
+
 fn main() {
+  with_server(400, check_most_loops)
+  io.remove_tree("data")
   with_server(400, () => check_most_rules("a", List.filled_by(317, i => "m{i + 1}")))
   with_server(400, check_writes_at_once)
   io.remove_tree("data")

@@ -12,6 +12,10 @@ test "quotes and escapes don't make a value different" {
   expect parse("SET a b 10") == parse(each(`SET a b "10"`, `SET a b "\u00310"`))
 }
 
+test "a # after a value is part of it" {
+  expect parse("SET x f 9 # note") == ("x", :set("f", :text("9 # note")))
+}
+
 test "a malformed line is refused" {
   line = each("ADD", "ADD a b", "DELETE a b", "MOVE a", "SET a b", "SET a,b c d", "SET a b @")
   expect parse(line) fails Refusal { code: :bad, .. }

@@ -80,6 +80,19 @@ test "a refused upload changes nothing, and its lines aren't run as calls" {
   })
 }
 
+test "lines that end in a bare CR are refused, even after a comment, and CRLF still works" {
+  with_server(() => {
+    _ = upload("ann", "a", ["SET x f 9"])
+    for line in ["# my mod\rSET x f 9\rSET y f 2", "SET x f 9\rSET y f 2"] {
+      expect upload("ann", "a", [line]).starts_with("u ERR bad line 1: ")
+    }
+
+    expect send("ann", "m MODS") == "m MOD a records=1 changes=1\nm OK revision=1 mods=1"
+    expect upload("ann", "a", ["# my mod\r", "SET x f \"9\\r1\"\r"]) == "u OK revision=2"
+    expect send("ann", "e EXPLAIN x").contains(`FIELD f "9\r1" FROM a`)
+  })
+}
+
 test "an upload that's cut off is discarded" {
   with_server(() => {
     expect send("ann", "u UPLOAD sharp\nADD axe") == ""

@@ -93,6 +93,35 @@ test "lines that end in a bare CR are refused, even after a comment, and CRLF st
   })
 }
 
+test "however its lines end, an upload keeps each change as written or is refused" (seed: u64) {
+  var rng = random.new(seed), file = "", records = List<Text>()
+  for i in 0..1 + rng.below(5) {
+    line = pick(edit rng, ["SET r{i} f 1", "SET r{i} f \"1\"", "# note", "", " "])
+    if line.starts_with("SET") { records.push("r{i}") }
+    file += line + pick(edit rng, ["\n", "\n", "\r\n", "\r", "\r\r\n", "\n\r", " \r "])
+  }
+
+  // This is the first of the server's lines that an editor would show as several.
+  joined =
+    file.lines().find_where(line => line.split('\r').filter(part => not part.is_blank()).size > 1)
+  with_server(() => {
+    _ = upload("ann", "a", ["SET before f 1"])
+    reply = upload("ann", "a", [file])
+    if joined is some(at) {
+      expect reply.starts_with("u ERR bad line {at + 1}: ")
+    } else {
+      expect reply == "u OK revision=2"
+    }
+
+    kept: List<Text> = if joined is none { records } else { ["before"] }
+    expect send("ann", "c COMPARE * -")
+        .lines()
+        .filter(line => not line.starts_with("c OK"))
+        .join("\n")
+      == kept.map(record => "c RECORD {record}\nc FIRST FIELD f 1 FROM a").join("\n")
+  })
+}
+
 test "an upload that's cut off is discarded" {
   with_server(() => {
     expect send("ann", "u UPLOAD sharp\nADD axe") == ""

@@ -97,8 +97,12 @@ that isn't a call, or one that reuses a running call's tag.
 | `DELETE record` | Deletes the record. Later changes to it are lost, until a mod adds it again. |
 
 A **value** is `@record` for a reference, or a JSON string, or else the rest of the line as text.
-Blank lines and those that begin with `#` are skipped. The lines' order doesn't matter, and a mod
-that contradicts itself is refused.
+Blank lines and those that begin with `#` are skipped. A `#` after a value is part of it, so
+`SET x f 9 # note` sets `9 # note`. The lines' order doesn't matter, and a mod that contradicts itself
+is refused.
+
+Lines end in LF or CRLF. One that has a CR with text on both sides gets `ERR bad`, even if it's a
+comment. To put a CR in a value, write `\r` in a JSON string.
 
 ## Findings
 Each record's lines follow `RECORD name`. A value is written as one word or as a JSON string.
@@ -268,7 +272,8 @@ The saved order has only the pack's mods, once each.
   that end at any record. So are the whole server's, as several connections ask and one writes.
 - That includes all that `PAIRS` gives, which order `SORT` chooses, and its `MOVED` lines. The model
   also checks which pairs an `ACCEPT` takes, and which it skips.
-- Examples cover reading requests, the limits, and what each write does to the saved order.
+- Examples cover reading requests, the limits, and what each write does to the saved order. Uploads
+  are tried with random line endings.
 - Simulations cover crashes and disk failures during a write, organizers who act at once, slow
   clients and shutdowns, that a call describes the pack at one moment, and the time limits during a
   long scan that has nothing to report.

@@ -85,6 +85,12 @@ fn Upload.read_line(edit self, edit connection: listener.Connection) {
   }
 
   text = (line.utf8() else fail bad("line {@lines}: it isn't UTF-8")).trim()
+
+  // Otherwise a file whose lines end in a bare CR would pass for one comment, or one value.
+  if text.has('\r') {
+    fail bad("line {@lines}: it has a CR inside it (lines end in LF or CRLF)")
+  }
+
   if text.is_empty() or text.starts_with("#") { return }
   @mod.add_line(text) catch refusal { fail bad("line {@lines}: {refusal.message}") }
 }

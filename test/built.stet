@@ -3,6 +3,7 @@ import exec
 import net
 import settings
 import streams
+import tasks
 
 pub unique type Client {
   pub socket: net.Conn,
@@ -41,6 +42,17 @@ pub fn Client.call(edit self, request: Str, findings: Int, last: Str) {
 pub fn Client.try_call(edit self, request: Str) -> (Int, Text) {
   @socket.add("{request}\n")
   @read_reply()
+}
+
+// Tries again until the call gets OK, and panics if that takes longer than `patience`.
+pub fn expect_ok(edit client: Client, request: Str, patience: Duration = 0s) {
+  began = Clock.monotonic()
+  loop {
+    (_, last) = client.try_call(request)
+    if last.contains(" OK ") { return }
+    if Clock.monotonic() - began >= patience { panic("{request.first_bytes(20)} got {last}") }
+    _ = tasks.sleep(200ms)
+  }
 }
 
 pub fn Client.upload(edit self, mod: Str, lines: [Text], last: Str) {

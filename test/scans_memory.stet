@@ -1,7 +1,6 @@
 // Checks that scans which have ended don't keep a full pack from being changed. It's the built
 // server's allocator that they could leave short, so no simulation can show this.
-import tasks
-import ./built { Client, no_room, upload_request, with_server }
+import ./built { Client, expect_ok, no_room, upload_request, with_server }
 
 // Each mod has a row beside every other's, so dropping one copies much of the pack.
 fn fill_with_rivals(records: Size) {
@@ -20,16 +19,6 @@ fn expect_answer(edit client: Client) {
   (_, last) = client.read_reply()
   if not last.contains(" OK ") and not last.starts_with("w ERR unsaved ") {
     panic("a call got {last}")
-  }
-}
-
-fn expect_ok(edit client: Client, request: Str, patience: Duration = 0s) {
-  began = Clock.monotonic()
-  loop {
-    (_, last) = client.try_call(request)
-    if last.contains(" OK ") { return }
-    if Clock.monotonic() - began >= patience { panic("{request.first_bytes(20)} got {last}") }
-    _ = tasks.sleep(200ms)
   }
 }
 

@@ -27,6 +27,7 @@ None.
 18. An ACCEPT adds exactly the rules that its reply lists, each for a pair that was `OPEN` just before
     its write, and removes none.
 19. An ACCEPT skips a pair only if its rule would make a mod outrank itself.
+20. Calls that have ended never stop an organizer from dropping a mod.
 
 ## Other rules
 - The game's own data isn't uploaded, so any value that a mod sets counts as different from the game's.
@@ -61,4 +62,6 @@ None.
 - When memory is short, a client that's slow to read over 8 MiB about one record holds up other large
   calls. A call that waits for memory also pauses its connection's other calls, and if it's an ACCEPT,
   all other writes.
+- A small upload doesn't get the room that drops have freed if the largest mod then couldn't be
+  dropped. Rule 8 comes first.
 - A shutdown gives running calls about four seconds. A reply with no `OK` line is incomplete.

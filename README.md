@@ -200,10 +200,17 @@ connection is closed after 10.
 
 The server may use the machine's memory, or as much as `STET_MEMORY` says. An upload or a rule gets
 `ERR unsaved` unless it leaves room to drop the pack's largest mod and to report on a large record,
-which is at most about 500 MB. Calls that need much memory take turns, and get `ERR busy` after
-waiting for two minutes, or if they don't fit at all. A `TRIAGE` or a `PAIRS` gets it at once if
-there's no room for what it has to keep. These rules rest on estimates, so a server that
-is very short of memory may still reset a connection.
+which is at most about 500 MB, with a margin of up to 120 MB. An upload of up to 64 KiB may use that
+margin and most of the room for reports, if the pack is then no larger than it has been since the
+server started. So it fits where mods were dropped. A larger one may need a restart first.
+
+While a query that began before the latest write is running, a `DROP` or an `UNPREFER` needs room as an
+upload does, and any write but a `REORDER` may get `ERR unsaved`. That passes within seconds of the
+query's end.
+
+Calls that need much memory take turns, and get `ERR busy` after waiting for two minutes, or if they
+don't fit at all. A `TRIAGE` or a `PAIRS` gets it at once if there's no room for what it has to keep.
+These rules rest on estimates, so a server that is very short of memory may still reset a connection.
 
 ## What's proved, and what's tested
 ### Where the proofs stop
@@ -283,3 +290,6 @@ The saved order has only the pack's mods, once each.
   of memory. test/rules.stet and test/rules_memory.stet do the same for rules, and the first times
   each call with 50,000 rules in one chain. test/accept.stet accepts 49,770 pairs at once, settles
   24,976 loops, and runs `ACCEPT`s while others write.
+- test/churn_memory.stet and slow/scans_memory.stet check that a full pack can be changed after scans
+  have overlapped with writes. The scripts in slow/ take minutes, so the gate doesn't run them. Build
+  one with `stet build`, and run it in an empty folder with `PROGRAM` and `PORT` set.

@@ -30,6 +30,17 @@ pub fn Change.target(self) -> Name? {
   if self is :set(_, :reference(record)) | :append(_, :reference(record)) { record } else { none }
 }
 
+// Roughly the bytes that it takes, however its line was written.
+pub fn Change.size(self) -> Size {
+  match self {
+    :add | :delete => 8
+    :set(name, value) | :append(name, value) | :remove(name, value) => match value {
+      :text(text) => 8 + name.size + text.size
+      :reference(record) => 8 + name.size + record.size
+    }
+  }
+}
+
 // One mod's changes to a record are a lone DELETE, or change each slot once, after any ADD.
 pub spec fn is_consistent(patch: [Change]) -> Bool {
   every second in 0..patch.size {

@@ -68,6 +68,15 @@ pub fn has_spare(bytes: Size) -> Bool { (runtime.read(:memory) else 0) + bytes <
 
 // Whether the pack can grow by `bytes`, and leave room for large reports and to remove any mod.
 pub fn has_room_to_keep(bytes: Size, to_remove_any: Size) -> Bool {
-  for_reports = min(limit() / 5, to_explain(1 << 20))
-  config.has_memory_for_growth(bytes + max(for_reports, to_remove_any))
+  config.has_memory_for_growth(bytes + max(for_reports(), to_remove_any + margin()))
 }
+
+// A drop leaves gaps between other mods' rows. Those still count as in use, and the count may even
+// go up. So what refills a pack needs less room, though always enough to remove any mod.
+pub fn has_room_to_refill(bytes: Size, to_remove_any: Size) -> Bool {
+  config.has_memory_for_growth(bytes + max(margin(), to_remove_any))
+}
+
+fn for_reports() -> Int { min(limit() / 5, to_explain(1 << 20)) }
+
+fn margin() -> Int { for_reports() / 4 }

@@ -14,7 +14,8 @@ import ./protocol { Call, Request }
 import ./queries { Batch, Listing, Progress, Sweep }
 import ./refusal { Refusal }
 import ./reply { Reply }
-import ./state { database }
+import ./snapshots { Snapshot }
+import ./state { database, State }
 import ./uploads
 import ./writes
 
@@ -45,7 +46,8 @@ QuickTurns is Turns {
 
 default Turns = QuickTurns {}
 
-data Running {
+unique type Running {
+  snapshot: Snapshot,
   sweep: Sweep,
   progress: Progress = Progress {},
   tally: Tally = Tally(),    // what a PAIRS has found so far
@@ -112,51 +114,46 @@ fn Session.carry_out(edit self, edit connection: Connection, tag: Name, request:
 
   answer = match request {
     :upload(mod) => reply.ok(tag, uploads.receive(edit connection, mod))
-    :drop(mod) => write(
-      tag,
-      () => memory.when_free(
-        database.state().memory_to_drop(mod),
-        () => writes.save(state => state.drop(mod)),
-      ),
-    )
+    :drop(mod) => write(tag, () => writes.drop(mod))
     :reorder(order, revision) =>
-      write(tag, () => writes.save(state => state.reorder(order, revision)))
+      write(tag, () => writes.save(0, state => state.reorder(order, revision)))
     :prefer(preference) => write(tag, () => writes.prefer(preference))
     :unprefer(preference) => write(tag, () => writes.unprefer(preference))
     :accept(order, revision) => writes.alone(() => accept(tag, order, revision))
     :list_mods => reply.mods(tag, database.state())
     :show_order => reply.order(tag, database.state())
     :list_rules => {
-      state = database.state()
+      snapshot = Snapshot()
       return send_report(
         edit connection,
-        memory.to_list(state.saved_rules.size()),
-        () => work_out(() => reply.rules(tag, state)),
+        memory.to_list(snapshot.state.saved_rules.size()),
+        () => work_out(() => reply.rules(tag, snapshot.state)),
       )
     }
     :explain(record, order) => {
-      state = database.state()
+      snapshot = Snapshot()
       return send_report(
         edit connection,
-        memory.to_explain(state.record_bytes(record)),
-        () => work_out(() => queries.explain(state, tag, record, order)),
+        memory.to_explain(snapshot.state.record_bytes(record)),
+        () => work_out(() => queries.explain(snapshot.state, tag, record, order)),
       )
     }
-    :scan(order) => return @start(edit connection, queries.scan(database.state(), tag, order))
+    :scan(order) => return @start(edit connection, state => queries.scan(state, tag, order))
     :compare(first, second) => {
-      return @start(edit connection, queries.compare(database.state(), tag, first, second))
+      return @start(edit connection, state => queries.compare(state, tag, first, second))
     }
     :pairs(order) => {
-      state = database.state()
-      return @start(edit connection, work_out(() => queries.find_pairs(state, tag, order)))
+      return @start(edit connection, state => work_out(() => queries.find_pairs(state, tag, order)))
     }
     :triage(order, mod) => {
-      state = database.state()
-      return @start(edit connection, work_out(() => queries.triage(state, tag, order, mod)))
+      return @start(
+        edit connection,
+        state => work_out(() => queries.triage(state, tag, order, mod)),
+      )
     }
     :sort(order) => {
-      state = database.state()
-      work_out(() => queries.sort(state, tag, order))
+      snapshot = Snapshot()
+      work_out(() => queries.sort(snapshot.state, tag, order))
     }
     :cancel(other) => {
       @cancel(edit connection, other)
@@ -232,9 +229,14 @@ fn send(edit connection: Connection, lines: Reply) {
 
 fn Session.is_running(self, tag: Name) -> Bool { @running.any(running => running.sweep.tag == tag) }
 
-fn Session.start(edit self, edit connection: Connection, take sweep: Sweep) {
+fn Session.start<E>(
+  edit self,
+  edit connection: Connection,
+  sweep_of: fn(Frozen<State>) -> Sweep fails E,
+) {
+  snapshot = Snapshot()
+  running = Running { sweep: sweep_of(snapshot.state), snapshot }
   while @running.size >= max_sweeps { @take_turn(edit connection) }
-  running = Running { sweep }
   @check_room_for(running)
   @running.push_back(running)
 }

@@ -33,7 +33,9 @@ data SavedPatch { changes: List<Change>, bytes: Size }
 data PatchIndexes { mod: store.Index<Name> }
 
 PatchIndexes is store.Indexes<PatchKey, SavedPatch> {
-  fn add_keys(edit self, key: PatchKey, _patch: SavedPatch) { @mod.add(key.1) }
+  fn add_keys(edit self, key: PatchKey, patch: SavedPatch) {
+    @mod.add_amount(key.1, key.0.size + key.1.size + patch.changes.sum(change => change.size()))
+  }
 }
 
 // There's one for each record that has a patch.
@@ -100,6 +102,11 @@ pub fn State.records_after(self, record: Name?) -> store.Iter<Name, RecordSummar
 
 // The size of all of the pack's lines about a record.
 pub fn State.record_bytes(self, record: Name) -> Size { @records.get(record)?.bytes else 0 }
+
+// Roughly the bytes that the mods' changes take.
+pub fn State.size(self) -> Size {
+  Size(@mods.all().keys().sum(mod => @patches.sum_by(it => it.mod, mod)))
+}
 
 pub fn State.memory_to_remove(self, mod: Name) -> Size {
   @mods.get(mod)?.memory_to_remove(mod) else 0

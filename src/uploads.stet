@@ -60,10 +60,18 @@ fn Upload.save(self, name: Name) -> Int {
 
   memory.when_free(to_save, () => {
     to_remove_any = database.state().memory_to_drop_any(to_remove)
-    has_room =
-      config.has_memory_for_growth(to_save) and memory.has_room_to_keep(to_add / 6, to_remove_any)
-    if not has_room { fail no_memory() }
-    writes.save(state => state.upload(name, @mod))
+    can_grow = memory.has_room_to_keep(to_add / 6, to_remove_any)
+    can_refill = @bytes <= small_bytes and memory.has_room_to_refill(to_add / 6, to_remove_any)
+    if not config.has_memory_for_growth(to_save) or not (can_grow or can_refill) {
+      fail no_memory()
+    }
+
+    if database.state().mods.has(name) { writes.note_size() }
+    largest_size = writes.largest_size()
+    writes.save(to_save, state => {
+      state.upload(name, @mod)
+      if not can_grow and state.size() > largest_size { fail no_memory() }
+    })
   })
 }
 

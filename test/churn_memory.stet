@@ -51,8 +51,8 @@ fn check_shape(edit rng: random.Rng, shape: Shape) {
   })
 
   var client = Client()
-  expect_ok(edit client, "d DROP {mods[0]}", 30s)
-  expect_ok(edit client, upload_request("small", ["ADD x"]))
+  expect_ok(edit client, "d DROP {mods[0]}", 20s)
+  expect_ok(edit client, upload_request("small", ["ADD x"]), 10s)
 
   // Small uploads may take all the room that they're given, and the pack can still be emptied.
   for i in 0..1_000 {

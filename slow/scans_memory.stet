@@ -1,6 +1,6 @@
 // Checks that scans which have ended don't keep a full pack from being changed. It's the built
 // server's allocator that they could leave short, so no simulation can show this.
-import ./built { Client, expect_ok, no_room, upload_request, with_server }
+import /test/built { Client, expect_ok, no_room, upload_request, with_server }
 
 // Each mod has a row beside every other's, so dropping one copies much of the pack.
 fn fill_with_rivals(records: Size) {

@@ -1,5 +1,6 @@
 // Starts the built server and calls it, for the scripts in this folder.
 import exec
+import io
 import net
 import settings
 import streams
@@ -77,6 +78,12 @@ pub fn with_server<E>(megabytes: Int, check: fn() fails E) {
   server = start_server(megabytes << 20)
   check()
   if exec.stop(server, :term, 30s) is not :exited(0) { panic("the server didn't stop cleanly") }
+}
+
+pub fn folder_size() -> Int {
+  io.list_names("data").sum(name => io.stat("data/{name}")?.size else 0) catch e {
+    panic("the data folder can't be read: {e}")
+  }
 }
 
 pub const no_room = "u ERR unsaved the server doesn't have the memory for this mod"

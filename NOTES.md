@@ -28,6 +28,8 @@ None.
     its write, and removes none.
 19. An ACCEPT skips a pair only if its rule would make a mod outrank itself.
 20. Calls that have ended never stop an organizer from dropping a mod.
+21. However often mods are replaced, the data folder stays within twelve times the pack, plus a fixed
+    allowance.
 
 ## Other rules
 - The game's own data isn't uploaded, so any value that a mod sets counts as different from the game's.
@@ -64,4 +66,6 @@ None.
   all other writes.
 - A small upload doesn't get the room that drops have freed if the largest mod then couldn't be
   dropped. Rule 8 comes first.
+- When the pack shrinks, the data folder follows it after one rewrite. If a rewrite fails, that's
+  logged, and it's tried again once the folder has grown by the pack's size and 64 MiB more.
 - A shutdown gives running calls about four seconds. A reply with no `OK` line is incomplete.

@@ -198,6 +198,12 @@ The pack is held in memory, and saving the largest mod takes about
 comparisons at once, and more wait. A request or an upload has 5 minutes to arrive, and an idle
 connection is closed after 10.
 
+For the data folder, allow twelve times the pack's size, plus 500 MB. The pack's size is what the folder
+takes when it has just been rewritten, which is about its mods' lines, with a mod's name and 10 bytes
+added to each, and up to three times that for an `ADD` or a `DELETE`. The server rewrites the folder once
+it's about four times the pack plus 64 MiB, which needs up to as much again for a moment. Writes wait
+meanwhile, for about a second for each 50 MB of the pack, and queries go on.
+
 The server may use the machine's memory, or as much as `STET_MEMORY` says. An upload or a rule gets
 `ERR unsaved` unless it leaves room to drop the pack's largest mod and to report on a large record,
 which is at most about 500 MB, with a margin of up to 120 MB. An upload of up to 64 KiB may use that
@@ -291,5 +297,8 @@ The saved order has only the pack's mods, once each.
   each call with 50,000 rules in one chain. test/accept.stet accepts 49,770 pairs at once, settles
   24,976 loops, and runs `ACCEPT`s while others write.
 - test/churn_memory.stet and slow/scans_memory.stet check that a full pack can be changed after scans
-  have overlapped with writes. The scripts in slow/ take minutes, so the gate doesn't run them. Build
-  one with `stet build`, and run it in an empty folder with `PROGRAM` and `PORT` set.
+  have overlapped with writes. test/disk_use.stet and slow/disk.stet measure the data folder as mods
+  are replaced, and a simulation covers crashes while it's rewritten.
+
+The scripts in slow/ take minutes, so the gate doesn't run them. Build one with `stet build`, and run it
+in an empty folder with `PROGRAM` and `PORT` set.

@@ -9,6 +9,7 @@ import tasks
 import server/config
 import server/listener
 import server/saved_state
+import ./disk
 import ./session
 import ./state { database }
 
@@ -20,7 +21,7 @@ data Options is cli.Cli {
   data: cli.File?,      // the folder that holds the pack (data by default)
 }
 
-fn serve(address: net.Address) {
+fn serve(address: net.Address, folder: Path, disk_allowance: Size) {
   has_listened = listener.serve(
     address.host,
     address.port,
@@ -28,18 +29,23 @@ fn serve(address: net.Address) {
     port => Console.line("listening on {address.line_with_port(port)}"),
     connection => session.run(edit connection),
     session.send_goodbye,
+    background: () => disk.keep_small(folder, disk_allowance),
   )
   if not has_listened { tasks.quit(1) }
 }
 
 // The exit code is 2 for a bad option, 3 if the data is in use, 4 if it's damaged, and 1 for any
 // other failure.
-fn main() {
+fn main() { run(disk.default_allowance) }
+
+fn run(disk_allowance: Size) {
   system.private_file_modes()  // so that this machine's other users can't read what it saves
   options = cli.read<Options>("mod-inspector")
   address = options.listen
   folder: Path = options.data?.path() else "data"
   with saved_state.Store = database.open_in(folder, state.store_options) {
-    database.upkeep().run(() => cores.each(config.core_count(address.port), _ => serve(address)))
+    database.upkeep().run(
+      () => cores.each(config.core_count(address.port), _ => serve(address, folder, disk_allowance))
+    )
   }
 }

@@ -1234,6 +1234,32 @@ test "whatever fails, an upload is saved whole or not at all, and a confirmed on
   })
 }
 
+// With no allowance, nearly every write leads to a rewrite.
+fn main_with_little_disk() -> u8 {
+  run(disk_allowance: 0) catch _ { return 1 }
+  0
+}
+
+test "whatever fails while the data folder is rewritten, each confirmed upload is kept" {
+  scenarios.run(main_with_little_disk, settings: ["--listen", "127.0.0.1:8090"], () => {
+    for mod in ["a", "b"] { _ = upload("ann", mod, ["SET axe damage 0"]) }
+    wait(1s)
+    replies = simulate(() => ["a", "b"].map(mod => {
+      reply = upload(mod, mod, ["SET axe damage 1"])
+      wait(1s)
+      reply
+    }))
+
+    found = send("bob", "e EXPLAIN axe")
+    for i, mod in ["a", "b"] {
+      is_new = found.contains(" {mod} SET damage 1")
+      expect is_new != found.contains(" {mod} SET damage 0")
+      if replies[i].starts_with("u OK") { expect is_new }
+      if replies[i].starts_with("u ERR unsaved") { expect not is_new }
+    }
+  })
+}
+
 test "whatever fails, rules change all together or not at all, and a confirmed change is kept" {
   (request, changed) = each(
     (

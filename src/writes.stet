@@ -27,6 +27,11 @@ pub fn save(bytes: Size, write: pure fn(edit State) fails Refusal uses nothing) 
   }) else fail not_saved(true)
 }
 
+// Runs `work` while nothing is being saved, unless it's canceled first.
+pub fn while_paused<E>(work: fn() fails E) {
+  _ = slots.run_when_free_by_size("saves", memory.small, memory.small, forever, work)
+}
+
 // There's always room for the rows that one write replaces. But those that pile up for older
 // snapshots leave gaps that are never given back, so they count as growth of the pack.
 fn has_room_to_copy(bytes: Size) -> Bool {

@@ -1368,16 +1368,16 @@ test "an upload that never ends is timed out, however steadily its lines arrive"
 
 // ## Slow sweeps
 
-type SlowTurns {}
+type SlowTurns { length: Duration }
 
 SlowTurns is session.Turns {
   fn give_way(self) -> session.Turns.give_way {
-    if tasks.sleep(1m) is :woke { :go_on } else { :stop }
+    if tasks.sleep(@length) is :woke { :go_on } else { :stop }
   }
 }
 
 fn slow_main() -> u8 {
-  with session.Turns = SlowTurns {} { main() }
+  with session.Turns = SlowTurns { length: 1m } { main() }
 }
 
 // Starts the scan `a`, which takes a quarter of an hour and finds nothing. That's longer than a
@@ -1439,5 +1439,48 @@ test "a shutdown ends a long ACCEPT, which saves nothing" {
 
     start([])
     expect send("bob", "r RULES") == "r OK revision=2 rules=0"
+  })
+}
+
+// ## Scans that wait
+
+fn busy_main() -> u8 {
+  with session.Turns = SlowTurns { length: 10ms } { main() }
+}
+
+// A scan of this pack takes 15 turns, so 32 at once take five seconds.
+fn with_busy_server(scenario: fn()) {
+  scenarios.run(busy_main, settings: ["--listen", "127.0.0.1:8090"], () => {
+    lines = List.filled_by(15, i => "SET r{i} text {"x".repeat(16 << 10)}")
+    _ = send("setup", "u UPLOAD books\n{lines.join("\n")}\nEND")
+    scenario()
+  })
+}
+
+// Returns all that arrives in that time.
+fn send_and_wait(lines: [Text], time: Duration) -> Text {
+  began = checkpoint()
+  var replies =
+    write_bytes("ann", lines.map(line => "{line}\n").join(""), time).bytes().utf8_lossy()
+  while checkpoint().at - began.at < time.ms() {
+    replies += write_bytes("ann", "", Duration.from_ms(time.ms() - (checkpoint().at - began.at)))
+      .bytes()
+      .utf8_lossy()
+  }
+
+  replies
+}
+
+fn canceled(tag: Str) -> Text { "{tag} ERR canceled the findings are incomplete" }
+
+test "a waiting comparison is canceled at once, and then so are those before it" {
+  with_busy_server(() => {
+    calls = List.filled_by(40, i => "c{i + 1} COMPARE * *") + ["x40 CANCEL c40"]
+    expect send_and_wait(calls, 1s) == "{canceled("c40")}\nx40 OK revision=1\n"
+
+    cancels = List.filled_by(39, i => "x{i + 1} CANCEL c{i + 1}")
+    expect send_and_wait(cancels, 2s)
+      == List.filled_by(39, i => "{canceled("c{i + 1}")}\nx{i + 1} OK revision=1\n").join("")
+    expect send("ann", "m MODS").ends_with("m OK revision=1 mods=1")
   })
 }

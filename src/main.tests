@@ -1484,3 +1484,31 @@ test "a waiting comparison is canceled at once, and then so are those before it"
     expect send("ann", "m MODS").ends_with("m OK revision=1 mods=1")
   })
 }
+
+test "a CANCEL gets past any 200 waiting scans, and other calls keep their order" (seed: u64) {
+  var rng = random.new(seed)
+  count = if rng.below(4) == 0 { 232 } else { 1 + rng.below(70) }
+  kinds = List.filled_by(count, _ => pick(edit rng, ["SCAN", "COMPARE * *", "PAIRS", "TRIAGE"]))
+  var targets = List.filled_by(count, i => "s{i}")
+  rng.shuffle(edit targets)
+  targets.truncate(Size(max(count - rng.below(40), 1)))
+
+  scans = List.filled_by(count, i => "s{i} {kinds[i]}")
+  cancels = targets.map(tag => "x CANCEL {tag}")
+  with_busy_server(() => {
+    at_once = send_and_wait(scans + cancels + ["w REORDER *", "late SCAN"], 1s)
+    expect lines_of("x", at_once) == List.filled(targets.size, "x OK revision=1")
+
+    replies = at_once + send_and_wait([], 10s)
+    for i in 0..count {
+      [line] = lines_of("s{i}", replies) else panic("s{i} didn't end once")
+      expect if targets.has("s{i}") {
+        line == canceled("s{i}")
+      } else {
+        line.starts_with("s{i} OK revision=1 ")
+      }
+    }
+
+    expect lines_of("late", replies) == ["late OK revision=2 records=0"]
+  })
+}

@@ -68,4 +68,7 @@ None.
   dropped. Rule 8 comes first.
 - When the pack shrinks, the data folder follows it after one rewrite. If a rewrite fails, that's
   logged, and it's tried again once the folder has grown by the pack's size and 64 MiB more.
+- A scan that waits describes the pack as it is when the scan begins, and gets any refusal then.
+- When memory is short and a connection's waiting scans have over 8 MiB of orders, its next line waits
+  too, even if it's a CANCEL.
 - A shutdown gives running calls about four seconds. A reply with no `OK` line is incomplete.

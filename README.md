@@ -67,7 +67,7 @@ counts the pack's writes, and says which version the whole reply describes.
 | `PAIRS [order]` | Sums up a scan's lost changes, by pair of mods. |
 | `TRIAGE [order [mod]]` | Streams what a scan would, without the changes that rules accept. |
 | `SORT [order]` | Proposes an order of the same mods that keeps the rules, and saves nothing. |
-| `CANCEL tag` | Ends a scan or a comparison that's running on this connection. |
+| `CANCEL tag` | Ends a scan or a comparison that's running or waiting on this connection. |
 
 An **order** is mods' names with commas between them, and later mods load over earlier ones. A mod
 that's left out isn't loaded. `*` is the saved order, which is the default, and `-` is no mods.
@@ -76,7 +76,7 @@ A **name**, of a mod, a record, a field, a list or a call, is 1 to 128 ASCII let
 `_-.:/`, and doesn't begin with `-`. Case matters in names, and not in commands.
 
 You needn't wait for a reply before the next call, as long as you keep reading. Calls begin in the
-order that you send them. Scans and comparisons then take turns, so their lines are interleaved, but
+order that you send them, except that a `CANCEL` goes ahead of waiting scans. Scans and comparisons then take turns, so their lines are interleaved, but
 one record's lines always stay together. Records come in the byte order of their names. `PAIRS` and
 `TRIAGE` run as scans do, and count as scans for `CANCEL` and the limits.
 
@@ -85,7 +85,7 @@ The error codes are `bad`, `unknown` (no such mod, rule or call), `cycle`, `stal
 
 Only after `unconfirmed`, or no reply, may a failed write have been
 saved. The server sends `* BYE` and a reason before it closes a connection, as it does for a line
-that isn't a call, or one that reuses a running call's tag.
+that isn't a call, or one that reuses the tag of a call that's running or waiting.
 
 ## A mod's lines
 | Line | What it does |
@@ -195,7 +195,8 @@ pack's lines about one record may add up to 1 MiB.
 
 The pack is held in memory, and saving the largest mod takes about
 500 MB more for a second or so, or 800 MB if it replaces another. A connection runs 32 scans and
-comparisons at once, and more wait. A request or an upload has 5 minutes to arrive, and an idle
+comparisons at once, and more wait. A `CANCEL` takes effect within a second if only scans, up to 200 of
+them, are waiting ahead of it, and you keep reading. It waits behind any other call. A request or an upload has 5 minutes to arrive, and an idle
 connection is closed after 10.
 
 For the data folder, allow twelve times the pack's size, plus 500 MB. The pack's size is what the folder
@@ -288,7 +289,7 @@ The saved order has only the pack's mods, once each.
 - Examples cover reading requests, the limits, and what each write does to the saved order. Uploads
   are tried with random line endings.
 - Simulations cover crashes and disk failures during a write, organizers who act at once, slow
-  clients and shutdowns, that a call describes the pack at one moment, and the time limits during a
+  clients and shutdowns, a `CANCEL` behind waiting scans, that a call describes the pack at one moment, and the time limits during a
   long scan that has nothing to report.
 - Counts of steps check that a sweep's work is in proportion to the pack's lines, even if many
   unloaded mods add a record.

@@ -1512,3 +1512,19 @@ test "a CANCEL gets past any 200 waiting scans, and other calls keep their order
     expect lines_of("late", replies) == ["late OK revision=2 records=0"]
   })
 }
+
+test "reusing a waiting scan's tag closes the connection" {
+  with_busy_server(() => {
+    calls = List.filled_by(40, i => "s{i} SCAN") + ["s39 MODS"]
+    expect write_bytes("ann", "{calls.join("\n")}\n", 1s).bytes() == "* BYE the tag s39 is in use\n"
+  })
+}
+
+test "a CANCEL waits behind a 201st waiting scan, or behind another kind of call" {
+  (scans, other) = each((233, ""), (33, "o ORDER"))
+  with_busy_server(() => {
+    calls = List.filled_by(Size(scans), i => "s{i} SCAN") + [other, "x CANCEL s32"]
+    expect send_and_wait(calls, 1s) == ""
+    expect send_and_wait([], 5s).contains("{canceled("s32")}\nx OK revision=1\n")
+  })
+}

@@ -44,7 +44,7 @@ pub type Request =
   | cancel(tag: Name)
 
 // The client chooses each call's tag, and every line of the reply begins with it.
-pub data Call { tag: Name, command: Command, arguments: List<Text> }
+pub data Call { tag: Name, command: Command, arguments: Text }
 
 // Returns none unless the line begins with a tag and a known command.
 pub fn parse_call(line: [u8]) -> Call? {
@@ -53,9 +53,11 @@ pub fn parse_call(line: [u8]) -> Call? {
   Call {
     tag: try Name.of(tag),
     command: try Command.from_name(command.lower_ascii()),
-    arguments: copy words[2..],
+    arguments: words[2..].join(" "),
   }
 }
+
+pub fn Call.is_sweep(self) -> Bool { @command is :scan | :compare | :pairs | :triage }
 
 pub fn Call.request(self) -> Request {
   // No other command is taken for a write.
@@ -64,7 +66,8 @@ pub fn Call.request(self) -> Request {
       == (@command is :upload | :drop | :reorder | :prefer | :unprefer | :accept)
   }
 
-  match (@command, @arguments[..]) {
+  arguments = @arguments.words().list()
+  match (@command, arguments[..]) {
     (:mods, []) => :list_mods
     (:upload, [mod]) => :upload(parse_name(mod, "a mod"))
     (:drop, [mod]) => :drop(parse_name(mod, "a mod"))

@@ -1,5 +1,6 @@
-// Handles one connection. Calls begin in the order that they arrive. Sweeps then take turns with
-// each other and with new calls, and any other call is answered before the next is read.
+// Handles one connection. Calls begin in the order that they arrive, except that a CANCEL goes
+// ahead of waiting sweeps. Sweeps take turns with each other and with new calls, and any other call
+// is answered before the next is read.
 import cores
 import net
 import tasks
@@ -19,7 +20,8 @@ import ./state { database, State }
 import ./uploads
 import ./writes
 
-const max_sweeps = 32  // for one connection. The next waits until one has finished.
+const max_sweeps = 32    // for one connection. The next waits until one has finished.
+const max_waiting = 200  // Behind more than this, even a CANCEL isn't read.
 const never_woken = tasks.Notify.new()
 
 pub const options: listener.Options = listener.Options {
@@ -54,21 +56,31 @@ unique type Running {
   listing: Listing? = none,  // and its reply, once it has been through the records
 }
 
-type Session { running: Deque<Running> = Deque() }  // in the order of their next turns
+type Session {
+  running: Deque<Running> = Deque(),  // in the order of their next turns
+  waiting: Deque<Call> = Deque(),     // the sweeps that have yet to begin
+}
 
 pub fn run(edit connection: Connection) {
   var session = Session {}
   session.read_calls(edit connection) catch :closed {
     // A client may close its sending side, and still wait for its answers.
-    while not session.running.is_empty() { session.take_turn(edit connection) }
+    while session.has_sweeps() { session.take_turn(edit connection) }
   }
 }
 
 fn Session.read_calls(edit self, edit connection: Connection) {
+  var next_turn = Clock.monotonic()
   loop {
-    if not @running.is_empty() {
+    if @has_sweeps() and (Clock.monotonic() >= next_turn or not has_input(edit connection)) {
+      began = Clock.monotonic()
       @take_turn(edit connection)
-      if connection.wait_for_input_or(never_woken, 0s, () => false) is not :input { continue }
+
+      // Input gets as long as the turn took, so a CANCEL doesn't wait a turn for each line before
+      // it.
+      ended = Clock.monotonic()
+      next_turn = if @has_sweeps() { ended + (ended - began) } else { ended }
+      if not has_input(edit connection) { continue }
     }
 
     // This starts the request's time limit afresh. It also lets a shutdown end the connection, so
@@ -82,23 +94,41 @@ fn Session.read_calls(edit self, edit connection: Connection) {
       protocol.parse_call(line) else return connection.send("* BYE expected a tag and a command\n")
 
     // An ERR with this tag would pass for the end of the call that's running.
-    if @is_running(call.tag) {
+    if @is_in_use(call.tag) {
       return connection.send("* BYE the tag {call.tag} is in use\n")
     }
 
-    @begin(edit connection, call) catch Refusal(refusal) {
-      send(edit connection, reply.refusal(call.tag, refusal))
-    }
+    @admit(edit connection, call)
   }
 }
 
-fn Session.begin(edit self, edit connection: Connection, call: Call) {
-  request = call.request() catch refusal {
-    if call.command is :upload { uploads.skip(edit connection) }
-    fail refusal
+fn has_input(edit connection: Connection) -> Bool {
+  connection.wait_for_input_or(never_woken, 0s, () => false) is :input
+}
+
+// Only a CANCEL may begin before the sweeps that were sent ahead of it.
+fn Session.admit(edit self, edit connection: Connection, take call: Call) {
+  if call.is_sweep() {
+    @waiting.push_back(call)
+    while @has_too_many_waiting() { @take_turn(edit connection) }
+    return
   }
 
-  @carry_out(edit connection, call.tag, request)
+  while call.command is not :cancel and not @waiting.is_empty() { @take_turn(edit connection) }
+  @begin(edit connection, call)
+}
+
+fn Session.begin(edit self, edit connection: Connection, call: Call) {
+  {
+    request = call.request() catch refusal {
+      if call.command is :upload { uploads.skip(edit connection) }
+      fail refusal
+    }
+
+    @carry_out(edit connection, call.tag, request)
+  } catch Refusal(refusal) {
+    send(edit connection, reply.refusal(call.tag, refusal))
+  }
 }
 
 fn Session.carry_out(edit self, edit connection: Connection, tag: Name, request: Request) {
@@ -138,18 +168,15 @@ fn Session.carry_out(edit self, edit connection: Connection, tag: Name, request:
         () => work_out(() => queries.explain(snapshot.state, tag, record, order)),
       )
     }
-    :scan(order) => return @start(edit connection, state => queries.scan(state, tag, order))
+    :scan(order) => return @start(state => queries.scan(state, tag, order))
     :compare(first, second) => {
-      return @start(edit connection, state => queries.compare(state, tag, first, second))
+      return @start(state => queries.compare(state, tag, first, second))
     }
     :pairs(order) => {
-      return @start(edit connection, state => work_out(() => queries.find_pairs(state, tag, order)))
+      return @start(state => work_out(() => queries.find_pairs(state, tag, order)))
     }
     :triage(order, mod) => {
-      return @start(
-        edit connection,
-        state => work_out(() => queries.triage(state, tag, order, mod)),
-      )
+      return @start(state => work_out(() => queries.triage(state, tag, order, mod)))
     }
     :sort(order) => {
       snapshot = Snapshot()
@@ -227,34 +254,46 @@ fn send(edit connection: Connection, lines: Reply) {
 
 // ## Sweeps
 
-fn Session.is_running(self, tag: Name) -> Bool { @running.any(running => running.sweep.tag == tag) }
+fn Session.has_sweeps(self) -> Bool { not @running.is_empty() or not @waiting.is_empty() }
 
-fn Session.start<E>(
-  edit self,
-  edit connection: Connection,
-  sweep_of: fn(Frozen<State>) -> Sweep fails E,
-) {
+fn Session.is_in_use(self, tag: Name) -> Bool {
+  @running.any(running => running.sweep.tag == tag) or @waiting.any(call => call.tag == tag)
+}
+
+fn Session.has_too_many_waiting(self) -> Bool {
+  @running.size + @waiting.size > max_sweeps + max_waiting
+    or not can_keep(Size(@waiting.map(call => call.arguments.size).sum()))
+}
+
+fn Session.start<E>(edit self, sweep_of: fn(Frozen<State>) -> Sweep fails E) {
   snapshot = Snapshot()
   running = Running { sweep: sweep_of(snapshot.state), snapshot }
-  while @running.size >= max_sweeps { @take_turn(edit connection) }
   @check_room_for(running)
   @running.push_back(running)
 }
 
-// Rankings and pairs stay in the connection's own task, which would be stopped with no reply if it
-// ran out of memory. A large task is stopped sooner, so this leaves room for as much again.
 fn Session.check_room_for(self, running: Running) {
   if running.memory_kept() == 0 { return }
   kept = Size(running.memory_kept() + @running.map(other => other.memory_kept()).sum())
-  if kept > memory.small and not memory.has_spare(kept) { fail no_memory() }
+  if not can_keep(kept) { fail no_memory() }
 }
+
+// Rankings, pairs and waiting calls stay in the connection's own task, which would be stopped with
+// no reply if it ran out of memory. A large task is stopped sooner, so this leaves room for as much
+// again.
+fn can_keep(bytes: Size) -> Bool { bytes <= memory.small or memory.has_spare(bytes) }
 
 fn Running.memory_kept(self) -> Size {
   memory.to_rank(@sweep.mods_ranked()) + memory.to_sort_pairs(@listing?.size() else @tally.size)
 }
 
 fn Session.take_turn(edit self, edit connection: Connection) {
-  var turn = @running.pop_front() else panic("a sweep is running")
+  if @running.size < max_sweeps and @waiting.pop_front() is some(call) {
+    @begin(edit connection, call)
+  }
+
+  // The only one may have been refused.
+  var turn = @running.pop_front() else return
   has_more = {
     if turn.tally.size > 0 { @check_room_for(turn) }
     turn.send_batch(edit connection)
@@ -308,11 +347,12 @@ fn Running.sort_pairs(edit self) {
 }
 
 fn Session.cancel(edit self, edit connection: Connection, tag: Name) {
-  if not @is_running(tag) {
+  if not @is_in_use(tag) {
     fail Refusal { code: :unknown, message: "no call {tag} is running" }
   }
 
   @running.retain(running => running.sweep.tag != tag)
+  @waiting.retain(call => call.tag != tag)
   canceled = Refusal { code: :canceled, message: "the findings are incomplete" }
   send(edit connection, reply.refusal(tag, canceled))
 }

@@ -76,9 +76,10 @@ A **name**, of a mod, a record, a field, a list or a call, is 1 to 128 ASCII let
 `_-.:/`, and doesn't begin with `-`. Case matters in names, and not in commands.
 
 You needn't wait for a reply before the next call, as long as you keep reading. Calls begin in the
-order that you send them, except that a `CANCEL` goes ahead of waiting scans. Scans and comparisons then take turns, so their lines are interleaved, but
-one record's lines always stay together. Records come in the byte order of their names. `PAIRS` and
-`TRIAGE` run as scans do, and count as scans for `CANCEL` and the limits.
+order that you send them, except that a `CANCEL` goes ahead of waiting scans. Scans and comparisons then
+take turns, so their lines are interleaved, but one record's lines always stay together. Records come
+in the byte order of their names. `PAIRS` and `TRIAGE` run as scans do, and count as scans for `CANCEL`
+and the limits.
 
 The error codes are `bad`, `unknown` (no such mod, rule or call), `cycle`, `stale`, `limit`, `busy`,
 `canceled`, `unsaved` and `unconfirmed`.
@@ -196,14 +197,14 @@ pack's lines about one record may add up to 1 MiB.
 The pack is held in memory, and saving the largest mod takes about
 500 MB more for a second or so, or 800 MB if it replaces another. A connection runs 32 scans and
 comparisons at once, and more wait. A `CANCEL` takes effect within a second if only scans, up to 200 of
-them, are waiting ahead of it, and you keep reading. It waits behind any other call. A request or an upload has 5 minutes to arrive, and an idle
-connection is closed after 10.
+them, are waiting ahead of it, and you keep reading. It waits behind any other call. A request or an upload
+has 5 minutes to arrive, and an idle connection is closed after 10.
 
-For the data folder, allow twelve times the pack's size, plus 500 MB. The pack's size is what the folder
-takes when it has just been rewritten, which is about its mods' lines, with a mod's name and 10 bytes
-added to each, and up to three times that for an `ADD` or a `DELETE`. The server rewrites the folder once
-it's about four times the pack plus 64 MiB, which needs up to as much again for a moment. Writes wait
-meanwhile, for about a second for each 50 MB of the pack, and queries go on.
+For the data folder, allow twelve times the pack's size, plus 500 MB, however often mods are replaced.
+The pack's size is about that of its mods' lines, with the mod's name and 10 bytes added to each, and
+an `ADD` or a `DELETE` counted three times. The server rewrites the folder once it's about four times
+the pack plus 64 MiB, which needs up to as much again for a moment. Writes wait meanwhile, for about a
+second for each 50 MB of the pack, and queries go on.
 
 The server may use the machine's memory, or as much as `STET_MEMORY` says. An upload or a rule gets
 `ERR unsaved` unless it leaves room to drop the pack's largest mod and to report on a large record,
@@ -268,7 +269,7 @@ These gaps apply to everything that's called proved below.
 - An `ACCEPT` adds a rule for exactly the open pairs that it doesn't skip, removes none and leaves the
   saved order alone. Afterward no pair of its order is open. A pair is open if one mod loses a change to
   the other and neither outranks the other. That `PAIRS` marks just those `OPEN` is only tested.
-- It only skips a pair whose rule would make a mod outrank itself, beside the rules that it leaves.
+- It only skips a pair whose rule would make a mod outrank itself, given the rules afterward.
   The order in which it takes the pairs is only tested.
 - The proof about `ACCEPT` supposes that nobody writes between finding the pairs and saving their rules.
   That's checked on every call, by the revision. Handing those rules to the write is only tested.
@@ -289,8 +290,8 @@ The saved order has only the pack's mods, once each.
 - Examples cover reading requests, the limits, and what each write does to the saved order. Uploads
   are tried with random line endings.
 - Simulations cover crashes and disk failures during a write, organizers who act at once, slow
-  clients and shutdowns, a `CANCEL` behind waiting scans, that a call describes the pack at one moment, and the time limits during a
-  long scan that has nothing to report.
+  clients and shutdowns, a `CANCEL` behind waiting scans, that a call describes the pack at one moment,
+  and the time limits during a long scan that has nothing to report.
 - Counts of steps check that a sweep's work is in proportion to the pack's lines, even if many
   unloaded mods add a record.
 - test/run.stet runs the largest sizes through the built server, and test/memory.stet runs it short

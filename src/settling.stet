@@ -23,6 +23,7 @@ pub fn settle(saved: Ranking, pairs: [Key]) -> (List<Key>, List<Key>) {
       pairs[..done].has(pair) == (taken.has(pair) or skipped.has(pair))
     }
 
+    // The ranking is just what the saved rules and those taken so far would give.
     invariant misses_nothing(ranking, saved.rules, taken)
     invariant invents_nothing(ranking, saved.rules, taken)
     invariant every pair in skipped { ranking.is_over(pair.1, pair.0) }

@@ -45,10 +45,22 @@ Connect with any client that sends lines. Here, `>` marks what you send and `<` 
     < 5 KEPT heavy SET name "Iron Sword"
     < 5 OK revision=2
 
+## Before you rely on it
+- **Stop the server before you restore a backup.** If the data folder is swapped while the server runs,
+  writes are still confirmed, but they go to the folder that was moved away and are lost with it.
+- **After an `ACCEPT`, a chain of rules can accept a new conflict that nobody has read.** If it put `c`
+  over `b` and `b` over `a`, then `TRIAGE` also hides whatever a new version of `c` undoes in `a`. `SCAN`
+  still shows it.
+- **When memory is short, a slow reader can hold up an `ACCEPT`, and so all writes.** The `ACCEPT` waits
+  for the memory that the reader's reply is using, and other writes wait for the `ACCEPT`.
+- **A client's scans may run on after it has gone.** The server only notices when it has something to
+  send, so `CANCEL` a long scan before you disconnect.
+
 ## Calls
 A call is one line of UTF-8: a tag of your choice, a command and its arguments. Every line of the
 reply begins with that tag. The last is `OK revision=N`, or `ERR`, a code and a message. The revision
-counts the pack's writes, and says which version the whole reply describes.
+counts the pack's writes, and says which version the whole reply describes. A reply with no `OK` line is
+incomplete.
 
 | Command | What it does |
 |-|-|

@@ -5,22 +5,11 @@ import server/scenarios {
   checkpoint, close, power_loss, send_sigterm, set_disk_fault, start, wait, write_bytes,
 }
 import ./model { Line, mod_names, pick, random_lines, random_order, record_names }
+import ./scenes/server {
+  lines_of, receive, send, send_and_wait, upload, with_program, with_server, with_slow_server,
+}
 
 with scenarios
-
-fn with_server(scenario: fn()) {
-  scenarios.run(main, settings: ["--listen", "127.0.0.1:8090"], scenario)
-}
-
-// Sends lines on the named connection, which stays open. Returns what arrives, without its last
-// newline.
-fn send(connection: Str, lines: Str) -> Text {
-  write_bytes(connection, "{lines}\n", 10s).bytes().utf8_lossy().trim_end()
-}
-
-fn upload(connection: Str, mod: Str, lines: [Str]) -> Text {
-  send(connection, "u UPLOAD {mod}\n{lines.join("\n")}\nEND")
-}
 
 // ## Connections
 
@@ -326,10 +315,6 @@ fn expected_scan(tag: Str, records: Size, revision: Int = 2) -> List<Text> {
     ].map(line => line),
   )
   findings.flatten() + ["{tag} OK revision={revision} records={records}"]
-}
-
-fn lines_of(tag: Str, replies: Str) -> List<Text> {
-  replies.lines().filter(line => line.starts_with("{tag} ")).map(line => copy line)
 }
 
 test "calls on one connection take turns, and a quick one doesn't wait for a scan" {
@@ -1241,7 +1226,7 @@ fn main_with_little_disk() -> u8 {
 }
 
 test "whatever fails while the data folder is rewritten, each confirmed upload is kept" {
-  scenarios.run(main_with_little_disk, settings: ["--listen", "127.0.0.1:8090"], () => {
+  with_program(main_with_little_disk, () => {
     for mod in ["a", "b"] { _ = upload("ann", mod, ["SET axe damage 0"]) }
     wait(1s)
     replies = simulate(() => ["a", "b"].map(mod => {
@@ -1322,8 +1307,6 @@ fn start_unread_scan(connection: Str) {
   set_disk_fault(:ok)
 }
 
-fn receive(connection: Str) -> Text { write_bytes(connection, "", 1s).bytes().utf8_lossy() }
-
 test "a client that stops reading its scan doesn't hold up the others, and misses nothing" {
   with_server(() => {
     start_unread_scan("slow")
@@ -1368,22 +1351,10 @@ test "an upload that never ends is timed out, however steadily its lines arrive"
 
 // ## Slow sweeps
 
-type SlowTurns { length: Duration }
-
-SlowTurns is session.Turns {
-  fn give_way(self) -> session.Turns.give_way {
-    if tasks.sleep(@length) is :woke { :go_on } else { :stop }
-  }
-}
-
-fn slow_main() -> u8 {
-  with session.Turns = SlowTurns { length: 1m } { main() }
-}
-
 // Starts the scan `a`, which takes a quarter of an hour and finds nothing. That's longer than a
 // request may take to arrive, and than a connection may be idle.
 fn with_silent_scan(scenario: fn()) {
-  scenarios.run(slow_main, settings: ["--listen", "127.0.0.1:8090"], () => {
+  with_slow_server(1m, () => {
     upload_conflicts(300)
     expect send("ann", "a SCAN two") == ""
     scenario()
@@ -1418,7 +1389,7 @@ test "a request that stalls during a scan is still timed out" {
 }
 
 test "during a long ACCEPT, queries are answered and other writes wait their turn" {
-  scenarios.run(slow_main, settings: ["--listen", "127.0.0.1:8090"], () => {
+  with_slow_server(1m, () => {
     upload_conflicts(300)
     expect send("ann", "a ACCEPT") == ""
     expect send("bob", "d DROP one") == ""
@@ -1430,7 +1401,7 @@ test "during a long ACCEPT, queries are answered and other writes wait their tur
 }
 
 test "a shutdown ends a long ACCEPT, which saves nothing" {
-  scenarios.run(slow_main, settings: ["--listen", "127.0.0.1:8090"], () => {
+  with_slow_server(1m, () => {
     upload_conflicts(300)
     expect send("ann", "a ACCEPT") == ""
     since = checkpoint()
@@ -1444,31 +1415,13 @@ test "a shutdown ends a long ACCEPT, which saves nothing" {
 
 // ## Scans that wait
 
-fn busy_main() -> u8 {
-  with session.Turns = SlowTurns { length: 10ms } { main() }
-}
-
 // A scan of this pack takes 15 turns, so 32 at once take five seconds.
 fn with_busy_server(scenario: fn()) {
-  scenarios.run(busy_main, settings: ["--listen", "127.0.0.1:8090"], () => {
+  with_slow_server(10ms, () => {
     lines = List.filled_by(15, i => "SET r{i} text {"x".repeat(16 << 10)}")
     _ = send("setup", "u UPLOAD books\n{lines.join("\n")}\nEND")
     scenario()
   })
-}
-
-// Returns all that arrives in that time.
-fn send_and_wait(lines: [Text], time: Duration) -> Text {
-  began = checkpoint()
-  var replies =
-    write_bytes("ann", lines.map(line => "{line}\n").join(""), time).bytes().utf8_lossy()
-  while checkpoint().at - began.at < time.ms() {
-    replies += write_bytes("ann", "", Duration.from_ms(time.ms() - (checkpoint().at - began.at)))
-      .bytes()
-      .utf8_lossy()
-  }
-
-  replies
 }
 
 fn canceled(tag: Str) -> Text { "{tag} ERR canceled the findings are incomplete" }
@@ -1476,10 +1429,10 @@ fn canceled(tag: Str) -> Text { "{tag} ERR canceled the findings are incomplete"
 test "a waiting comparison is canceled at once, and then so are those before it" {
   with_busy_server(() => {
     calls = List.filled_by(40, i => "c{i + 1} COMPARE * *") + ["x40 CANCEL c40"]
-    expect send_and_wait(calls, 1s) == "{canceled("c40")}\nx40 OK revision=1\n"
+    expect send_and_wait("ann", calls, 1s) == "{canceled("c40")}\nx40 OK revision=1\n"
 
     cancels = List.filled_by(39, i => "x{i + 1} CANCEL c{i + 1}")
-    expect send_and_wait(cancels, 2s)
+    expect send_and_wait("ann", cancels, 2s)
       == List.filled_by(39, i => "{canceled("c{i + 1}")}\nx{i + 1} OK revision=1\n").join("")
     expect send("ann", "m MODS").ends_with("m OK revision=1 mods=1")
   })
@@ -1496,10 +1449,10 @@ test "a CANCEL gets past any 200 waiting scans, and other calls keep their order
   scans = List.filled_by(count, i => "s{i} {kinds[i]}")
   cancels = targets.map(tag => "x CANCEL {tag}")
   with_busy_server(() => {
-    at_once = send_and_wait(scans + cancels + ["w REORDER *", "late SCAN"], 1s)
+    at_once = send_and_wait("ann", scans + cancels + ["w REORDER *", "late SCAN"], 1s)
     expect lines_of("x", at_once) == List.filled(targets.size, "x OK revision=1")
 
-    replies = at_once + send_and_wait([], 10s)
+    replies = at_once + send_and_wait("ann", [], 10s)
     for i in 0..count {
       [line] = lines_of("s{i}", replies) else panic("s{i} didn't end once")
       expect if targets.has("s{i}") {
@@ -1524,7 +1477,7 @@ test "a CANCEL waits behind a 201st waiting scan, or behind another kind of call
   (scans, other) = each((233, ""), (33, "o ORDER"))
   with_busy_server(() => {
     calls = List.filled_by(Size(scans), i => "s{i} SCAN") + [other, "x CANCEL s32"]
-    expect send_and_wait(calls, 1s) == ""
-    expect send_and_wait([], 5s).contains("{canceled("s32")}\nx OK revision=1\n")
+    expect send_and_wait("ann", calls, 1s) == ""
+    expect send_and_wait("ann", [], 5s).contains("{canceled("s32")}\nx OK revision=1\n")
   })
 }

@@ -6,7 +6,8 @@ import server/scenarios {
 }
 import ./model { Line, mod_names, pick, random_lines, random_order, record_names }
 import ./scenes/server {
-  lines_of, receive, send, send_and_wait, upload, with_program, with_server, with_slow_server,
+  lines_of, receive, send, send_and_wait, set_up, upload, with_program, with_server,
+  with_slow_server,
 }
 
 with scenarios
@@ -527,42 +528,32 @@ test "comparisons that run during an upload see all of the old mod or all of the
 
 // ## Rules
 
-fn upload_heavy() {
-  _ = upload("setup", "heavy", [
-    "SET sword damage 12",
-    "SET sword weight 8",
-    "SET sword name Iron",
-    "SET axe damage 10",
-    "DELETE bleed",
-  ])
-}
+const sharp = """
+  UPLOAD sharp
+  SET sword damage 9
+  SET sword weight 3
+  SET sword name Iron
+  APPEND sword effects @bleed
+  SET axe damage 7
+  END
+  """
 
-fn upload_rivals() {
-  _ = upload("setup", "sharp", [
-    "SET sword damage 9",
-    "SET sword weight 3",
-    "SET sword name Iron",
-    "APPEND sword effects @bleed",
-    "SET axe damage 7",
-  ])
-  upload_heavy()
-  _ = upload("setup", "patch", ["SET axe damage 8", "SET bleed kind sharp"])
-}
+const heavy = """
+  UPLOAD heavy
+  SET sword damage 12
+  SET sword weight 8
+  SET sword name Iron
+  SET axe damage 10
+  DELETE bleed
+  END
+  """
 
-fn rank_rivals() {
-  upload_rivals()
-  expect send("setup", "p PREFER heavy sharp") == "p OK revision=4"
-  expect send("setup", "p PREFER patch heavy") == "p OK revision=5"
-}
-
-fn rank_rivals_and_upload_music() {
-  rank_rivals()
-  expect upload("setup", "Music", ["SET inn song reel"]) == "u OK revision=6"
-}
+const patch = "UPLOAD patch\nSET axe damage 8\nSET bleed kind sharp\nEND"
+const music = "UPLOAD Music\nSET inn song reel\nEND"
 
 test "a PREFER or an UNPREFER gets the first refusal that applies, and saves nothing" {
   with_server(() => {
-    rank_rivals_and_upload_music()
+    set_up([sharp, heavy, patch, "PREFER heavy sharp", "PREFER patch heavy", music], revision: 6)
     expect send("ann", "p PREFER sharp Music,patch")
       == "p ERR cycle the saved rules put patch OVER heavy OVER sharp"
     for command in ["PREFER", "UNPREFER"] {
@@ -585,19 +576,12 @@ test "a PREFER or an UNPREFER gets the first refusal that applies, and saves not
   })
 }
 
-// This ends at revision 11.
-fn revise_rules() {
-  rank_rivals_and_upload_music()
-  expect send("setup", "r REORDER patch,heavy,Music,sharp") == "r OK revision=7"
-  upload_heavy()
-  expect send("setup", "p PREFER Music sharp,patch") == "p OK revision=9"
-  expect send("setup", "p PREFER Music sharp") == "p OK revision=10"
-  expect send("setup", "p UNPREFER Music patch") == "p OK revision=11"
-}
-
 test "a rule is kept once, and survives its mod's replacement and a power failure" {
   with_server(() => {
-    revise_rules()
+    set_up([sharp, heavy, patch, "PREFER heavy sharp", "PREFER patch heavy", music], revision: 6)
+    set_up(["REORDER patch,heavy,Music,sharp", heavy], revision: 8)
+    set_up(["PREFER Music sharp,patch", "PREFER Music sharp", "UNPREFER Music patch"], revision: 11)
+
     power_loss()
     start([])
     expect send("bob", "r RULES") == """
@@ -609,24 +593,20 @@ test "a rule is kept once, and survives its mod's replacement and a power failur
   })
 }
 
-// This ends at revision 13.
-fn drop_and_restore_heavy() {
-  revise_rules()
-  expect send("setup", "d DROP heavy") == "d OK revision=12"
-  upload_heavy()
-}
-
 test "dropping a mod removes its rules, which cuts the chains through it" {
   with_server(() => {
-    drop_and_restore_heavy()
-    expect send("ann", "r RULES") == "r RULE Music OVER sharp\nr OK revision=13 rules=1"
-    expect send("ann", "p PREFER sharp patch") == "p OK revision=14"
+    set_up([sharp, heavy, patch, "PREFER heavy sharp", "PREFER patch heavy", music], revision: 6)
+    set_up(["PREFER Music sharp", "REORDER patch,heavy,Music,sharp", heavy], revision: 9)
+
+    set_up(["DROP heavy", heavy], revision: 11)
+    expect send("ann", "r RULES") == "r RULE Music OVER sharp\nr OK revision=11 rules=1"
+    expect send("ann", "p PREFER sharp patch") == "p OK revision=12"
   })
 }
 
 test "a rule that a chain implies is still saved, and outlasts the chain" {
   with_server(() => {
-    rank_rivals()
+    set_up([sharp, heavy, patch, "PREFER heavy sharp", "PREFER patch heavy"], revision: 5)
     expect send("ann", "p PREFER patch sharp\nd DROP heavy") == "p OK revision=6\nd OK revision=7"
     expect send("ann", "r RULES") == "r RULE patch OVER sharp\nr OK revision=7 rules=1"
   })
@@ -662,7 +642,7 @@ test "a rule that's saved while its mod is dropped isn't kept" {
 
 test "TRIAGE leaves out the changes that rules accept, and SCAN doesn't" {
   with_server(() => {
-    upload_rivals()
+    set_up([sharp, heavy, patch], revision: 3)
     findings = send("ann", "t SCAN").trim_suffix("t OK revision=3 records=3")
     expect send("ann", "t TRIAGE") == "{findings}t OK revision=3 records=3 accepted=0"
 
@@ -680,7 +660,7 @@ test "TRIAGE leaves out the changes that rules accept, and SCAN doesn't" {
 
 test "TRIAGE with a mod considers only the lines that name it as a mod" {
   with_server(() => {
-    rank_rivals()
+    set_up([sharp, heavy, patch, "PREFER heavy sharp", "PREFER patch heavy"], revision: 5)
     expect send("ann", "t TRIAGE * sharp") == """
       t RECORD sword
       t DANGLING ITEM effects @bleed FROM sharp DELETED BY heavy
@@ -692,7 +672,7 @@ test "TRIAGE with a mod considers only the lines that name it as a mod" {
 
 test "PAIRS sums up the lost changes in each direction, and says what the rules make of them" {
   with_server(() => {
-    upload_rivals()
+    set_up([sharp, heavy, patch], revision: 3)
     expect send("ann", "p PAIRS -") == "p OK revision=3 pairs=0"
     expect send("ann", "p PAIRS ghost") == "p ERR unknown there's no mod named ghost"
     expect send("ann", "p PAIRS") == """
@@ -735,25 +715,25 @@ test "TRIAGE and PAIRS take turns, can be canceled, and keep the rules that they
 
 test "a change is no longer accepted once its chain is cut" {
   with_server(() => {
-    drop_and_restore_heavy()
+    set_up([sharp, heavy, patch, "PREFER heavy sharp", "PREFER patch heavy", music], revision: 6)
+    set_up(["PREFER Music sharp,patch", "UNPREFER Music patch", "DROP heavy", heavy], revision: 10)
     expect send("ann", "t TRIAGE sharp,patch") == """
       t RECORD axe
       t LOST sharp SET damage 7 OVERRIDDEN BY patch
-      t OK revision=13 records=1 accepted=0
+      t OK revision=10 records=1 accepted=0
       """
   })
 }
 
 test "a replaced change may be accepted, but an orphaned value never is" {
   with_server(() => {
-    drop_and_restore_heavy()
-    _ = upload("ann", "town", ["ADD inn"])
-    _ = send("ann", "p PREFER town Music")
-    expect send("ann", "t TRIAGE Music,town") == "t OK revision=15 records=0 accepted=1"
+    town = "UPLOAD town\nADD inn\nEND"
+    set_up([sharp, music, town, "PREFER Music sharp", "PREFER town Music"], revision: 5)
+    expect send("ann", "t TRIAGE Music,town") == "t OK revision=5 records=0 accepted=1"
     expect send("ann", "t TRIAGE Music town") == """
       t RECORD inn
       t ORPHANED FIELD song reel FROM Music UNLOADED town
-      t OK revision=15 records=1 accepted=0
+      t OK revision=5 records=1 accepted=0
       """
   })
 }
@@ -762,7 +742,7 @@ test "a replaced change may be accepted, but an orphaned value never is" {
 
 test "SORT proposes an order that keeps the rules, and saves nothing" {
   with_server(() => {
-    rank_rivals_and_upload_music()
+    set_up([sharp, heavy, patch, "PREFER heavy sharp", "PREFER patch heavy", music], revision: 6)
     expect send("ann", "s SORT") == "s OK revision=6 order=sharp,heavy,patch,Music"
     expect send("ann", "s SORT -") == "s OK revision=6 order=-"
     expect send("ann", "s SORT ghost") == "s ERR unknown there's no mod named ghost"
@@ -778,7 +758,7 @@ test "SORT proposes an order that keeps the rules, and saves nothing" {
 
 test "a chain holds through a mod that isn't loaded" {
   with_server(() => {
-    rank_rivals_and_upload_music()
+    set_up([sharp, heavy, patch, "PREFER heavy sharp", "PREFER patch heavy", music], revision: 6)
     expect send("ann", "r REORDER patch,heavy,Music,sharp") == "r OK revision=7"
     expect send("ann", "t TRIAGE sharp,patch") == "t OK revision=7 records=0 accepted=1"
     expect send("ann", "s SORT patch,sharp,Music")

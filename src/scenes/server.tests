@@ -57,3 +57,10 @@ pub fn upload(connection: Str, mod: Str, lines: [Str]) -> Text {
 pub fn lines_of(tag: Str, replies: Str) -> List<Text> {
   replies.lines().filter(line => line.starts_with("{tag} ")).map(line => copy line)
 }
+
+// Makes these writes, which have no tags, and expects the last to leave the pack at `revision`.
+pub fn set_up(writes: [Str], revision: Int) {
+  for done, write in writes {
+    expect send("setup", "w {write}") == "w OK revision={revision - writes.size + done + 1}"
+  }
+}

@@ -2,200 +2,16 @@
 import random
 import tasks
 import server/scenarios {
-  checkpoint, close, power_loss, send_sigterm, set_disk_fault, start, wait, write_bytes,
+  checkpoint, power_loss, send_sigterm, set_disk_fault, start, wait, write_bytes,
 }
 import ./model { Line, mod_names, pick, random_lines, random_order, record_names }
+import ./scenes/packs { expected_scan, upload_conflicts, upload_four_mods }
 import ./scenes/server {
   lines_of, receive, send, send_and_wait, set_up, upload, with_program, with_server,
   with_slow_server,
 }
 
 with scenarios
-
-// ## Connections
-
-test "each reply has its call's tag, and a refusal leaves the connection open" {
-  with_server(() => {
-    expect send("ann", "a MODS all\r\n\r\nb mods")
-      == "a ERR bad usage: MODS\nb OK revision=0 mods=0"
-  })
-}
-
-test "a line that isn't a call closes the connection, and the lines after it aren't run" {
-  with_server(() => {
-    reply = write_bytes("stranger", "{each("MODS", "a EAT", "* MODS")}\nb MODS\n", 1s)
-    expect reply.bytes() == "* BYE expected a tag and a command\n"
-    expect reply.is_closed()
-  })
-}
-
-test "a shutdown doesn't wait for an idle client" {
-  with_server(() => {
-    expect send("ann", "a MODS") == "a OK revision=0 mods=0"
-    since = checkpoint()
-    send_sigterm()
-    expect since.exit_codes() == [0]
-    expect checkpoint().at - since.at < 1000
-  })
-}
-
-// ## Uploads
-
-test "an upload replaces the whole mod of that name, and survives a power failure" {
-  with_server(() => {
-    expect upload("ann", "sharp", ["ADD axe", "SET bow range 5"]) == "u OK revision=1"
-    expect upload("ann", "sharp", [
-      "# a comment",
-      "SET sword damage 9",
-      "",
-      "APPEND sword tags keen",
-    ]) == "u OK revision=2"
-
-    power_loss()
-    start([])
-    expect send("bob", "m MODS") == "m MOD sharp records=1 changes=2\nm OK revision=2 mods=1"
-  })
-}
-
-test "a refused upload changes nothing, and its lines aren't run as calls" {
-  with_server(() => {
-    expect upload("ann", "sharp", ["ADD axe"]) == "u OK revision=1"
-    expect upload("ann", "sharp", ["ADD bow", "DELETE bow", "m MODS"])
-      == "u ERR bad line 2: it contradicts an earlier line about bow"
-    expect upload("ann", "two words", ["m MODS"])
-      == "u ERR bad usage: UPLOAD mod, then its lines, then END"
-    expect write_bytes("ann", concat(["u UPLOAD sharp\nSET a b ", [0xff], "\nEND\n"]), 1s).bytes()
-      == "u ERR bad line 1: it isn't UTF-8\n"
-    expect send("ann", "m MODS") == "m MOD sharp records=1 changes=1\nm OK revision=1 mods=1"
-  })
-}
-
-test "lines that end in a bare CR are refused, even after a comment, and CRLF still works" {
-  with_server(() => {
-    _ = upload("ann", "a", ["SET x f 9"])
-    for line in ["# my mod\rSET x f 9\rSET y f 2", "SET x f 9\rSET y f 2"] {
-      expect upload("ann", "a", [line]).starts_with("u ERR bad line 1: ")
-    }
-
-    expect send("ann", "m MODS") == "m MOD a records=1 changes=1\nm OK revision=1 mods=1"
-    expect upload("ann", "a", ["# my mod\r", "SET x f \"9\\r1\"\r"]) == "u OK revision=2"
-    expect send("ann", "e EXPLAIN x").contains(`FIELD f "9\r1" FROM a`)
-  })
-}
-
-test "however its lines end, an upload keeps each change as written or is refused" (seed: u64) {
-  var rng = random.new(seed), file = "", records = List<Text>()
-  for i in 0..1 + rng.below(5) {
-    line = pick(edit rng, ["SET r{i} f 1", "SET r{i} f \"1\"", "# note", "", " "])
-    if line.starts_with("SET") { records.push("r{i}") }
-    file += line + pick(edit rng, ["\n", "\n", "\r\n", "\r", "\r\r\n", "\n\r", " \r "])
-  }
-
-  // This is the first of the server's lines that an editor would show as several.
-  joined =
-    file.lines().find_where(line => line.split('\r').filter(part => not part.is_blank()).size > 1)
-  with_server(() => {
-    _ = upload("ann", "a", ["SET before f 1"])
-    reply = upload("ann", "a", [file])
-    if joined is some(at) {
-      expect reply.starts_with("u ERR bad line {at + 1}: ")
-    } else {
-      expect reply == "u OK revision=2"
-    }
-
-    kept: List<Text> = if joined is none { records } else { ["before"] }
-    expect send("ann", "c COMPARE * -")
-        .lines()
-        .filter(line => not line.starts_with("c OK"))
-        .join("\n")
-      == kept.map(record => "c RECORD {record}\nc FIRST FIELD f 1 FROM a").join("\n")
-  })
-}
-
-test "an upload that's cut off is discarded" {
-  with_server(() => {
-    expect send("ann", "u UPLOAD sharp\nADD axe") == ""
-    close("ann")
-    expect send("bob", "m MODS") == "m OK revision=0 mods=0"
-  })
-}
-
-test "an upload that can't be saved says so, and works once there's room" {
-  with_server(() => {
-    set_disk_fault(:full)
-    expect upload("ann", "sharp", ["ADD axe"]).starts_with("u ERR unsaved ")
-    expect send("ann", "m MODS") == "m OK revision=0 mods=0"
-
-    set_disk_fault(:ok)
-    expect upload("ann", "sharp", ["ADD axe"]) == "u OK revision=1"
-  })
-}
-
-test "large uploads that stall don't hold up a small one" {
-  with_server(() => {
-    large = "u UPLOAD large\nSET book text {"x".repeat(70_000)}"
-    for i in 0..3 {
-      expect write_bytes("stalled-{i}", "{large}\n", 1s).bytes() == ""
-    }
-
-    expect upload("ann", "sharp", ["ADD axe"]) == "u OK revision=1"
-    expect write_bytes("bob", "{large}\nEND\n", 3m).bytes()
-      == "u ERR busy too many large uploads are in progress\n"
-
-    expect send("stalled-0", "END") == "u OK revision=2"
-    expect send("bob", "{large}\nEND") == "u OK revision=3"
-  })
-}
-
-// ## The saved order
-
-test "a new mod loads last, a replaced one keeps its place, and a dropped one is gone" {
-  with_server(() => {
-    expect send("ann", "o ORDER") == "o OK revision=0 order=-"
-    for mod in ["c", "b", "a", "c"] { _ = upload("ann", mod, ["ADD axe"]) }
-    expect send("ann", "o ORDER") == "o OK revision=4 order=c,b,a"
-
-    expect send("ann", "d DROP b\no ORDER") == "d OK revision=5\no OK revision=5 order=c,a"
-    expect send("ann", "d DROP b") == "d ERR unknown there's no mod named b"
-  })
-}
-
-test "an order may leave mods out, but can't repeat one or name an unknown one" {
-  with_server(() => {
-    for mod in ["a", "b", "c"] { _ = upload("ann", mod, ["ADD axe"]) }
-    expect send("ann", "r REORDER c,a") == "r OK revision=4"
-    expect send("ann", "r REORDER a,b,a") == "r ERR bad the order has a twice"
-    expect send("ann", "r REORDER a,d") == "r ERR unknown there's no mod named d"
-    expect upload("ann", "b", ["ADD bow"]) == "u OK revision=5"
-
-    power_loss()
-    start([])
-    expect send("bob", "o ORDER") == "o OK revision=5 order=c,a"
-  })
-}
-
-test "when two organizers reorder the same revision at once, only one succeeds" {
-  with_server(() => {
-    for mod in ["a", "b"] { _ = upload("ann", mod, ["ADD axe"]) }
-    replies = simulate(only: [], () => tasks.map(["a", "b"], mod => send(mod, "r REORDER {mod} 2")))
-    expect replies.sorted() == ["r ERR stale the pack is at revision 3", "r OK revision=3"]
-
-    winner = if replies[0].starts_with("r OK") { "a" } else { "b" }
-    expect send("ann", "o ORDER") == "o OK revision=3 order={winner}"
-  })
-}
-
-test "an order that's saved while its mod is dropped doesn't keep that mod" {
-  with_server(() => {
-    for mod in ["a", "b"] { _ = upload("ann", mod, ["ADD axe"]) }
-    (reordered, _) = simulate(
-      only: [],
-      () => tasks.all(() => send("ann", "r REORDER b,a"), () => send("bob", "d DROP b")),
-    )
-    revision = if reordered == "r ERR unknown there's no mod named b" { 3 } else { 4 }
-    expect send("ann", "o ORDER") == "o OK revision={revision} order=a"
-  })
-}
 
 // ## Explaining a record
 
@@ -297,25 +113,6 @@ test "SCAN lists the records that have lost changes or dangling references" {
       """
     expect send("ann", "s SCAN -") == "s OK revision=4 records=0"
   })
-}
-
-// Uploads two mods that conflict over each of their records. Twenty records make a batch.
-fn upload_conflicts(records: Size) {
-  for mod in ["one", "two"] {
-    lines = List.filled_by(records, i => "SET r{i.zero_pad(3)} text {mod.repeat(135)}")
-    expect send("setup", "u UPLOAD {mod}\n{lines.join("\n")}\nEND").starts_with("u OK")
-  }
-}
-
-fn expected_scan(tag: Str, records: Size, revision: Int = 2) -> List<Text> {
-  findings = List.filled_by(
-    records,
-    i => [
-      "{tag} RECORD r{i.zero_pad(3)}",
-      "{tag} LOST one SET text \"{"one".repeat(135)}\" OVERRIDDEN BY two",
-    ].map(line => line),
-  )
-  findings.flatten() + ["{tag} OK revision={revision} records={records}"]
 }
 
 test "calls on one connection take turns, and a quick one doesn't wait for a scan" {
@@ -769,13 +566,6 @@ test "a chain holds through a mod that isn't loaded" {
 }
 
 // ## Accepting an order
-
-fn upload_four_mods() {
-  _ = upload("setup", "sharp", ["SET sword damage 9", "SET axe damage 7", "SET bow range 20"])
-  _ = upload("setup", "heavy", ["SET sword damage 12", "SET axe damage 10"])
-  _ = upload("setup", "patch", ["SET axe damage 8"])
-  _ = upload("setup", "Music", ["SET bow range 20", "SET inn prize @bow"])
-}
 
 test "an ACCEPT's order and revision are checked as a REORDER's are" {
   with_server(() => {
@@ -1314,18 +1104,6 @@ test "a shutdown lets a running scan finish" {
 
     expect lines_of("a", replies) == expected_scan("a", 600, revision: 3)
     expect replies.ends_with("\n* BYE the server is shutting down\n")
-  })
-}
-
-test "an upload that never ends is timed out, however steadily its lines arrive" {
-  with_server(() => {
-    var replies = send("ann", "u UPLOAD endless")
-    for _ in 0..6 {
-      wait(50s, jumps: 1)
-      if replies == "" { replies = send("ann", "ADD axe") }
-    }
-
-    expect replies == "* BYE timed out"
   })
 }
 

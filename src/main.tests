@@ -1,227 +1,8 @@
-// These tests run the real main on a simulated network, disk and clock.
-import random
-import tasks
+// The scenes about what main itself sets up. Those about calls are in scenes/, by subject.
 import server/scenarios { wait }
-import ./model { Line, mod_names, pick, random_lines, random_order, record_names }
-import ./scenes/packs { upload_four_mods }
-import ./scenes/server { lines_of, send, upload, with_program, with_server }
+import ./scenes/server { send, upload, with_program }
 
 with scenarios
-
-// ## One call and another
-
-test "a scan doesn't use what an earlier one learned under another order" {
-  with_server(() => {
-    for mod in ["a", "b", "c", "d"] { _ = upload("setup", mod, ["ADD gem"]) }
-    _ = upload("setup", "cut", ["DELETE gem"])
-    _ = upload("setup", "user", ["SET npc loot @gem"])
-
-    expect send("ann", "s SCAN a,user") == "s OK revision=6 records=0"
-    expect send("ann", "s SCAN cut,user") == """
-      s RECORD npc
-      s DANGLING FIELD loot @gem FROM user DELETED BY cut
-      s OK revision=6 records=1
-      """
-    expect send("ann", "s SCAN user") == """
-      s RECORD npc
-      s DANGLING FIELD loot @gem FROM user UNLOADED a
-      s OK revision=6 records=1
-      """
-  })
-}
-
-// The pack at one revision.
-data Version {
-  mods: Set<Text> = Set(),
-  lines: List<Line> = [],
-  saved_order: List<Text> = [],
-  rules: List<model.Rule> = [],
-}
-
-// A query's order is none for the saved one.
-type Query =
-  | explain(record: Text, order: List<Text>?)
-  | scan(List<Text>?)
-  | compare(List<Text>?)
-  | triage(order: List<Text>?, mod: Text?)
-  | pairs(List<Text>?)
-  | sort(List<Text>?)
-
-fn spelling(order: List<Text>?) -> Text {
-  mods = order else return "*"
-  if mods.is_empty() { "-" } else { mods.join(",") }
-}
-
-fn Query.request(self) -> Text {
-  match self {
-    :explain(record, order) => "EXPLAIN {record} {spelling(order)}"
-    :scan(order) => "SCAN {spelling(order)}"
-    :compare(order) => "COMPARE * {spelling(order)}"
-    :triage(order, mod) => "TRIAGE {spelling(order)} {mod else ""}"
-    :pairs(order) => "PAIRS {spelling(order)}"
-    :sort(order) => "SORT {spelling(order)}"
-  }
-}
-
-fn Query.answer(self, versions: [Version], revision: Int) -> Text {
-  (lines, saved) = (versions[revision].lines, versions[revision].saved_order)
-  rules = versions[revision].rules
-  match self {
-    :explain(record, order) => model.explain(lines, revision, record, order else saved)
-    :scan(order) => model.scan(lines, revision, order else saved)
-    :compare(order) => model.compare(lines, revision, saved, order else saved)
-    :triage(order, mod) => model.triage(lines, rules, revision, order else saved, mod)
-    :pairs(order) => model.pairs(lines, rules, revision, order else saved)
-    :sort(order) => model.sort(rules, revision, order else saved)
-  }
-}
-
-// Returns the request, and adds the version that it makes.
-fn plan_upload(edit versions: List<Version>, mod: Text, lines: [Line]) -> Text {
-  var next = versions[versions.size - 1]
-  if next.mods.add(mod) { next.saved_order.push(mod) }
-  next.lines.retain(line => line.mod != mod)
-  next.lines.extend(lines)
-  versions.push(next)
-  "w UPLOAD {mod}\n{lines.map(line => line.as_uploaded()).join("\n")}\nEND"
-}
-
-fn plan_reorder(edit versions: List<Version>, order: List<Text>) -> Text {
-  versions.push(Version { ..versions[versions.size - 1], saved_order: order })
-  "w REORDER {spelling(order)}"
-}
-
-fn plan_rule(edit rng: random.Rng, edit versions: List<Version>) -> Text {
-  var next = versions[versions.size - 1]
-  rule = model.random_rule(edit rng, next.rules, mod_names)
-  is_saved = next.rules.has(rule)
-  if is_saved { next.rules.retain(other => other != rule) } else { next.rules.push(rule) }
-  versions.push(next)
-  "w {if is_saved { "UNPREFER" } else { "PREFER" }} {rule.winner} {rule.loser}"
-}
-
-// These mods are never loaded. They make a scan remember every status, and end a batch at every
-// record.
-fn plan_unloaded_mods(edit versions: List<Version>) -> List<Text> {
-  padding = record_names.map(record => Line {
-    mod: "padding",
-    verb: "SET",
-    record,
-    key: "x",
-    value: "x".repeat(16 << 10),
-  })
-
-  var requests: List<Text> = [plan_upload(edit versions, "padding", padding)]
-  for i in 0..5 {
-    mod = "unloaded{i}"
-    lines = record_names.map(record => Line { mod, verb: "DELETE", record })
-    requests.push(plan_upload(edit versions, mod, lines))
-  }
-
-  requests
-}
-
-test "each answer depends only on its query and its revision, whatever else is asked" (seed: u64) {
-  var rng = random.new(seed), versions: List<Version> = [Version {}]
-  var setup = plan_unloaded_mods(edit versions)
-  for mod in mod_names {
-    setup.push(plan_upload(edit versions, mod, random_lines(edit rng, mod)))
-  }
-
-  setup.push(plan_reorder(edit versions, mod_names))
-  for _ in 0..3 { setup.push(plan_rule(edit rng, edit versions)) }
-
-  // With so few orders, the same query comes back at the same revision and at others.
-  orders = List.filled_by(3, _ => random_order(edit rng, mod_names))
-  with_server(() => {
-    _ = send("setup", setup.join("\n"))
-    for _ in 0..6 {
-      // Three connections ask at once, and none waits for its answers. The first writes too.
-      oldest = versions.size - 1
-      queries = List.filled_by(3, _ => List.filled_by(8, _ => random_query(edit rng, orders)))
-      var requests =
-        queries.map(asked => List.filled_by(asked.size, i => "t{i} {asked[i].request()}"))
-      write_at = rng.below(9)
-      requests[0].insert(write_at, random_write(edit rng, edit versions, orders))
-
-      replies = tasks.map_index(3, client => send("client-{client}", requests[client].join("\n")))
-      for client, asked in queries {
-        for i, query in asked {
-          answer =
-            lines_of("t{i}", replies[client]).map(line => "t{line.trim_prefix("t{i}")}\n").join("")
-
-          // Another connection's call may begin before the write or after it.
-          is_after = if client == 0 {
-            i >= write_at
-          } else {
-            answer.contains("revision={oldest + 1}")
-          }
-
-          expect answer == query.answer(versions, if is_after { oldest + 1 } else { oldest })
-        }
-      }
-    }
-  })
-}
-
-fn random_query(edit rng: random.Rng, orders: [List<Text>]) -> Query {
-  order = orders.get(rng.below(orders.size + 1)).map(order => copy order)
-  match rng.below(8) {
-    0 => :explain(pick(edit rng, record_names), order)
-    1 => :compare(order)
-    2 => :triage(order, none)
-    3 => :triage(order, pick(edit rng, mod_names))
-    4 => :pairs(order)
-    5 => :sort(order)
-    else => :scan(order)
-  }
-}
-
-fn random_write(edit rng: random.Rng, edit versions: List<Version>, orders: [List<Text>]) -> Text {
-  if rng.below(3) == 0 { return plan_rule(edit rng, edit versions) }
-  if rng.below(3) == 0 {
-    return plan_reorder(edit versions, orders[rng.below(orders.size)])
-  }
-
-  mod = pick(edit rng, mod_names)
-  plan_upload(edit versions, mod, random_lines(edit rng, mod))
-}
-
-// ## Failures
-
-// This runs many times, with a crash, a power loss or a bad disk at each write and sync in turn.
-test "whatever fails, an upload is saved whole or not at all, and a confirmed one is kept" {
-  with_server(() => {
-    _ = upload("ann", "base", ["SET axe owner @bob", "SET bow range 1"])
-    _ = upload("ann", "patch", ["DELETE bob"])
-    reply = simulate(() => upload("ann", "patch", ["SET bow range 2", "DELETE cap"]))
-
-    kept_old = """
-      s RECORD axe
-      s DANGLING FIELD owner @bob FROM base DELETED BY patch
-      s OK revision=2 records=1
-      m MOD base records=2 changes=2
-      m MOD patch records=1 changes=1
-      m OK revision=2 mods=2
-      """
-    saved_new = """
-      s RECORD bow
-      s LOST base SET range 1 OVERRIDDEN BY patch
-      s OK revision=3 records=1
-      m MOD base records=2 changes=2
-      m MOD patch records=2 changes=2
-      m OK revision=3 mods=2
-      """
-    found = "{send("bob", "s SCAN")}\n{send("bob", "m MODS")}"
-    if reply == "u OK revision=3" {
-      expect found == saved_new
-    } else if reply.starts_with("u ERR unsaved") {
-      expect found == kept_old
-    } else {
-      expect found == saved_new or found == kept_old
-    }
-  })
-}
 
 // With no allowance, nearly every write leads to a rewrite.
 fn main_with_little_disk() -> u8 {
@@ -246,57 +27,5 @@ test "whatever fails while the data folder is rewritten, each confirmed upload i
       if replies[i].starts_with("u OK") { expect is_new }
       if replies[i].starts_with("u ERR unsaved") { expect not is_new }
     }
-  })
-}
-
-test "whatever fails, rules change all together or not at all, and a confirmed change is kept" {
-  (request, changed) = each(
-    (
-      "PREFER b c,d",
-      "r RULE a OVER b\nr RULE a OVER c\nr RULE b OVER c\nr RULE b OVER d\nr OK revision=6 rules=4",
-    ),
-    ("UNPREFER a b,c", "r OK revision=6 rules=0"),
-  )
-  with_server(() => {
-    for mod in ["a", "b", "c", "d"] { _ = upload("ann", mod, []) }
-    _ = send("ann", "p PREFER a b,c")
-    reply = simulate(() => send("ann", "p {request}"))
-
-    unchanged = "r RULE a OVER b\nr RULE a OVER c\nr OK revision=5 rules=2"
-    found = send("bob", "r RULES")
-    if reply == "p OK revision=6" {
-      expect found == changed
-    } else if reply.starts_with("p ERR unsaved") {
-      expect found == unchanged
-    } else {
-      expect found == changed or found == unchanged
-    }
-  })
-}
-
-test "whatever fails, an ACCEPT is saved whole or not at all, and a confirmed one is kept" {
-  with_server(() => {
-    upload_four_mods()
-    reply = simulate(() => send("ann", "r ACCEPT"))
-
-    rules = "r RULE heavy OVER sharp\nr RULE patch OVER heavy\nr RULE patch OVER sharp"
-    (unchanged, changed) = ("r OK revision=4 rules=0", "{rules}\nr OK revision=5 rules=3")
-    found = send("bob", "r RULES")
-    if reply.contains("RULE") {
-      expect "{rules}\nr OK revision=5 added=3".starts_with(reply) and found == changed
-    } else if reply.starts_with("r ERR unsaved") {
-      expect found == unchanged
-    } else {
-      expect found == changed or found == unchanged
-    }
-  })
-}
-
-test "whatever became of a write that failed, the next ACCEPT takes the pairs that it left" {
-  with_server(() => {
-    for mod in ["a", "b"] { _ = upload("ann", mod, ["SET axe damage {mod}"]) }
-    _ = simulate(() => send("ann", "r REORDER b,a"))
-    expect "{send("bob", "a ACCEPT")}\n{send("bob", "o ORDER")}" is "a RULE a OVER b\na OK revision=4 added=1\no OK revision=4 order=b,a"
-      | "a RULE b OVER a\na OK revision=3 added=1\no OK revision=3 order=a,b"
   })
 }

@@ -1,8 +1,6 @@
 // Accepting an order's open pairs.
 import tasks
-import server/scenarios {
-  checkpoint, power_loss, send_sigterm, set_disk_fault, start, wait, write_bytes,
-}
+import server/scenarios { power_loss, set_disk_fault, start, wait, write_bytes }
 import ./packs { upload_conflicts, upload_four_mods }
 import ./server { receive, send, upload, with_server, with_slow_server }
 
@@ -228,18 +226,5 @@ test "during a long ACCEPT, queries are answered and other writes wait their tur
 
     expect write_bytes("ann", "", 17m).bytes() == "a RULE two OVER one\na OK revision=3 added=1\n"
     expect receive("bob") == "d OK revision=4\n"
-  })
-}
-
-test "a shutdown ends a long ACCEPT, which saves nothing" {
-  with_slow_server(1m, () => {
-    upload_conflicts(300)
-    expect send("ann", "a ACCEPT") == ""
-    since = checkpoint()
-    send_sigterm()
-    expect since.exit_codes() == [0]
-
-    start([])
-    expect send("bob", "r RULES") == "r OK revision=2 rules=0"
   })
 }

@@ -1,14 +1,9 @@
 import random
+import ./fixtures { mod_of, pack_with_most_rules }
 import ./model { Line, mod_names, random_lines, random_order }
 import ./mods { Mod }
 import ./reply
 import ./rules
-
-fn State.upload_lines(edit self, name: Str, lines: [Text]) {
-  var mod = Mod()
-  for line in lines { mod.add_line(line) }
-  @upload(Name(name), mod)
-}
 
 fn plan_for(state: State, order: [Text], max_bytes: Size = queries.batch_bytes) -> Plan {
   var search = Search(Frozen.of(copy state), "t", :proposed(order.map(mod => Name(mod))), none)
@@ -20,7 +15,7 @@ test "the reply matches the model, wherever the batches end" (seed: u64) {
   var rng = random.new(seed), state = State(), pack = List<Line>(), saved = List<model.Rule>()
   for mod in mod_names {
     lines = random_lines(edit rng, mod)
-    state.upload_lines(mod, lines.map(line => line.as_uploaded()))
+    state.upload(Name(mod), mod_of(lines.map(line => line.as_uploaded())))
     pack += lines
   }
 
@@ -40,7 +35,7 @@ test "the reply matches the model, wherever the batches end" (seed: u64) {
 test "any order can be accepted, and then no pair is open and no mod outranks itself" (seed: u64) {
   var rng = random.new(seed), state = State(), pack = List<Line>(), saved = List<model.Rule>()
   mods = mod_names + List.filled_by(rng.below(6), i => "n{i}")
-  for mod in mods { state.upload_lines(mod, []) }
+  for mod in mods { state.upload(Name(mod), Mod()) }
 
   var revision = mods.size
   for _ in 0..2 * mods.size {
@@ -52,7 +47,7 @@ test "any order can be accepted, and then no pair is open and no mod outranks it
       revision += 1
     }
 
-    state.upload_lines(name, lines.map(line => line.as_uploaded()))
+    state.upload(Name(name), mod_of(lines.map(line => line.as_uploaded())))
     pack.retain(line => line.mod != name)
     pack += lines
     revision += 1
@@ -71,22 +66,15 @@ test "any order can be accepted, and then no pair is open and no mod outranks it
 
 test "a plan isn't applied to another revision" {
   var state = State()
-  state.upload_lines("one", ["SET axe damage 1"])
-  state.upload_lines("two", ["SET axe damage 2"])
+  state.upload("one", mod_of(["SET axe damage 1"]))
+  state.upload("two", mod_of(["SET axe damage 2"]))
   plan = plan_for(state, ["one", "two"])
-  state.upload_lines("two", [])
+  state.upload("two", Mod())
   expect plan.apply(edit state) fails Refusal { code: :busy, .. }
 }
 
 test "the limit counts the saved rules, and each open pair once" {
-  var state = State()
-  losers = List.filled_by(250, i => "loser{i}")
-  for loser in losers { state.upload_lines(loser, []) }
-  for i in 0..200 {
-    state.upload_lines("winner{i}", ["SET axe damage {i}", "SET bow range {i}"])
-    state.prefer(rules.parse("winner{i}", losers.join(",")))
-  }
-
+  var state = pack_with_most_rules()
   expect plan_for(state, ["winner0"]).rules == []
   expect plan_for(state, ["winner0", "winner1"]) fails Refusal { code: :limit, .. }
 

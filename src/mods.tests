@@ -1,8 +1,8 @@
+import ./fixtures { mod_of }
 import ./refusal { Refusal }
 
-fn changes_to_sword(lines: [Str]) -> List<Text> {
-  var mod = Mod()
-  for line in lines { mod.add_line(line) }
+fn changes_to_sword(lines: [Text]) -> List<Text> {
+  mod = mod_of(lines)
   (mod.patches.get("sword") else return []).changes().map(change => change.spelling())
 }
 

@@ -1,6 +1,7 @@
 // Checks the queries' exact replies against the model, after any series of writes.
 import random
 import runtime
+import ./fixtures { mod_of }
 import ./model { Line, mod_names, pick, random_lines, random_order, record_names }
 import ./mods { Mod }
 import ./refusal { Refusal }
@@ -39,7 +40,7 @@ test "every reply matches the model, as mods are uploaded, replaced and dropped"
       Line { mod, verb: pick(edit rng, ["ADD", "DELETE", "DELETE"]), record }
     })
 
-    state.upload_lines(mod, lines.map(line => line.as_uploaded()))
+    state.upload(Name(mod), mod_of(lines.map(line => line.as_uploaded())))
     pack += lines
   }
 
@@ -55,10 +56,7 @@ test "every reply matches the model, as mods are uploaded, replaced and dropped"
       state.drop(Name(name))
     } else {
       lines = random_lines(edit rng, name)
-      var mod = Mod()
-      for line in lines { mod.add_line(line.as_uploaded()) }
-
-      state.upload(Name(name), mod)
+      state.upload(Name(name), mod_of(lines.map(line => line.as_uploaded())))
       uploaded.push_unique(name)
       pack += lines
     }
@@ -135,12 +133,9 @@ test "the rules and SORT match the model, as rules and mods come and go" (seed: 
 }
 
 test "a batch ends at the record that fills it, even if it has nothing to report" {
-  var mod = Mod(), state = State()
-  for i in 0..5 {
-    mod.add_line("SET r{i} text {"x".repeat(batch_bytes / 2 - 12)}")
-  }
-
-  state.upload("a", mod)
+  var state = State()
+  half_a_batch = "x".repeat(batch_bytes / 2 - 12)
+  state.upload("a", mod_of(List.filled_by(5, i => "SET r{i} text {half_a_batch}")))
 
   sweep = scan(Frozen.of(state), "t", :saved)
   first = sweep.batch_after(Progress {})
@@ -152,12 +147,6 @@ test "a batch ends at the record that fills it, even if it has nothing to report
 
 // ## Work
 
-fn State.upload_lines(edit self, name: Str, lines: [Text]) {
-  var mod = Mod()
-  for line in lines { mod.add_line(line) }
-  @upload(Name(name), mod)
-}
-
 // Counts calls and passes of loops, which unlike time are the same on every run.
 fn steps_for(work: fn()) -> Int {
   before = runtime.read(:test_steps) else panic("a test counts its steps")
@@ -167,24 +156,24 @@ fn steps_for(work: fn()) -> Int {
 
 test "references to a record take no longer to scan because many mods add it" {
   var state = State()
-  state.upload_lines("shops", List.filled_by(2_000, i => "SET shop{i} currency @gold"))
+  state.upload("shops", mod_of(List.filled_by(2_000, i => "SET shop{i} currency @gold")))
   alone = steps_for(() => _ = run_to_end(scan(Frozen.of(copy state), "t", :saved), batch_bytes))
 
-  for i in 0..200 { state.upload_lines("coins{i}", ["ADD gold"]) }
+  for i in 0..200 { state.upload(Name("coins{i}"), mod_of(["ADD gold"])) }
   crowded = steps_for(() => _ = run_to_end(scan(Frozen.of(copy state), "t", :saved), batch_bytes))
   expect crowded <= 2 * alone
 }
 
 test "references to a missing record take no longer to scan because many mods add or delete it" {
   var state = State()
-  state.upload_lines("shops", List.filled_by(2_000, i => "SET shop{i} currency @gold"))
-  state.upload_lines("mint", ["ADD gold"])
+  state.upload("shops", mod_of(List.filled_by(2_000, i => "SET shop{i} currency @gold")))
+  state.upload("mint", mod_of(["ADD gold"]))
   shops = proposed(["shops"])
   alone = steps_for(() => _ = run_to_end(scan(Frozen.of(copy state), "t", shops), batch_bytes))
 
   // These come before `mint`, so their DELETEs are read on the way to its ADD.
   line = each("ADD gold", "DELETE gold")
-  for i in 0..200 { state.upload_lines("coins{i}", [line]) }
+  for i in 0..200 { state.upload(Name("coins{i}"), mod_of([line])) }
   crowded = steps_for(() => _ = run_to_end(scan(Frozen.of(copy state), "t", shops), batch_bytes))
   expect crowded <= 2 * alone
 }
@@ -204,7 +193,7 @@ test "a sweep's work is in proportion to the pack's lines, however they're sprea
     "{pick(edit rng, ["SET", "APPEND"])} {record} f{i} @t{rng.below(crowd.targets)}"
   })
 
-  state.upload_lines("user", references)
+  state.upload("user", mod_of(references))
 
   for i in 0..crowd.mods {
     lines = List.filled_by(crowd.targets, t => pick(edit rng, [
@@ -213,7 +202,7 @@ test "a sweep's work is in proportion to the pack's lines, however they're sprea
       "SET t{t} x @t0",
       "APPEND t{t} x {i}",
     ]))
-    state.upload_lines("m{i}", lines)
+    state.upload(Name("m{i}"), mod_of(lines))
     mods.push("m{i}")
   }
 

@@ -1,8 +1,4 @@
-fn mod_of(lines: [Str]) -> Mod {
-  var mod = Mod()
-  for line in lines { mod.add_line(line) }
-  mod
-}
+import ./fixtures { mod_of, pack_with_most_rules }
 
 test "a record's quota covers all mods, and a replaced mod gives its share back" {
   half = mod_of(["SET a b {"x".repeat(max_record_bytes / 2 - 8)}"])
@@ -35,14 +31,7 @@ test "the rules refuse a saved order with an unknown or a repeated mod" {
 }
 
 test "a pack may have 50,000 rules, and a cycle is refused before the limit is" {
-  var state = State()
-  losers = List.filled_by(250, i => "loser{i}")
-  for loser in losers { state.upload(Name(loser), Mod()) }
-  for i in 0..200 {
-    state.upload(Name("winner{i}"), Mod())
-    state.prefer(rules.parse("winner{i}", losers.join(",")))
-  }
-
+  var state = pack_with_most_rules()
   state.prefer(rules.parse("winner0", "loser0"))
   expect state.saved_rules.size() == 50_000
   expect state.prefer(rules.parse("loser0", "loser1,winner0")) fails Refusal { code: :cycle, .. }

@@ -1,8 +1,19 @@
 // The scenes about what main itself sets up. Those about calls are in scenes/, by subject.
-import server/scenarios { wait }
-import ./scenes/server { send, upload, with_program }
+import server/scenarios { run_command, wait }
+import ./scenes/server { send, upload, with_program, with_server }
 
 with scenarios
+
+test "a second server on the same data folder exits with 3, and the first goes on" {
+  with_server(() => {
+    expect run_command("--listen 127.0.0.1:8091").exit_code == 3
+    expect upload("ann", "sharp", ["ADD axe"]) == "u OK revision=1"
+  })
+}
+
+test "a server that isn't told where to listen exits with 2" {
+  scenarios.run(main, autostart: false, () => expect run_command("").exit_code == 2)
+}
 
 // With no allowance, nearly every write leads to a rewrite.
 fn main_with_little_disk() -> u8 {

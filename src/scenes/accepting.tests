@@ -88,6 +88,29 @@ test "an open pair gets its own rule, even if the other new rules imply it" {
   })
 }
 
+test "a chain of its rules accepts a later conflict between two mods that had none" {
+  with_server(() => {
+    _ = upload("ann", "a", ["SET x f 1"])
+    _ = upload("ann", "b", ["SET x f 2", "SET y f 2"])
+    _ = upload("ann", "c", ["SET y f 3"])
+    expect send("ann", "a ACCEPT") == "a RULE b OVER a\na RULE c OVER b\na OK revision=4 added=2"
+
+    _ = upload("ann", "a", ["SET x f 1", "ADD z"])
+    _ = upload("ann", "c", ["SET y f 3", "DELETE z"])
+    expect send("ann", "s SCAN").contains("s LOST a ADD DELETED BY c\n")
+    expect send("ann", "t TRIAGE") == "t OK revision=6 records=0 accepted=3"
+  })
+}
+
+test "a mod that deletes a record is put over a later one, so SORT then moves it" {
+  with_server(() => {
+    _ = upload("ann", "trim", ["DELETE bow"])
+    _ = upload("ann", "weapons", ["SET bow range 20"])
+    expect send("ann", "a ACCEPT") == "a RULE trim OVER weapons\na OK revision=3 added=1"
+    expect send("ann", "s SORT") == "s MOVED trim AFTER weapons\ns OK revision=3 order=weapons,trim"
+  })
+}
+
 fn upload_trim() {
   _ = upload("setup", "trim", ["DELETE bow", "SET sword damage 9"])
 }
@@ -111,6 +134,23 @@ test "when two mods are each open over the other, ACCEPT prefers the one that lo
       t OK revision=3 records=1 accepted=1
       """
     expect send("ann", "a ACCEPT") == "a OK revision=4 added=0"
+  })
+}
+
+test "a skipped pair has no rule, and is open again once the rule in its way is removed" {
+  with_server(() => {
+    upload_trim()
+    upload_weapons()
+    expect send("ann", "a ACCEPT").contains("a SKIPPED trim OVER weapons\n")
+    expect send("ann", "p UNPREFER trim weapons")
+      == "p ERR unknown there's no rule trim OVER weapons"
+
+    expect send("ann", "p UNPREFER weapons trim") == "p OK revision=4"
+    expect send("ann", "p PAIRS") == """
+      p PAIR trim OVER weapons changes=1 records=1 OPEN
+      p PAIR weapons OVER trim changes=1 records=1 OPEN
+      p OK revision=4 pairs=2
+      """
   })
 }
 

@@ -108,6 +108,18 @@ test "SCAN lists the records that have lost changes or dangling references" {
   })
 }
 
+test "values are compared as text, however they're quoted, and case matters in names" {
+  with_server(() => {
+    _ = upload("ann", "a", ["SET x f 1", "SET y f 9"])
+    _ = upload("ann", "b", ["SET x f 1.0", `SET y f "9"`, "SET Y f 8"])
+    expect send("ann", "s SCAN") == """
+      s RECORD x
+      s LOST a SET f 1 OVERRIDDEN BY b
+      s OK revision=2 records=1
+      """
+  })
+}
+
 // ## Missing records
 
 fn upload_base_and_addon() {

@@ -4,7 +4,7 @@ import tasks
 import server/scenarios { send_sigterm, set_disk_fault, wait, write_bytes }
 import ../model { pick }
 import ./packs { expected_scan, upload_conflicts }
-import ./server { lines_of, receive, send, send_and_wait, with_server, with_slow_server }
+import ./server { lines_of, receive, send, send_and_wait, upload, with_server, with_slow_server }
 
 with scenarios
 
@@ -123,6 +123,15 @@ test "a long, silent scan isn't taken for an idle connection" {
   })
 }
 
+test "a PAIRS is silent until it's been through the records, and isn't taken for idle either" {
+  with_slow_server(1m, () => {
+    upload_conflicts(300)
+    expect write_bytes("ann", "p PAIRS\n", 15m).bytes() == ""
+    expect write_bytes("ann", "", 2m).bytes()
+      == "p PAIR two OVER one changes=300 records=300 OPEN\np OK revision=2 pairs=1\n"
+  })
+}
+
 test "a long, silent scan doesn't use up the next request's time" {
   (first_piece, rest, answer) = each(
     ("o ORD", "ER", "o OK revision=2 order=one,two"),
@@ -193,6 +202,21 @@ test "a CANCEL gets past any 200 waiting scans, and other calls keep their order
     }
 
     expect lines_of("late", replies) == ["late OK revision=2 records=0"]
+  })
+}
+
+test "a waiting scan isn't checked, and doesn't look at the pack, until it begins" {
+  with_busy_server(() => {
+    for mod in ["a", "b", "c"] { _ = upload("setup", mod, []) }
+    calls = List.filled_by(32, i => "c{i} COMPARE * *") + ["g SCAN ghost", "w SCAN -"]
+    expect send_and_wait("ann", calls, 1s) == ""
+    expect upload("bob", "empty", []) == "u OK revision=5"
+
+    replies = send_and_wait("ann", ["x CANCEL g"], 10s)
+    expect lines_of("g", replies) == [canceled("g")]
+    expect lines_of("x", replies) == ["x OK revision=5"]
+    expect lines_of("w", replies) == ["w OK revision=5 records=0"]
+    expect lines_of("c31", replies) == ["c31 OK revision=4 records=0"]
   })
 }
 

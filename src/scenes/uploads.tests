@@ -77,6 +77,23 @@ test "however its lines end, an upload keeps each change as written or is refuse
   })
 }
 
+test "a mod may be empty and be named END, and case doesn't matter in UPLOAD or END" {
+  with_server(() => {
+    expect send("ann", "t upload END\n# nothing yet\n  end") == "t OK revision=1"
+    expect send("ann", "t MODS") == "t MOD END records=0 changes=0\nt OK revision=1 mods=1"
+    expect send("ann", "t CANCEL t") == "t ERR unknown no call t is running"
+  })
+}
+
+test "repeated lines and comments count toward the limit on a mod's lines" {
+  with_server(() => {
+    expect upload("ann", "a", List.filled(100_000, "ADD x")) == "u OK revision=1"
+    expect upload("ann", "a", List.filled(100_000, "ADD y") + ["# one too many"])
+      == "u ERR limit a mod may have 100000 lines and 16 MiB"
+    expect send("ann", "m MODS") == "m MOD a records=1 changes=1\nm OK revision=1 mods=1"
+  })
+}
+
 test "an upload that's cut off is discarded" {
   with_server(() => {
     expect send("ann", "u UPLOAD sharp\nADD axe") == ""

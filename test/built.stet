@@ -46,13 +46,21 @@ pub fn Client.try_call(edit self, request: Str) -> (Int, Text) {
 }
 
 // Tries again until the call gets OK, and panics if that takes longer than `patience`.
-pub fn expect_ok(edit client: Client, request: Str, patience: Duration = 0s) {
+pub fn Client.expect_ok(edit self, request: Str, patience: Duration = 0s) {
   began = Clock.monotonic()
   loop {
-    (_, last) = client.try_call(request)
+    (_, last) = @try_call(request)
     if last.contains(" OK ") { return }
     if Clock.monotonic() - began >= patience { panic("{request.first_bytes(20)} got {last}") }
     _ = tasks.sleep(200ms)
+  }
+}
+
+// While queries run, the write with this tag may be refused. Any other call has to get OK.
+pub fn Client.expect_answer(edit self, write_tag: Str) {
+  (_, last) = @read_reply()
+  if not last.contains(" OK ") and not last.starts_with("{write_tag} ERR unsaved ") {
+    panic("a call got {last}")
   }
 }
 
@@ -86,20 +94,30 @@ pub fn folder_size() -> Int {
   }
 }
 
-pub const no_room = "u ERR unsaved the server doesn't have the memory for this mod"
-pub const no_memory = "ERR busy the server doesn't have the memory for this call"
+pub const no_room_for_mod = "ERR unsaved the server doesn't have the memory for this mod"
+pub const no_room_for_rules = "ERR unsaved the server doesn't have the memory for these rules"
+pub const call_does_not_fit = "ERR busy the server doesn't have the memory for this call"
 
-// Uploads smaller and smaller mods until there's no room.
-pub fn fill_pack() {
-  var client = Client(), mod = 0
+// Sends uploads, numbered from 0, until there's no room for one. Returns how many were saved.
+pub fn upload_until_full(request: fn(Int) -> Text) -> Size {
+  var client = Client(), saved: Size = 0
+  loop {
+    (_, last) = client.try_call(request(saved))
+    if last == "u {no_room_for_mod}" { return saved }
+    if not last.starts_with("u OK ") { panic("upload {saved} got {last}") }
+    saved += 1
+  }
+}
+
+// Uses up the server's memory with smaller and smaller mods.
+pub fn fill_memory() {
+  var mod = 0
   for count in [4_000, 400, 40] {
-    loop {
+    _ = upload_until_full(_ => {
       mod += 1
       lines = List.filled_by(count, i => "SET book{mod}_{i} text {"x".repeat(900)}")
-      (_, last) = client.try_call(upload_request("filler{mod}", lines))
-      if last == no_room { break }
-      if not last.starts_with("u OK ") { panic("filler{mod} got {last}") }
-    }
+      upload_request("filler{mod}", lines)
+    })
   }
 }
 

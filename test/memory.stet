@@ -4,7 +4,8 @@ import io
 import random
 import tasks
 import ./built {
-  Client, fill_pack, long_name, no_memory, no_room, show_order, upload_request, with_server,
+  Client, fill_memory, long_name, call_does_not_fit, no_room_for_mod, show_order, upload_request,
+  with_server,
 }
 
 fn small_changes(mod: Str) -> List<Text> {
@@ -15,21 +16,25 @@ fn check_writes_to_full_pack() {
   var client = Client()
   client.upload("one", small_changes("one"), "u OK revision=1")
   client.upload("two", small_changes("two"), "u OK revision=2")
-  fill_pack()
+  fill_memory()
 
   before = show_order().revision
   client.call("d DROP one", 0, "d OK revision={before + 1}")
   client.upload("two", ["ADD axe"], "u OK revision={before + 2}")
 
-  fill_pack()
-  client.upload("large", List.filled_by(100_000, i => "SET {long_name(i)} damage 12"), no_room)
+  fill_memory()
+  client.upload(
+    "large",
+    List.filled_by(100_000, i => "SET {long_name(i)} damage 12"),
+    "u {no_room_for_mod}",
+  )
 }
 
 // Long names make a mod the costliest to remove.
 fn check_dropping_long_names() {
   var client = Client()
   client.upload(long_name(1), List.filled_by(50_000, i => "ADD {long_name(i)}"), "u OK revision=1")
-  fill_pack()
+  fill_memory()
   client.call("d DROP {long_name(1)}", 0, "d OK revision={show_order().revision + 1}")
 }
 
@@ -59,8 +64,8 @@ fn check_large_calls_at_once() {
 // This restarts on what that left, with less memory than any upload would have left free.
 fn check_calls_that_cannot_fit() {
   var client = Client()
-  client.call("e EXPLAIN loot", 0, "e {no_memory}")
-  client.call("s SCAN", 0, "s {no_memory}")
+  client.call("e EXPLAIN loot", 0, "e {call_does_not_fit}")
+  client.call("s SCAN", 0, "s {call_does_not_fit}")
   client.call("d DROP many", 0, "d ERR unsaved the write couldn't be saved, so nothing has changed")
   client.call("d DROP {long_name(2)}", 0, "d OK revision=4")
 }
@@ -124,12 +129,9 @@ fn check_any_calls_at_once() {
     }
   })
 
-  fill_pack()
+  fill_memory()
   var client = Client()
-  for mod in show_order().mods {
-    (_, last) = client.try_call("d DROP {mod}")
-    if not last.starts_with("d OK ") { panic("dropping {mod} got {last}") }
-  }
+  for mod in show_order().mods { client.expect_ok("d DROP {mod}") }
 }
 
 fn main() {

@@ -7,25 +7,20 @@ const records = 10
 const ok = "OK revision=8020"
 
 // Each mod overrides those before it, and has a rule over each of the last 12 or 13 of them.
-fn fill_pack(edit client: Client, mods: [Text]) {
+fn save_chain(edit client: Client, mods: [Text]) {
   for i, mod in mods {
-    write(edit client, upload_request(mod, List.filled_by(records, r => "SET r{r} x {i}")))
+    client.expect_ok(upload_request(mod, List.filled_by(records, r => "SET r{r} x {i}")))
 
     // Each write checks the saved order, so they're quicker while it's short.
-    if i % 200 == 199 { write(edit client, "r REORDER -") }
+    if i % 200 == 199 { client.expect_ok("r REORDER -") }
   }
 
   for i in 1..mods.size {
     losers = mods[..i].last_items(if i <= 2_090 { 13 } else { 12 })
-    write(edit client, "p PREFER {mods[i]} {losers.join(",")}")
+    client.expect_ok("p PREFER {mods[i]} {losers.join(",")}")
   }
 
-  write(edit client, "r REORDER {mods.join(",")}")
-}
-
-fn write(edit client: Client, request: Str) {
-  (_, last) = client.try_call(request)
-  if not last.contains(" OK ") { panic("a write got {last}") }
+  client.expect_ok("r REORDER {mods.join(",")}")
 }
 
 fn time_call(edit client: Client, request: Str, findings: Int, last: Str) -> Duration {
@@ -38,7 +33,7 @@ fn main() {
   server = start_server(400 << 20)
   var client = Client()
   mods = List.filled_by(max_mods, long_name)
-  fill_pack(edit client, mods)
+  save_chain(edit client, mods)
 
   (bottom, top, backward) = (mods[0], mods[max_mods - 1], mods.reversed())
   lost = records * (max_mods - 1)

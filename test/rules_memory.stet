@@ -1,6 +1,8 @@
 // Checks PAIRS, PREFER and ACCEPT on the built server when its memory is short.
 import tasks
-import ./built { Client, fill_pack, long_name, no_memory, show_order, with_server }
+import ./built {
+  Client, fill_memory, long_name, call_does_not_fit, no_room_for_rules, show_order, with_server,
+}
 
 // Each of these calls has 95,000 pairs to keep, and they don't all fit at once.
 fn check_pairs_at_once() {
@@ -18,7 +20,9 @@ fn check_pairs_at_once() {
     for i in 0..32 { other.socket.add("p{i} PAIRS\n") }
     for _ in 0..32 {
       (_, last) = other.read_reply()
-      if not last.ends_with(ok) and not last.ends_with(no_memory) { panic("PAIRS got {last}") }
+      if not last.ends_with(ok) and not last.ends_with(call_does_not_fit) {
+        panic("PAIRS got {last}")
+      }
     }
   })
 }
@@ -28,14 +32,13 @@ fn check_rules_in_full_pack() {
   var client = Client()
   mods = List.filled_by(1_000, long_name)
   client.call("p PREFER {mods[0]} {mods[1..].join(",")}", 0, "p OK revision=1001")
-  fill_pack()
+  fill_memory()
 
   before = show_order().revision
   losers = mods[2..].join(",")
   cycle = "p ERR cycle the saved rules put {mods[0]} OVER {mods[1]}"
-  unsaved = "p ERR unsaved the server doesn't have the memory for these rules"
   client.call("p PREFER {mods[1]} {losers},{mods[0]}", 0, cycle)
-  client.call("p PREFER {mods[1]} {losers}", 0, unsaved)
+  client.call("p PREFER {mods[1]} {losers}", 0, "p {no_room_for_rules}")
   client.call("p PREFER {mods[0]} {losers}", 0, "p OK revision={before + 1}")
   client.call("d DROP {mods[0]}", 0, "d OK revision={before + 2}")
 }
@@ -44,11 +47,10 @@ fn check_rules_in_full_pack() {
 fn check_accepting_in_full_pack() {
   var client = Client()
   mods = List.filled_by(101, i => long_name(899 + i))
-  fill_pack()
+  fill_memory()
 
   before = show_order().revision
-  unsaved = "a ERR unsaved the server doesn't have the memory for these rules"
-  client.call("a ACCEPT {mods.join(",")}", 0, unsaved)
+  client.call("a ACCEPT {mods.join(",")}", 0, "a {no_room_for_rules}")
   client.call("a ACCEPT {mods[0]}", 0, "a OK revision={before + 1} added=0")
   client.call("d DROP {mods[0]}", 0, "d OK revision={before + 2}")
 }

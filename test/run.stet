@@ -3,7 +3,7 @@
 // in PORT.
 import exec
 import tasks
-import ./built { Client, long_name, start_server }
+import ./built { Client, long_name, no_room_for_mod, start_server }
 
 const max_lines = 100_000
 const max_mods = 4_000
@@ -54,11 +54,7 @@ fn check_many_calls() {
 fn check_short_of_memory() {
   var client = Client()
   additions = List.filled_by(max_lines, i => "ADD {long_name(i)}")
-  client.upload(
-    long_name(1),
-    additions,
-    "u ERR unsaved the server doesn't have the memory for this mod",
-  )
+  client.upload(long_name(1), additions, "u {no_room_for_mod}")
 }
 
 fn check_fullest_pack() {

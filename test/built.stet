@@ -1,4 +1,5 @@
-// Starts the built server and calls it, for the scripts in this folder.
+// Starts the built server and calls it, for the scripts in test/ and slow/. Each runs in an empty
+// folder, with the program in PROGRAM and a free port in PORT.
 import exec
 import io
 import net
@@ -6,12 +7,60 @@ import settings
 import streams
 import tasks
 
+// ## Starting it
+
+// Runs `check` on a server that has an empty pack and that much memory, and then stops it.
+pub fn with_server<E>(megabytes: Int, check: fn() fails E) {
+  remove_pack()
+  after_restart(megabytes, check)
+}
+
+// The same, but the server is killed.
+pub fn with_server_then_kill<E>(megabytes: Int, check: fn() fails E) {
+  remove_pack()
+  server = start_server(megabytes)
+  check()
+  _ = exec.stop(server, :kill, 10s)
+}
+
+// Runs `check` on the pack that the last server left. Call this just after one of those two.
+pub fn after_restart<E>(megabytes: Int, check: fn() fails E) {
+  server = start_server(megabytes)
+  check()
+  if exec.stop(server, :term, 30s) is not :exited(0) { panic("the server didn't stop cleanly") }
+}
+
+fn start_server(megabytes: Int) -> exec.Child {
+  command = server_command(["--listen", "127.0.0.1:{server_port()}"])
+  limit = exec.Variable { name: "STET_MEMORY", value: "{megabytes << 20}" }
+  start = exec.Start { output: :pipe, error: :inherit, env: [limit] }
+  :started(server) = exec.start(command, start) else panic("the server didn't start")
+  if Exec.stream(server, :output)?.next() is none { panic("the server didn't start") }
+  server
+}
+
+pub fn server_command(arguments: [Text]) -> exec.Command {
+  exec.any_program(Env.get("PROGRAM") else panic("PROGRAM isn't set"), arguments)
+}
+
+pub fn server_port() -> net.Port { settings.port("PORT") else panic("PORT isn't set") }
+
+fn remove_pack() {
+  if io.stat("data") is not none { io.remove_tree("data") }
+}
+
+pub fn folder_size() -> Int {
+  io.list_names("data").sum(name => io.stat("data/{name}")?.size else 0) catch e {
+    panic("the data folder can't be read: {e}")
+  }
+}
+
+// ## Calling it
+
 pub unique type Client {
   pub socket: net.Conn,
   lines: streams.LineReader = streams.LineReader.new(8 << 20),
 }
-
-fn server_port() -> net.Port { settings.port("PORT") else panic("PORT isn't set") }
 
 pub fn Client.new() -> Client { Client { socket: net.connect("127.0.0.1", server_port()) } }
 
@@ -70,29 +119,21 @@ pub fn Client.upload(edit self, mod: Str, lines: [Text], last: Str) {
 
 pub fn upload_request(mod: Str, lines: [Text]) -> Text { "u UPLOAD {mod}\n{lines.join("\n")}\nEND" }
 
-pub fn start_server(memory: Int) -> exec.Child {
-  program = Env.get("PROGRAM") else panic("PROGRAM isn't set")
-  command = exec.any_program(program, ["--listen", "127.0.0.1:{server_port()}"])
-  limit = exec.Variable { name: "STET_MEMORY", value: "{memory}" }
-  start = exec.Start { output: :pipe, error: :inherit, env: [limit] }
-  :started(server) = exec.start(command, start) else panic("the server didn't start")
-  if Exec.stream(server, :output)?.next() is none { panic("the server didn't start") }
-  server
-}
-
 pub fn long_name(number: Int) -> Text { number.zero_pad(128) }
 
-pub fn with_server<E>(megabytes: Int, check: fn() fails E) {
-  server = start_server(megabytes << 20)
-  check()
-  if exec.stop(server, :term, 30s) is not :exited(0) { panic("the server didn't stop cleanly") }
-}
+pub data Order { revision: Int, mods: List<Text> }
 
-pub fn folder_size() -> Int {
-  io.list_names("data").sum(name => io.stat("data/{name}")?.size else 0) catch e {
-    panic("the data folder can't be read: {e}")
+pub fn show_order() -> Order {
+  var client = Client()
+  (_, last) = client.try_call("o ORDER")
+  [_, "OK", revision, order] = last.words().list() else panic("ORDER got {last}")
+  Order {
+    revision: revision.trim_prefix("revision=").to_int() else panic("ORDER got {last}"),
+    mods: order.trim_prefix("order=").split(',').map(mod => copy mod),
   }
 }
+
+// ## Running it short of memory
 
 pub const no_room_for_mod = "ERR unsaved the server doesn't have the memory for this mod"
 pub const no_room_for_rules = "ERR unsaved the server doesn't have the memory for these rules"
@@ -118,17 +159,5 @@ pub fn fill_memory() {
       lines = List.filled_by(count, i => "SET book{mod}_{i} text {"x".repeat(900)}")
       upload_request("filler{mod}", lines)
     })
-  }
-}
-
-pub data Order { revision: Int, mods: List<Text> }
-
-pub fn show_order() -> Order {
-  var client = Client()
-  (_, last) = client.try_call("o ORDER")
-  [_, "OK", revision, order] = last.words().list() else panic("ORDER got {last}")
-  Order {
-    revision: revision.trim_prefix("revision=").to_int() else panic("ORDER got {last}"),
-    mods: order.trim_prefix("order=").split(',').map(mod => copy mod),
   }
 }

@@ -1,6 +1,5 @@
 // Checks that calls which have ended leave a full pack free to change, whatever they were and
 // however they overlapped with writes.
-import io
 import random
 import tasks
 import ./built {
@@ -54,6 +53,5 @@ fn main() {
   for records in [3_000, 6_000, 12_000] {
     shape = Shape { records: Size(records), value: "x".repeat(30 + rng.below(170)) }
     with_server(150, () => check_shape(edit rng, shape))
-    io.remove_tree("data")
   }
 }

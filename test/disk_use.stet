@@ -1,10 +1,8 @@
 // Checks that the data folder stays in proportion to the pack, whatever its mods are like, and
 // however they're replaced and dropped.
-import exec
-import io
 import random
 import tasks
-import ./built { Client, folder_size, start_server, with_server }
+import ./built { after_restart, Client, folder_size, with_server, with_server_then_kill }
 
 const allowance = 150 << 20
 
@@ -23,22 +21,23 @@ fn check_size(line_bytes: Int) {
 }
 
 fn check_replacing(edit rng: random.Rng, shape: Shape) {
-  killed = start_server(4 << 30)
-  var client = Client(), sizes = Map<Text, Int>(), sent = 0, revision = 0
-  while sent < 2 * allowance {
-    mod = "m{rng.below(4)}"
-    lines = shape.lines(edit rng, mod)
-    revision += 1
-    client.upload(mod, lines, "u OK revision={revision}")
-    sizes[mod] = lines.sum(line => line.size)
-    sent += sizes[mod]
-    check_size(sizes.values().sum())
-  }
+  var sizes = Map<Text, Int>(), revision = 0
+  with_server_then_kill(4 << 10, () => {
+    var client = Client(), sent = 0
+    while sent < 2 * allowance {
+      mod = "m{rng.below(4)}"
+      lines = shape.lines(edit rng, mod)
+      revision += 1
+      client.upload(mod, lines, "u OK revision={revision}")
+      sizes[mod] = lines.sum(line => line.size)
+      sent += sizes[mod]
+      check_size(sizes.values().sum())
+    }
+  })
 
-  _ = exec.stop(killed, :kill, 10s)
-  with_server(4 << 10, () => {
-    var other = Client()
-    other.call("m MODS", sizes.size, "m OK revision={revision} mods={sizes.size}")
+  after_restart(4 << 10, () => {
+    var client = Client()
+    client.call("m MODS", sizes.size, "m OK revision={revision} mods={sizes.size}")
   })
 }
 
@@ -71,7 +70,6 @@ fn main() {
     }
 
     check_replacing(edit rng, shape)
-    io.remove_tree("data")
   }
 
   with_server(4 << 10, () => check_shrinking(edit rng))

@@ -1,11 +1,10 @@
 // Checks that the built server goes on answering when its memory is short, which it never is in a
 // simulation.
-import io
 import random
 import tasks
 import ./built {
-  Client, fill_memory, long_name, call_does_not_fit, no_room_for_mod, show_order, upload_request,
-  with_server,
+  after_restart, Client, fill_memory, long_name, call_does_not_fit, no_room_for_mod, show_order,
+  upload_request, with_server,
 }
 
 fn small_changes(mod: Str) -> List<Text> {
@@ -38,36 +37,50 @@ fn check_dropping_long_names() {
   client.call("d DROP {long_name(1)}", 0, "d OK revision={show_order().revision + 1}")
 }
 
+const loot_items = 40_000
+
+// These two mods give `loot` that many items, which all dangle.
+fn upload_loot(edit client: Client) {
+  items = List.filled_by(loot_items, i => "APPEND loot x{i} @gem")
+  client.upload(long_name(1), items, "u OK revision=1")
+  client.upload(long_name(2), ["DELETE gem"], "u OK revision=2")
+}
+
 // Each of these calls fits by itself, and a few of them don't fit together.
 fn check_large_calls_at_once() {
   var client = Client()
-  items = 40_000
-  client.upload(
-    long_name(1),
-    List.filled_by(items, i => "APPEND loot x{i} @gem"),
-    "u OK revision=1",
-  )
-  client.upload(long_name(2), ["DELETE gem"], "u OK revision=2")
-
+  upload_loot(edit client)
   _ = tasks.map_index(24, i => {
     var other = Client()
     match i % 3 {
-      0 => other.call("e EXPLAIN loot", 2 + 3 * items, "e OK revision=2")
-      1 => other.call("s SCAN", 1 + items, "s OK revision=2 records=1")
-      else => other.call("c COMPARE * -", 4 + items, "c OK revision=2 records=2")
+      0 => other.call("e EXPLAIN loot", 2 + 3 * loot_items, "e OK revision=2")
+      1 => other.call("s SCAN", 1 + loot_items, "s OK revision=2 records=1")
+      else => other.call("c COMPARE * -", 4 + loot_items, "c OK revision=2 records=2")
     }
   })
 
   client.upload("many", small_changes("many"), "u OK revision=3")
 }
 
-// This restarts on what that left, with less memory than any upload would have left free.
 fn check_calls_that_cannot_fit() {
-  var client = Client()
-  client.call("e EXPLAIN loot", 0, "e {call_does_not_fit}")
-  client.call("s SCAN", 0, "s {call_does_not_fit}")
-  client.call("d DROP many", 0, "d ERR unsaved the write couldn't be saved, so nothing has changed")
-  client.call("d DROP {long_name(2)}", 0, "d OK revision=4")
+  with_server(400, () => {
+    var client = Client()
+    upload_loot(edit client)
+    client.upload("many", small_changes("many"), "u OK revision=3")
+  })
+
+  // This is less memory than any upload would have left free.
+  after_restart(70, () => {
+    var client = Client()
+    client.call("e EXPLAIN loot", 0, "e {call_does_not_fit}")
+    client.call("s SCAN", 0, "s {call_does_not_fit}")
+    client.call(
+      "d DROP many",
+      0,
+      "d ERR unsaved the write couldn't be saved, so nothing has changed",
+    )
+    client.call("d DROP {long_name(2)}", 0, "d OK revision=4")
+  })
 }
 
 // These are the longest replies for a record's size, since each line is orphaned and dangles too.
@@ -136,13 +149,9 @@ fn check_any_calls_at_once() {
 
 fn main() {
   with_server(400, check_large_calls_at_once)
-  with_server(70, check_calls_that_cannot_fit)
-  io.remove_tree("data")
+  check_calls_that_cannot_fit()
   with_server(400, check_missing_records_at_once)
-  io.remove_tree("data")
   with_server(400, check_writes_to_full_pack)
-  io.remove_tree("data")
   with_server(400, check_dropping_long_names)
-  io.remove_tree("data")
   with_server(400, check_any_calls_at_once)
 }

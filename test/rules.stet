@@ -1,18 +1,18 @@
 // Checks the built server with 4,000 mods in one chain of 50,000 rules, all with the longest names.
-import exec
-import ./built { Client, long_name, start_server, upload_request }
+import ./built { Client, long_name, upload_request, with_server }
 
 const max_mods = 4_000
 const records = 10
-const ok = "OK revision=8020"
+const mods_per_reorder = 200
 
-// Each mod overrides those before it, and has a rule over each of the last 12 or 13 of them.
-fn save_chain(edit client: Client, mods: [Text]) {
+// Each mod overrides those before it, and has a rule over each of the last 12 or 13 of them, which
+// makes 50,000. Returns the revision, which is the number of writes.
+fn save_chain(edit client: Client, mods: [Text]) -> Int {
   for i, mod in mods {
     client.expect_ok(upload_request(mod, List.filled_by(records, r => "SET r{r} x {i}")))
 
     // Each write checks the saved order, so they're quicker while it's short.
-    if i % 200 == 199 { client.expect_ok("r REORDER -") }
+    if (i + 1) % mods_per_reorder == 0 { client.expect_ok("r REORDER -") }
   }
 
   for i in 1..mods.size {
@@ -21,6 +21,8 @@ fn save_chain(edit client: Client, mods: [Text]) {
   }
 
   client.expect_ok("r REORDER {mods.join(",")}")
+  (uploads, prefers, reorders) = (mods.size, mods.size - 1, mods.size / mods_per_reorder + 1)
+  uploads + prefers + reorders
 }
 
 fn time_call(edit client: Client, request: Str, findings: Int, last: Str) -> Duration {
@@ -29,11 +31,11 @@ fn time_call(edit client: Client, request: Str, findings: Int, last: Str) -> Dur
   Clock.monotonic() - began
 }
 
-fn main() {
-  server = start_server(400 << 20)
+fn check_longest_chain() {
   var client = Client()
   mods = List.filled_by(max_mods, long_name)
-  save_chain(edit client, mods)
+  revision = save_chain(edit client, mods)
+  ok = "OK revision={revision}"
 
   (bottom, top, backward) = (mods[0], mods[max_mods - 1], mods.reversed())
   lost = records * (max_mods - 1)
@@ -46,11 +48,11 @@ fn main() {
     ("PAIRS", max_mods - 1, "{ok} pairs={max_mods - 1}"),
     ("SORT {backward.join(",")}", max_mods - 1, "{ok} order={mods.join(",")}"),
     ("PREFER {top} {backward[1..].join(",")}", 0, "ERR limit a pack may have 50000 rules"),
-    ("UNPREFER {top} {backward[1]}", 0, "OK revision=8021"),
-    ("PREFER {backward[2]} {bottom}", 0, "OK revision=8022"),
-    ("PREFER {backward[2]} {backward[3]}", 0, "OK revision=8023"),
-    ("DROP {mods[1_000]}", 0, "OK revision=8024"),
-    ("RULES", 50_000 - 26, "OK revision=8024 rules=49974"),
+    ("UNPREFER {top} {backward[1]}", 0, "OK revision={revision + 1}"),
+    ("PREFER {backward[2]} {bottom}", 0, "OK revision={revision + 2}"),
+    ("PREFER {backward[2]} {backward[3]}", 0, "OK revision={revision + 3}"),
+    ("DROP {mods[1_000]}", 0, "OK revision={revision + 4}"),
+    ("RULES", 50_000 - 26, "OK revision={revision + 4} rules=49974"),
   ]
 
   // Each takes a quarter of a second or less. This leaves a margin for a busy machine.
@@ -64,6 +66,6 @@ fn main() {
       or not refusal.ends_with(bottom) {
     panic("the cycle got {refusal.first_bytes(200)}")
   }
-
-  if exec.stop(server, :term, 30s) is not :exited(0) { panic("the server didn't stop cleanly") }
 }
+
+fn main() { with_server(400, check_longest_chain) }

@@ -144,11 +144,10 @@ fn Session.carry_out(edit self, edit connection: Connection, tag: Name, request:
 
   answer = match request {
     :upload(mod) => reply.ok(tag, uploads.receive(edit connection, mod))
-    :drop(mod) => write(tag, () => writes.drop(mod))
-    :reorder(order, revision) =>
-      write(tag, () => writes.save(0, state => state.reorder(order, revision)))
-    :prefer(preference) => write(tag, () => writes.prefer(preference))
-    :unprefer(preference) => write(tag, () => writes.unprefer(preference))
+    :drop(mod) => reply.ok(tag, writes.drop(mod))
+    :reorder(order, revision) => reply.ok(tag, writes.reorder(order, revision))
+    :prefer(preference) => reply.ok(tag, writes.prefer(preference))
+    :unprefer(preference) => reply.ok(tag, writes.unprefer(preference))
     :accept(order, revision) => writes.alone(() => accept(tag, order, revision))
     :list_mods => reply.mods(tag, database.state())
     :show_order => reply.order(tag, database.state())
@@ -191,11 +190,6 @@ fn Session.carry_out(edit self, edit connection: Connection, tag: Name, request:
   send(edit connection, answer)
 }
 
-// `save` returns the pack's new revision.
-fn write<E>(tag: Name, save: fn() -> Int fails E) -> Reply {
-  reply.ok(tag, writes.with_others(save))
-}
-
 fn accept(tag: Name, order: Choice, expected_revision: Int?) -> Reply {
   state = database.state()
   var search = work_out(() => Search(state, tag, order, expected_revision))
@@ -210,7 +204,7 @@ fn accept(tag: Name, order: Choice, expected_revision: Int?) -> Reply {
     (planned, reply.accepted(tag, planned))
   }))
 
-  writes.accept(plan)
+  _ = writes.accept(plan)
   answer
 }
 
@@ -236,13 +230,13 @@ fn send_report<E>(edit connection: Connection, bytes: Size, report: fn() -> Repl
 fn work_out<R: Copy + Owned, E: Copy>(query: pure fn() -> R fails E) -> R {
   answer = tasks.isolated(() => cores.compute(query)) catch tasks.StopReport(report) {
     if report.reason is not :memory { fail EndReason.aborted }
-    fail no_memory()
+    fail call_does_not_fit()
   }
 
   answer else fail EndReason.aborted
 }
 
-fn no_memory() -> Refusal {
+fn call_does_not_fit() -> Refusal {
   Refusal { code: :busy, message: "the server doesn't have the memory for this call" }
 }
 
@@ -275,7 +269,7 @@ fn Session.start<E>(edit self, sweep_of: fn(Frozen<State>) -> Sweep fails E) {
 fn Session.check_room_for(self, running: Running) {
   if running.memory_kept() == 0 { return }
   kept = Size(running.memory_kept() + @running.map(other => other.memory_kept()).sum())
-  if not can_keep(kept) { fail no_memory() }
+  if not can_keep(kept) { fail call_does_not_fit() }
 }
 
 // Rankings, pairs and waiting calls stay in the connection's own task, which would be stopped with

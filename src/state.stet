@@ -4,7 +4,6 @@ import server/store
 import ./chains { outranks }
 import ./changes { Change }
 import ./losses
-import ./memory
 import ./mods { Mod }
 import ./names { Name }
 import ./orders { Choice, has_no_repeats, mods_in, Order }
@@ -19,7 +18,7 @@ const max_mods = 4_000
 const max_rules = 50_000
 
 // A call works on one record at a time, so this is what bounds its memory.
-const max_record_bytes = 1 << 20
+pub const max_record_bytes = 1 << 20
 
 pub data ModSummary {
   records: Size,
@@ -106,30 +105,6 @@ pub fn State.record_bytes(self, record: Name) -> Size { @records.get(record)?.by
 // Roughly the bytes that the mods' changes take.
 pub fn State.size(self) -> Size {
   Size(@mods.all().keys().sum(mod => @patches.sum_by(it => it.mod, mod)))
-}
-
-pub fn State.memory_to_remove(self, mod: Name) -> Size {
-  @mods.get(mod)?.memory_to_remove(mod) else 0
-}
-
-// Unlike a mod that's replaced, one that's dropped loses its rules too.
-pub fn State.memory_to_drop(self, mod: Name) -> Size {
-  its_rules = @saved_rules.count_under(mod) + @saved_rules.count_by(it => it.loser, mod)
-  @memory_to_remove(mod) + memory.to_change_rules(Size(its_rules))
-}
-
-// This is enough for any mod, and for one that's about to be uploaded, which takes `to_remove_new`.
-pub fn State.memory_to_drop_any(self, to_remove_new: Size = 0) -> Size {
-  largest =
-    @mods.all().to_list().map(((mod, summary)) => summary.memory_to_remove(mod)).max() else 0
-
-  // Two mods have one rule between them at most.
-  most_rules = min(@saved_rules.size(), @mods.size())
-  max(largest, to_remove_new) + memory.to_change_rules(most_rules)
-}
-
-fn ModSummary.memory_to_remove(self, mod: Name) -> Size {
-  memory.to_remove(mod, @records, @name_bytes else (@records * names.max_name_size))
 }
 
 // Returns the loaded mods' changes to a record, in the order that they load.

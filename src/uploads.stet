@@ -1,20 +1,15 @@
 // Receives the lines of an upload, which end with END, and saves the mod.
-import server/config
 import server/listener
 import server/slots
-import ./memory
 import ./mods { Mod }
 import ./names { Name }
 import ./protocol
 import ./refusal { bad, Refusal }
-import ./state { database }
+import ./room
 import ./writes
 
 const max_lines = 100_000
 const max_bytes = 16 << 20
-
-// Only a few uploads that are larger than this are held in memory at once.
-const small_bytes = 64 << 10
 
 type Upload { mod: Mod = Mod(), lines: Size = 0, bytes: Size = 0, has_ended: Bool = false }
 
@@ -38,47 +33,18 @@ pub fn skip(edit connection: listener.Connection) {
 fn is_end(line: [u8]) -> Bool { line.trim().equals_no_case_ascii("END") }
 
 fn Upload.read_and_save(edit self, edit connection: listener.Connection, name: Name) -> Int {
-  while not @has_ended and @bytes <= small_bytes { @read_line(edit connection) }
-  if @has_ended { return writes.with_others(() => @save(name)) }
+  while not @has_ended and @bytes <= room.small_upload { @read_line(edit connection) }
+  if @has_ended { return writes.upload(name, @mod, @bytes) }
 
+  // Only a few larger ones are held in memory at once.
   slots.run_when_free("large uploads", () => 4, 2m, max_per_tenant: 3, () => {
     while not @has_ended {
-      // A mod that's arriving may double in size as its table grows.
-      if not memory.has_spare(@memory_to_add(name) / 8) { fail no_memory() }
+      room.check_arriving(name, @mod, @bytes)
       @read_line(edit connection)
     }
 
-    writes.with_others(() => @save(name))
+    writes.upload(name, @mod, @bytes)
   }) else fail Refusal { code: :busy, message: "too many large uploads are in progress" }
-}
-
-fn Upload.save(self, name: Name) -> Int {
-  // Replacing takes a little less than adding and removing would. The pack keeps about a sixth.
-  to_add = @memory_to_add(name)
-  to_save = max(to_add, to_add / 4 * 3 + database.state().memory_to_remove(name))
-  to_remove = memory.to_remove(name, @mod.patches.size, @mod.name_bytes())
-
-  memory.when_free(to_save, () => {
-    to_remove_any = database.state().memory_to_drop_any(to_remove)
-    can_grow = memory.has_room_to_keep(to_add / 6, to_remove_any)
-    can_refill = @bytes <= small_bytes and memory.has_room_to_refill(to_add / 6, to_remove_any)
-    if not config.has_memory_for_growth(to_save) or not (can_grow or can_refill) {
-      fail no_memory()
-    }
-
-    if database.state().mods.has(name) { writes.note_size() }
-    largest_size = writes.largest_size()
-    writes.save(to_save, state => {
-      state.upload(name, @mod)
-      if not can_grow and state.size() > largest_size { fail no_memory() }
-    })
-  })
-}
-
-fn Upload.memory_to_add(self, name: Name) -> Size { memory.to_add(name, @mod.patches.size, @bytes) }
-
-fn no_memory() -> Refusal {
-  Refusal { code: :unsaved, message: "the server doesn't have the memory for this mod" }
 }
 
 fn Upload.read_line(edit self, edit connection: listener.Connection) {

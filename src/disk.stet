@@ -5,8 +5,10 @@ import tasks
 import ./state { database }
 import ./writes
 
-// The folder may have this much beyond four times the pack, so that a small one is seldom
-// rewritten.
+// The folder is rewritten once it's over this many times the pack, plus an allowance.
+const max_ratio = 4
+
+// With this allowance, a small pack is seldom rewritten.
 pub const default_allowance = 64 << 20
 
 // Looks at the folder after each write, until it's canceled.
@@ -23,15 +25,17 @@ pub fn keep_small(folder: Path, allowance: Size) {
   }
 }
 
-// `left_over` is what the last rewrite couldn't remove, such as someone else's file. That mustn't
-// start another at once.
+// `left_over` is what the last rewrite couldn't remove, such as someone else's file. It isn't
+// counted, or it would start another at once.
 fn rewrite_if_over(folder: Path, allowance: Size, edit left_over: Int) {
   excess = size_of(folder) - allowance - left_over
-  if excess <= 0 or excess <= 4 * database.state().size() { return }
+  if excess <= 0 or excess <= max_ratio * database.state().size() { return }
 
   writes.while_paused(() => {
     database.erase_removed_data() catch e { Log.line("can't rewrite the data folder: {e}") }
-    left_over = max(size_of(folder) - 3 * database.state().size(), 0)
+
+    // Whatever is left, the folder can grow by the pack's size and the allowance before the next.
+    left_over = max(size_of(folder) - (max_ratio - 1) * database.state().size(), 0)
   })
 }
 

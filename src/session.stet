@@ -1,23 +1,21 @@
 // Handles one connection. Calls begin in the order that they arrive, except that a CANCEL goes
 // ahead of waiting sweeps. Sweeps take turns with each other and with new calls, and any other call
 // is answered before the next is read.
-import cores
 import net
 import tasks
 import server/listener { Connection, EndReason }
 import server/saved_state
-import ./accepting { Search }
 import ./memory
 import ./names { Name }
-import ./orders { Choice }
 import ./pairs { Tally }
 import ./protocol { Call, Request }
 import ./queries { Batch, Listing, Progress, Sweep }
 import ./refusal { Refusal }
-import ./reply { Reply }
+import ./reply
 import ./snapshots { Snapshot }
 import ./state { database, State }
 import ./uploads
+import ./work { call_does_not_fit, give_way, send, send_report, work_out }
 import ./writes
 
 const max_sweeps = 32    // for one connection. The next waits until one has finished.
@@ -31,22 +29,6 @@ pub const options: listener.Options = listener.Options {
   files_per_connection: 0,
   memory_per_connection: 1 << 20,
 }
-
-// A sweep calls this after each batch. Work takes no time in a simulation, so a test that needs a
-// slow sweep provides one that sleeps.
-pub port Turns {
-  give_way() within forever -> go_on | stop
-}
-
-type QuickTurns {}
-
-QuickTurns is Turns {
-  fn give_way(self) -> Turns.give_way {
-    if tasks.yield_now() { :go_on } else { :stop }
-  }
-}
-
-default Turns = QuickTurns {}
 
 unique type Running {
   snapshot: Snapshot,
@@ -148,7 +130,7 @@ fn Session.carry_out(edit self, edit connection: Connection, tag: Name, request:
     :reorder(order, revision) => reply.ok(tag, writes.reorder(order, revision))
     :prefer(preference) => reply.ok(tag, writes.prefer(preference))
     :unprefer(preference) => reply.ok(tag, writes.unprefer(preference))
-    :accept(order, revision) => writes.alone(() => accept(tag, order, revision))
+    :accept(order, revision) => writes.accept(tag, order, revision)
     :list_mods => reply.mods(tag, database.state())
     :show_order => reply.order(tag, database.state())
     :list_rules => {
@@ -188,62 +170,6 @@ fn Session.carry_out(edit self, edit connection: Connection, tag: Name, request:
   }
 
   send(edit connection, answer)
-}
-
-fn accept(tag: Name, order: Choice, expected_revision: Int?) -> Reply {
-  state = database.state()
-  var search = work_out(() => Search(state, tag, order, expected_revision))
-  while not search.is_done {
-    memory.when_free(memory.to_sweep(search.next_bytes()), () => advance(edit search))
-    give_way()
-  }
-
-  // The reply is made first, so that a write that was saved can't then be refused.
-  (plan, answer) = memory.when_free(memory.to_list(search.size()), () => work_out(() => {
-    planned = search.plan()
-    (planned, reply.accepted(tag, planned))
-  }))
-
-  _ = writes.accept(plan)
-  answer
-}
-
-fn advance(edit search: Search) {
-  batch = work_out(() => search.next_batch())
-  search.add(batch)
-}
-
-// Sends a report, once the `bytes` of memory that it takes to make it are free. A large report
-// keeps its share until it's been read, and a small one doesn't let a slow client hold up others.
-fn send_report<E>(edit connection: Connection, bytes: Size, report: fn() -> Reply fails E) {
-  unsent = memory.when_free(bytes, () => {
-    lines = report()
-    if lines.text.size <= memory.small { return some(lines) }
-    send(edit connection, lines)
-    none
-  })
-
-  if unsent is some(lines) { send(edit connection, lines) }
-}
-
-// Lets other connections run meanwhile, and refuses the call if it runs out of memory.
-fn work_out<R: Copy + Owned, E: Copy>(query: pure fn() -> R fails E) -> R {
-  answer = tasks.isolated(() => cores.compute(query)) catch tasks.StopReport(report) {
-    if report.reason is not :memory { fail EndReason.aborted }
-    fail call_does_not_fit()
-  }
-
-  answer else fail EndReason.aborted
-}
-
-fn call_does_not_fit() -> Refusal {
-  Refusal { code: :busy, message: "the server doesn't have the memory for this call" }
-}
-
-// Nothing is held back, since the next call may wait for the disk or work for a long time.
-fn send(edit connection: Connection, lines: Reply) {
-  connection.send(lines.text)
-  connection.flush()
 }
 
 // ## Sweeps
@@ -298,10 +224,6 @@ fn Session.take_turn(edit self, edit connection: Connection) {
 
   if has_more { @running.push_back(turn) }
   give_way()
-}
-
-fn give_way() {
-  if Turns.give_way() is not :go_on { fail EndReason.aborted }
 }
 
 // Returns false once the sweep has finished.

@@ -3,17 +3,19 @@ import error
 import tasks
 import server/rules as access
 import server/slots
-import ./accepting { Plan }
+import ./accepting { Search }
 import ./memory
 import ./mods { Mod }
 import ./names { Name }
 import ./orders { Choice }
 import ./refusal { Refusal }
+import ./reply { Reply }
 import ./room { Permit }
 import ./rules { Preference }
 import ./state { database, State }
+import ./work { give_way, work_out }
 
-// ## Each kind of write
+// ## Writes that may overlap
 // These return the pack's new revision.
 
 // `bytes` is the size of the mod's lines.
@@ -45,9 +47,32 @@ pub fn unprefer(preference: Preference) -> Int {
   }))
 }
 
-// Make the plan and call this inside `alone`.
-pub fn accept(plan: Plan) -> Int {
-  room.for_accept(plan.rules, permit => save(permit, state => plan.apply(edit state)))
+// ## Accepting an order
+
+// Finds the open pairs a batch at a time, and saves their rules.
+pub fn accept(tag: Name, order: Choice, expected_revision: Int?) -> Reply {
+  alone(() => {
+    pack = database.state()
+    var search = work_out(() => Search(pack, tag, order, expected_revision))
+    while not search.is_done {
+      memory.when_free(memory.to_sweep(search.next_bytes()), () => advance(edit search))
+      give_way()
+    }
+
+    // The reply is made first, so that a write that was saved can't then be refused.
+    (plan, answer) = memory.when_free(memory.to_list(search.size()), () => work_out(() => {
+      planned = search.plan()
+      (planned, reply.accepted(tag, planned))
+    }))
+
+    _ = room.for_accept(plan.rules, permit => save(permit, state => plan.apply(edit state)))
+    answer
+  })
+}
+
+fn advance(edit search: Search) {
+  batch = work_out(() => search.next_batch())
+  search.add(batch)
 }
 
 // ## Saving
@@ -94,17 +119,17 @@ fn not_saved(is_certain: Bool) -> Refusal {
   }
 }
 
-// ## Taking turns
-// An ACCEPT is planned on a snapshot, so it keeps other writes out until it's been saved. Take a
-// turn before waiting for memory, or two writes could each hold what the other is waiting for.
+// ## The writers' lock
+// An ACCEPT is planned on a snapshot, so it keeps other writes out until it's been saved. Take the
+// lock before waiting for memory, or two writes could each hold what the other is waiting for.
 
-const all_writers = 1 << 40
+const all_shares = 1 << 40
 
-fn with_others<R, E>(write: fn() -> R fails E) -> R { take_turn(1, write) }
+fn with_others<R, E>(write: fn() -> R fails E) -> R { with_shares(1, write) }
 
-pub fn alone<R, E>(write: fn() -> R fails E) -> R { take_turn(all_writers, write) }
+fn alone<R, E>(write: fn() -> R fails E) -> R { with_shares(all_shares, write) }
 
-fn take_turn<R, E>(share: Size, write: fn() -> R fails E) -> R {
-  slots.run_when_free_by_size("writes", share, all_writers, forever, write)
+fn with_shares<R, E>(shares: Size, write: fn() -> R fails E) -> R {
+  slots.run_when_free_by_size("writes", shares, all_shares, forever, write)
     else fail not_saved(true)
 }

@@ -2,7 +2,7 @@
 import tasks
 import server/scenarios { checkpoint, write_bytes }
 import ../main
-import ../session
+import ../work
 
 // ## Starting it
 
@@ -10,7 +10,7 @@ pub fn with_server(scene: fn()) { with_program(main.main, scene) }
 
 // Work takes no time in a simulation. Here, each of a sweep's turns takes `turn`.
 pub fn with_slow_server(turn: Duration, scene: fn()) {
-  with_program(() => with session.Turns = SlowTurns { length: turn } { main.main() }, scene)
+  with_program(() => with work.Turns = SlowTurns { length: turn } { main.main() }, scene)
 }
 
 pub fn with_program(program: fn() -> u8, scene: fn()) {
@@ -19,8 +19,8 @@ pub fn with_program(program: fn() -> u8, scene: fn()) {
 
 type SlowTurns { length: Duration }
 
-SlowTurns is session.Turns {
-  fn give_way(self) -> session.Turns.give_way {
+SlowTurns is work.Turns {
+  fn give_way(self) -> work.Turns.give_way {
     if tasks.sleep(@length) is :woke { :go_on } else { :stop }
   }
 }

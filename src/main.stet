@@ -10,11 +10,12 @@ import server/config
 import server/listener
 import server/saved_state
 import ./disk
+import ./dispatch
 import ./session
 import ./state { database }
 
 // Nothing else saves, and its own claim says for which requests it may.
-claim never uses saved_state.Database.change except [session.Session.carry_out]
+claim never uses saved_state.Database.change except [dispatch.carry_out]
 
 data Options is cli.Cli {
   listen: net.Address,  // where organizers connect

@@ -1,97 +1,74 @@
 // Accepts an order's open pairs. Finding them takes as long as a PAIRS, which is too long for a
 // write, so the rules are planned on a snapshot, and then saved.
+import ./batches { batch_bytes, Place }
 import ./chains { outranks }
 import ./findings
 import ./names { Name }
-import ./orders { Choice, has_no_repeats }
-import ./queries { Batch, Progress, Sweep }
+import ./orders { Choice }
+import ./pairs { Found, Pairing }
+import ./ranking { Ranking }
 import ./refusal { Refusal }
 import ./rules { is_saved, Rules }
 import ./settling { Key }
 import ./state { State }
 
-// Runs the sweep of a PAIRS, and keeps just the pairs that it would list as OPEN.
+// Goes through the records as a PAIRS does, and keeps just the pairs that it would list as OPEN.
 pub type Search {
-  sweep: Sweep,
-  progress: Progress = Progress {},
-  pub readonly is_done: Bool = false,
+  pairing: Pairing,
+  place: Place = :start,
   open: Set<(Size, Size)> = Set(),  // the numbers of the blamed mod and the maker
 }
-  claim @sweep.has_listing()
-  claim if @sweep.state.is_valid() {
+  claim if @pairing.state.is_valid() {
     every blamed: Name, maker: Name {
-      has_pair(@open, @sweep, blamed, maker)
-        == (is_unranked(@sweep.state.saved_rules, blamed, maker) and any name: Name {
-          @sweep.has_loss(name, blamed, maker) and (@is_done or not @progress.is_before(name))
+      has_pair(@open, @pairing.ranking, blamed, maker)
+        == (is_unranked(@pairing.state.saved_rules, blamed, maker) and any name: Name {
+          @pairing.has_loss(name, blamed, maker) and not @place.is_before(name)
         })
     }
   }
 
-pub fn Search.new(take state: Frozen<State>, tag: Name, order: Choice, revision: Int?) -> Search {
+pub fn Search.new(take state: Frozen<State>, order: Choice, revision: Int?) -> Search {
   claim if succeeds {
-    identical(result.sweep.state, old state)
+    identical(result.pairing.state, old state)
       and (revision is none or revision == (old state).revision)
-      and if has_no_repeats((old state).chosen(order)) {
-        result.sweep.paired_mods() == (old state).chosen(order)
-      }
+      and result.pairing.order.is_for((old state).chosen(order))
   }
 
   state.check_revision(revision)
-  Search { sweep: queries.find_pairs(state, tag, order) }
+  Search { pairing: Pairing(state, order) }
 }
 
 pub fn Search.size(self) -> Size { @open.size }
 
-pub fn Search.next_bytes(self) -> Size { @sweep.bytes_after(@progress) }
+pub fn Search.is_done(self) -> Bool { @place is :end }
 
-pub fn Search.next_batch(self, max_bytes: Size = queries.batch_bytes) -> Batch {
-  claim @is_next(result)
+pub fn Search.next_bytes(self) -> Size { batches.bytes_from(@pairing.state, @place) }
 
-  @sweep.batch_after(@progress, max_bytes)
+pub fn Search.find_next(self, max_bytes: Size = batch_bytes) -> Found {
+  claim @pairing.finds(@place, result)
+
+  @pairing.find(@place, max_bytes)
 }
 
-pub fn Search.add(edit self, batch: Batch) {
-  require not @is_done
-  proved require @is_next(batch)
+pub fn Search.add(edit self, found: Found) {
+  require not @is_done()
+  proved require @pairing.finds(@place, found)
 
-  for done, pair in batch.pairs {
+  for done, pair in found.pairs {
     invariant every blamed: Name, maker: Name {
-      has_pair(@open, @sweep, blamed, maker)
-        == (has_pair(old @open, @sweep, blamed, maker)
-          or (is_unranked(@sweep.state.saved_rules, blamed, maker)
-            and @sweep.lists(batch.pairs[..done], blamed, maker)))
+      has_pair(@open, @pairing.ranking, blamed, maker)
+        == (has_pair(old @open, @pairing.ranking, blamed, maker)
+          or (is_unranked(@pairing.state.saved_rules, blamed, maker)
+            and pairs.lists(found.pairs[..done], @pairing.ranking, blamed, maker)))
     }
 
-    if pair.standing(@sweep.ranking()) is :open { @open.add((pair.blamed, pair.maker)) }
+    if pair.standing(@pairing.ranking) is :open { @open.add((pair.blamed, pair.maker)) }
   }
 
-  spec before = @sweep
-  prove batch.pairs[..batch.pairs.size] == batch.pairs
-  prove every name: Name {
-    if batch.next is some(next) and next.is_before(name) { @progress.is_before(name) }
-  }
-
-  prove if before.state.is_valid() {
-    every blamed: Name, maker: Name {
-      before.lists(batch.pairs, blamed, maker) == any name: Name {
-        before.has_loss(name, blamed, maker) and queries.is_between(name, @progress, batch.next)
-      }
-    }
-  }
-
-  @sweep.remember(batch.learned)
-  prove every name: Name, blamed: Name, maker: Name {
-    @sweep.has_loss(name, blamed, maker) == before.has_loss(name, blamed, maker)
-  }
-
-  prove every blamed: Name, maker: Name {
-    has_pair(@open, @sweep, blamed, maker) == has_pair(@open, before, blamed, maker)
-  }
-
-  if batch.next is some(next) { @progress = next } else { @is_done = true }
+  @place = found.next
 
   // There may be millions, so this doesn't wait for the last.
-  @sweep.state.check_rule_limit(@open.size)
+  @pairing.state.check_rule_limit(@open.size)
 }
 
 // What to do with the pack's open pairs at one revision. Each list is in byte order of the blamed
@@ -113,40 +90,39 @@ pub type Plan {
   }
 
 pub fn Search.plan(self) -> Plan {
-  require @is_done
-  claim identical(result.pack, @sweep.state) and result.mods == @sweep.paired_mods()
+  require @is_done()
+  claim identical(result.pack, @pairing.state) and result.mods == @pairing.order.mods()
 
-  ranking = @sweep.ranking()
+  Pairing { state, order, ranking } = @pairing
   var open = @open.map(((blamed, maker)) => (copy ranking.name(blamed), copy ranking.name(maker)))
   open.sort()
   prove every blamed: Name, maker: Name {
-    open.has((blamed, maker)) == has_pair(@open, @sweep, blamed, maker)
+    open.has((blamed, maker)) == has_pair(@open, ranking, blamed, maker)
   }
 
   prove every name: Name, blamed: Name, maker: Name {
-    @sweep.has_loss(name, blamed, maker)
-      == findings.has_loss(@sweep.state.history_under(name, @sweep.paired_mods()), blamed, maker)
+    @pairing.has_loss(name, blamed, maker)
+      == findings.has_loss(state.history_under(name, order.mods()), blamed, maker)
   }
 
-  prove if @sweep.state.is_valid() {
+  prove if state.is_valid() {
     every blamed: Name, maker: Name {
-      open.has((blamed, maker)) == is_open(@sweep.state, @sweep.paired_mods(), blamed, maker)
+      open.has((blamed, maker)) == is_open(state, order.mods(), blamed, maker)
     }
   }
 
   // Where there's a loop, the pairs that agree with the order are the ones to keep.
-  order = @sweep.paired_order()
   in_turn = open.filter(pair => order.loads_after(pair.0, pair.1))
     + open.filter(pair => not order.loads_after(pair.0, pair.1))
   prove every pair: Key { in_turn.has(pair) == open.has(pair) }
 
   (rules, skipped) = settling.settle(ranking, in_turn)
   Plan {
-    revision: @sweep.state.revision,
+    revision: state.revision,
     rules,
     skipped,
-    pack: proof_only(@sweep.state),
-    mods: proof_only(@sweep.paired_mods()),
+    pack: proof_only(state),
+    mods: proof_only(order.mods()),
   }
 }
 
@@ -202,15 +178,8 @@ spec fn is_unranked(rules: Rules, one: Name, other: Name) -> Bool {
   not outranks(rules, one, other) and not outranks(rules, other, one)
 }
 
-spec fn has_pair(numbers: Set<(Size, Size)>, sweep: Sweep, blamed: Name, maker: Name) -> Bool {
-  sweep.numbers_of(blamed, maker) is some(pair) and numbers.has(pair)
-}
-
-spec fn Search.is_next(self, batch: Batch) -> Bool {
-  opaque
-  @sweep.can_rely_on(batch.learned)
-    and @sweep.finds_pairs(@progress, batch.next, batch.pairs)
-    and if batch.next is some(next) { next.last_record is some(last) and @progress.is_before(last) }
+spec fn has_pair(numbers: Set<(Size, Size)>, ranking: Ranking, blamed: Name, maker: Name) -> Bool {
+  ranking.numbers_of(blamed, maker) is some(pair) and numbers.has(pair)
 }
 
 proof fn saving_settles(before: State, after: State, mods: [Name]) {

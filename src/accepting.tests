@@ -5,9 +5,9 @@ import ./mods { Mod }
 import ./reply
 import ./rules
 
-fn plan_for(state: State, order: [Text], max_bytes: Size = queries.batch_bytes) -> Plan {
-  var search = Search(Frozen.of(copy state), "t", :proposed(order.map(mod => Name(mod))), none)
-  while not search.is_done { search.add(search.next_batch(max_bytes)) }
+fn plan_for(state: State, order: [Text], max_bytes: Size = batch_bytes) -> Plan {
+  var search = Search(Frozen.of(copy state), :proposed(order.map(mod => Name(mod))), none)
+  while not search.is_done() { search.add(search.find_next(max_bytes)) }
   search.plan()
 }
 
@@ -21,7 +21,7 @@ test "the reply matches the model, wherever the batches end" (seed: u64) {
 
   for _ in 0..4 {
     order = random_order(edit rng, mod_names)
-    for max_bytes in [1, Size(rng.below(200)), queries.batch_bytes] {
+    for max_bytes in [1, Size(rng.below(200)), batch_bytes] {
       expect reply.accepted("t", plan_for(state, order, max_bytes)).text
         == model.accept(pack, saved, state.revision + 1, order)
     }

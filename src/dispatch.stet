@@ -7,10 +7,10 @@ import ./protocol { Call, Request }
 import ./queries
 import ./refusal { Refusal }
 import ./reply
-import ./running { Running }
 import ./schedule { Schedule }
 import ./snapshots { Snapshot }
 import ./state { database }
+import ./tally { Tally }
 import ./uploads
 import ./work { send, send_report, work_out }
 import ./writes
@@ -66,19 +66,23 @@ fn carry_out(edit connection: Connection, edit sweeps: Schedule, tag: Name, requ
         () => work_out(() => queries.explain(snapshot.state, tag, record, order)),
       )
     }
-    :scan(order) => return sweeps.add_running(Running(state => queries.scan(state, tag, order)))
-    :compare(first, second) => {
-      return sweeps.add_running(Running(state => queries.compare(state, tag, first, second)))
+    :scan(order) => {
+      return sweeps.add_running(tag, state => :reporting(queries.scan(state, tag, order)))
     }
-    :pairs(order) => {
+    :compare(first, second) => {
       return sweeps.add_running(
-        Running(state => work_out(() => queries.find_pairs(state, tag, order)))
+        tag,
+        state => :reporting(queries.compare(state, tag, first, second)),
       )
     }
     :triage(order, mod) => {
       return sweeps.add_running(
-        Running(state => work_out(() => queries.triage(state, tag, order, mod)))
+        tag,
+        state => :reporting(work_out(() => queries.triage(state, tag, order, mod))),
       )
+    }
+    :pairs(order) => {
+      return sweeps.add_running(tag, state => :tallying(work_out(() => Tally(state, order))))
     }
     :sort(order) => {
       snapshot = Snapshot()

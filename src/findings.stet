@@ -63,6 +63,45 @@ pub fn inspect(state: State, order: Order, name: Name, edit finder: Finder) -> F
   }
 
   history = state.history(name, order)
+  (record, verdicts) = judge(history)
+
+  prove every slot, step in record.winners { records.touches(step.change, slot) } by {
+    records.winner_supplied_it(history, slot)
+  }
+
+  orphans = find_orphans(state, order, name, record)
+  proof statuses.missing_is_original(state, order, name)
+  prove if state.is_valid() and orphans.size > 0 { is_orphaned(state, order, name, orphans[0]) }
+
+  dangling = find_dangling(state, order, record, edit finder)
+  prove if state.is_valid() and dangling.size > 0 { dangles(state, order, name, dangling[0]) }
+  Findings { record, verdicts, orphans, dangling }
+}
+
+// Just the verdicts that `inspect` would give.
+pub fn verdicts_on(state: State, order: Order, name: Name) -> List<Verdict> {
+  claim every verdict: Verdict {
+    result.has(verdict) == is_verdict_on(state.history_under(name, order.mods()), verdict)
+  }
+
+  judge(state.history(name, order)).1
+}
+
+// Returns the record that this history leaves, and a verdict on each of its steps.
+fn judge(history: [Step]) -> (Record, List<Verdict>) {
+  claim result.0.is_outcome_of(history)
+  claim result.1.size == history.size
+    and every at in 0..history.size { is_right(result.1[at], history, at) }
+
+  // No history of a valid pack has a mod that contradicts itself.
+  claim if losses.no_mod_contradicts_itself(history) {
+    every ours in result.1 {
+      every theirs in result.1 {
+        if ours.step.change == theirs.step.change { ours.loss?.by != theirs.step.mod }
+      }
+    }
+  }
+
   record = records.resolve(history)
   prove every at in 0..history.size { losses.can_judge(record, history[at].change) } by {
     losses.has_a_verdict(history, at)
@@ -76,26 +115,16 @@ pub fn inspect(state: State, order: Order, name: Name, edit finder: Finder) -> F
 
   prove every ours in 0..history.size {
     every theirs in 0..history.size {
-      if state.is_valid() and history[ours].change == history[theirs].change {
+      if losses.no_mod_contradicts_itself(history)
+          and history[ours].change == history[theirs].change {
         verdicts[ours].loss?.by != history[theirs].mod
       }
     }
   } by {
-    // This applies because a valid pack's histories have no mod that contradicts itself.
     losses.agreeing_mods_never_conflict(history, ours, theirs)
   }
 
-  prove every slot, step in record.winners { records.touches(step.change, slot) } by {
-    records.winner_supplied_it(history, slot)
-  }
-
-  orphans = find_orphans(state, order, name, record)
-  proof statuses.missing_is_original(state, order, name)
-  prove if state.is_valid() and orphans.size > 0 { is_orphaned(state, order, name, orphans[0]) }
-
-  dangling = find_dangling(state, order, record, edit finder)
-  prove if state.is_valid() and dangling.size > 0 { dangles(state, order, name, dangling[0]) }
-  Findings { record, verdicts, orphans, dangling }
+  (record, verdicts)
 }
 
 fn find_orphans(state: State, order: Order, name: Name, record: Record) -> List<Orphan> {

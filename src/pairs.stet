@@ -1,8 +1,12 @@
-// Sums up a scan's lost changes, by the mod that's blamed and the mod that made them. A pack may
-// have millions of such pairs, so mods go by their numbers in a ranking.
+// Finds a scan's lost changes by pair of mods, which are the one that's blamed and the one that
+// made them. PAIRS and ACCEPT both begin with this. A pack may have millions of such pairs, so mods
+// go by their numbers in a ranking.
+import ./batches { is_between, Place }
 import ./findings { Verdict }
 import ./names { Name }
+import ./orders { Choice, Order }
 import ./ranking { Ranking }
+import ./state { State }
 
 pub data Count { changes: Size = 0, records: Size = 0 }
 pub data Pair { blamed: Size, maker: Size, count: Count }
@@ -21,8 +25,50 @@ pub fn Pair.standing(self, ranking: Ranking) -> Standing {
   if ranking.below(@maker).has(@blamed) { :against } else { :open }
 }
 
+// One order of one snapshot, and the ranking that gives its mods their numbers.
+pub type Pairing {
+  pub readonly state: Frozen<State>,
+  pub readonly order: Order,
+  pub readonly ranking: Ranking,
+}
+  claim @ranking.is_of(@state.saved_rules)
+
+pub fn Pairing.new(take state: Frozen<State>, order: Choice) -> Pairing {
+  claim if succeeds {
+    identical(result.state, old state) and result.order.is_for((old state).chosen(order))
+  }
+
+  mods = state.order(order)
+  Pairing { order: Order(mods), ranking: Ranking(state.saved_rules, mods), state }
+}
+
+// One batch's pairs. Each is listed once for each record in which it has a lost change.
+pub data Found { pairs: List<Pair>, next: Place }
+
+pub fn Pairing.find(self, place: Place, max_bytes: Size) -> Found {
+  claim @finds(place, result)
+
+  // A record that isn't in the table has no changes to lose.
+  prove every name: Name, blamed: Name, maker: Name {
+    if @state.is_valid() and @has_loss(name, blamed, maker) { @state.has_record(name) }
+  }
+
+  batch = batches.batch_from(@state, place, max_bytes)
+  var found = List<Pair>()
+  for done, record in batch.records {
+    invariant every blamed: Name, maker: Name {
+      lists(found, @ranking, blamed, maker)
+        == any name in batch.records[..done] { @has_loss(name, blamed, maker) }
+    }
+
+    found.append(in_record(@ranking, findings.verdicts_on(@state, @order, record)))
+  }
+
+  Found { pairs: found, next: batch.next }
+}
+
 // `verdicts` are those of one record.
-pub fn in_record(ranking: Ranking, verdicts: [Verdict]) -> List<Pair> {
+fn in_record(ranking: Ranking, verdicts: [Verdict]) -> List<Pair> {
   claim every blamed: Name, maker: Name {
     lists(result, ranking, blamed, maker)
       == any verdict in verdicts { verdict.blames(blamed, maker) }
@@ -46,40 +92,25 @@ pub fn in_record(ranking: Ranking, verdicts: [Verdict]) -> List<Pair> {
   })
 }
 
-// Each blamed mod has a map of its own, so that no map is slow or costly to grow.
-pub type Tally { by_blamed: Map<Size, Map<Size, Count>> = Map(), pub readonly size: Size = 0 }
-
-pub fn Tally.new() -> Tally { Tally {} }
-
-pub fn Tally.add(edit self, pairs: [Pair]) {
-  for pair in pairs {
-    edit total = @by_blamed.get_or_insert(pair.blamed, Map()).get_or_insert(pair.maker, Count {})
-    if total.records == 0 { @size += 1 }
-    total.changes += pair.count.changes
-    total.records += pair.count.records
-  }
-}
-
-// Most changes come first, with ties in byte order of the blamed mod and then the maker.
-pub fn Tally.sorted(self, ranking: Ranking) -> List<Pair> {
-  by_name = List.filled_by(ranking.size(), mod => Size(mod)).sorted_by(mod => ranking.name(mod))
-  var places = List.filled(by_name.size, 0)
-  for place, mod in by_name { places[mod] = place }
-
-  var pairs = List<Pair>()
-  pairs.reserve(@size)
-  for blamed in by_name {
-    makers = @by_blamed.get(blamed) else continue
-    var its_pairs = makers.map((maker, count) => Pair { blamed, maker, count })
-    its_pairs.sort_by_int(pair => places[pair.maker])
-    pairs.append(its_pairs)
-  }
-
-  pairs.sort_by_int(pair => -pair.count.changes)
-  pairs
-}
-
 // ## What's proved
+
+// These are exactly the pairs of mods that have a lost change in a record from `place` to where the
+// next batch begins.
+pub spec fn Pairing.finds(self, place: Place, found: Found) -> Bool {
+  place.leads_to(found.next)
+    and if @state.is_valid() {
+      every blamed: Name, maker: Name {
+        lists(found.pairs, @ranking, blamed, maker) == any name: Name {
+          @has_loss(name, blamed, maker) and is_between(name, place, found.next)
+        }
+      }
+    }
+}
+
+pub spec fn Pairing.has_loss(self, name: Name, blamed: Name, maker: Name) -> Bool {
+  opaque
+  findings.has_loss(@state.history_under(name, @order.mods()), blamed, maker)
+}
 
 pub spec fn lists(pairs: [Pair], ranking: Ranking, blamed: Name, maker: Name) -> Bool {
   any pair in pairs {

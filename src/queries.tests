@@ -6,25 +6,29 @@ import ./model { Line, mod_names, pick, random_lines, random_order, record_names
 import ./mods { Mod }
 import ./refusal { Refusal }
 import ./rules
+import ./tally { Listing, Tally }
 
 // ## The comparison
 
 fn proposed(order: [Text]) -> Choice { :proposed(order.map(mod => Name(mod))) }
 
 fn run_to_end(take sweep: Sweep, max_bytes: Size) -> Text {
-  var text = "", progress = Progress {}, tally = Tally()
-  loop {
-    batch = sweep.batch_after(progress, max_bytes)
-    text += batch.reply.text
-    sweep.remember(batch.learned)
-    tally.add(batch.pairs)
-    progress = batch.next else break
+  var text = ""
+  while not sweep.is_done() {
+    report = sweep.next_report(max_bytes)
+    text += report.reply.text
+    sweep.move_past(report)
   }
 
-  if not sweep.has_listing() { return text }
-  var listing = sweep.listing(tally)
+  text
+}
+
+fn list_pairs(take tally: Tally, max_bytes: Size) -> Text {
+  while not tally.is_done() { tally.add(tally.find_next(max_bytes)) }
+
+  var listing = Listing("t", tally), text = ""
   loop {
-    text += listing.next_batch(2).text
+    text += listing.next_lines(2).text
     if not listing.has_more() { return text }
   }
 }
@@ -87,7 +91,7 @@ test "every reply matches the model, as mods are uploaded, replaced and dropped"
       expect run_to_end(scan(snapshot, "t", proposed(order)), max_bytes) == scanned
       expect run_to_end(compare(snapshot, "t", :saved, proposed(order)), max_bytes) == compared
       expect run_to_end(triage(snapshot, "t", proposed(order), mod), max_bytes) == triaged
-      expect run_to_end(find_pairs(snapshot, "t", proposed(order)), max_bytes) == paired
+      expect list_pairs(Tally(snapshot, proposed(order)), max_bytes) == paired
     }
   }
 }
@@ -137,12 +141,13 @@ test "a batch ends at the record that fills it, even if it has nothing to report
   half_a_batch = "x".repeat(batch_bytes / 2 - 12)
   state.upload("a", mod_of(List.filled_by(5, i => "SET r{i} text {half_a_batch}")))
 
-  sweep = scan(Frozen.of(state), "t", :saved)
-  first = sweep.batch_after(Progress {})
-  expect first.reply.text == "" and first.next == Progress { last_record: "r1" }
+  var sweep = scan(Frozen.of(state), "t", :saved)
+  first = sweep.next_report()
+  expect first.reply.text == "" and first.next == Progress { place: :after("r1") }
 
-  last = sweep.batch_after(Progress { last_record: "r3" })
-  expect last.reply.text == "t OK revision=1 records=0\n" and last.next is none
+  sweep.progress.place = :after("r3")
+  last = sweep.next_report()
+  expect last.reply.text == "t OK revision=1 records=0\n" and last.next.place is :end
 }
 
 // ## Work

@@ -2,65 +2,68 @@
 import server/listener { Connection }
 import ./memory
 import ./names { Name }
-import ./pairs { Tally }
-import ./queries { Batch, Listing, Progress, Sweep }
+import ./queries { Sweep }
+import ./reply { Reply }
 import ./snapshots { Snapshot }
 import ./state { State }
+import ./tally { Listing, Tally }
 import ./work { send, send_report, work_out }
 
-pub unique type Running {
-  snapshot: Snapshot,
-  sweep: Sweep,
-  progress: Progress = Progress {},
-  tally: Tally = Tally(),    // what a PAIRS has found so far
-  listing: Listing? = none,  // and its reply, once it has been through the records
-}
+pub unique type Running { pub readonly tag: Name, snapshot: Snapshot, job: Job }
 
-pub fn Running.new<E>(sweep_of: fn(Frozen<State>) -> Sweep fails E) -> Running {
+// A PAIRS is tallying and then listing. The others report as they go.
+pub type Job = reporting(Sweep) | tallying(Tally) | listing(Listing)
+
+pub fn Running.new<E>(tag: Name, job_for: fn(Frozen<State>) -> Job fails E) -> Running {
   snapshot = Snapshot()
-  Running { sweep: sweep_of(snapshot.state), snapshot }
+  Running { tag, job: job_for(snapshot.state), snapshot }
 }
 
-pub fn Running.tag(self) -> read Name { @sweep.tag }
-
-pub fn Running.is_growing(self) -> Bool { @tally.size > 0 }
-
+// What it holds between its turns.
 pub fn Running.memory_kept(self) -> Size {
-  memory.to_rank(@sweep.mods_ranked()) + memory.to_sort_pairs(@listing?.size() else @tally.size)
-}
-
-// Returns false once the sweep has finished.
-pub fn Running.send_batch(edit self, edit connection: Connection) -> Bool {
-  if edit @listing is some(listing) {
-    send(edit connection, listing.next_batch())
-    return listing.has_more()
+  (mods, pairs) = match @job {
+    :reporting(sweep) => (sweep.mods_ranked(), 0)
+    :tallying(tally) => (tally.mods_ranked(), tally.size)
+    :listing(listing) => (listing.mods_ranked(), listing.size())
   }
 
-  var has_more = false
-  send_report(edit connection, memory.to_sweep(@sweep.bytes_after(@progress)), () => {
-    batch = @advance()
-    has_more = batch.next is not none
-    batch.reply
-  })
-
-  if not has_more and @sweep.has_listing() { @sort_pairs() }
-  has_more or @listing is not none
+  memory.to_rank(mods) + memory.to_sort_pairs(pairs)
 }
 
-fn Running.advance(edit self) -> Batch {
-  batch = work_out(() => @sweep.batch_after(@progress))
-  prove @sweep.can_rely_on(batch.learned)  // which `remember` requires
-  if batch.next is some(next) {
-    @sweep.remember(batch.learned)
-    @progress = next
+// Whether that has gone up since it began, and may again.
+pub fn Running.is_growing(self) -> Bool { @job is :tallying(tally) and tally.size > 0 }
+
+// Returns false once the whole reply has been sent.
+pub fn Running.run_one_batch(edit self, edit connection: Connection) -> Bool {
+  match edit @job {
+    :reporting(sweep) => {
+      bytes = memory.to_sweep(sweep.next_bytes())
+      send_report(edit connection, bytes, () => report_one_batch(edit sweep))
+      not sweep.is_done()
+    }
+    :tallying(tally) => {
+      memory.when_free(memory.to_sweep(tally.next_bytes()), () => tally_one_batch(edit tally))
+      if tally.is_done() { @job = :listing(sort_pairs(@tag, tally)) }
+      true
+    }
+    :listing(listing) => {
+      send(edit connection, listing.next_lines())
+      listing.has_more()
+    }
   }
-
-  @tally.add(batch.pairs)
-  batch
 }
 
-fn Running.sort_pairs(edit self) {
-  tally = replace(edit @tally, Tally())
-  @listing =
-    memory.when_free(memory.to_sort_pairs(tally.size), () => work_out(() => @sweep.listing(tally)))
+fn report_one_batch(edit sweep: Sweep) -> Reply {
+  report = work_out(() => sweep.next_report())
+  sweep.move_past(report)
+  report.reply
+}
+
+fn tally_one_batch(edit tally: Tally) {
+  found = work_out(() => tally.find_next())
+  tally.add(found)
+}
+
+fn sort_pairs(tag: Name, tally: Tally) -> Listing {
+  memory.when_free(memory.to_sort_pairs(tally.size), () => work_out(() => Listing(tag, tally)))
 }

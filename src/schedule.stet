@@ -6,7 +6,8 @@ import ./names { Name }
 import ./protocol { Call }
 import ./refusal { Refusal }
 import ./reply
-import ./running { Running }
+import ./running { Job, Running }
+import ./state { State }
 import ./work { call_does_not_fit, give_way, send }
 
 const max_running = 32
@@ -22,7 +23,7 @@ pub fn Schedule.new() -> Schedule { Schedule {} }
 pub fn Schedule.is_empty(self) -> Bool { @running.is_empty() and @waiting.is_empty() }
 
 pub fn Schedule.has(self, tag: Name) -> Bool {
-  @running.any(running => running.tag() == tag) or @waiting.any(call => call.tag == tag)
+  @running.any(running => running.tag == tag) or @waiting.any(call => call.tag == tag)
 }
 
 pub fn Schedule.cancel(edit self, edit connection: Connection, tag: Name) {
@@ -30,7 +31,7 @@ pub fn Schedule.cancel(edit self, edit connection: Connection, tag: Name) {
     fail Refusal { code: :unknown, message: "no call {tag} is running" }
   }
 
-  @running.retain(running => running.tag() != tag)
+  @running.retain(running => running.tag != tag)
   @waiting.retain(call => call.tag != tag)
   canceled = Refusal { code: :canceled, message: "the findings are incomplete" }
   send(edit connection, reply.refusal(tag, canceled))
@@ -54,7 +55,8 @@ pub fn Schedule.next_to_begin(edit self) -> Call? {
 
 // ## Running
 
-pub fn Schedule.add_running(edit self, take running: Running) {
+pub fn Schedule.add_running<E>(edit self, tag: Name, job_for: fn(Frozen<State>) -> Job fails E) {
+  running = Running(tag, job_for)
   @check_room_for(running)
   @running.push_back(running)
 }
@@ -64,9 +66,9 @@ pub fn Schedule.run_one_batch(edit self, edit connection: Connection) {
   var next = @running.pop_front() else return
   has_more = {
     if next.is_growing() { @check_room_for(next) }
-    next.send_batch(edit connection)
+    next.run_one_batch(edit connection)
   } catch Refusal(refusal) {
-    send(edit connection, reply.refusal(next.tag(), refusal))
+    send(edit connection, reply.refusal(next.tag, refusal))
     false
   }
 

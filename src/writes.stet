@@ -53,9 +53,9 @@ pub fn unprefer(preference: Preference) -> Int {
 pub fn accept(tag: Name, order: Choice, expected_revision: Int?) -> Reply {
   alone(() => {
     pack = database.state()
-    var search = work_out(() => Search(pack, tag, order, expected_revision))
-    while not search.is_done {
-      memory.when_free(memory.to_sweep(search.next_bytes()), () => advance(edit search))
+    var search = work_out(() => Search(pack, order, expected_revision))
+    while not search.is_done() {
+      memory.when_free(memory.to_sweep(search.next_bytes()), () => search_one_batch(edit search))
       give_way()
     }
 
@@ -70,9 +70,9 @@ pub fn accept(tag: Name, order: Choice, expected_revision: Int?) -> Reply {
   })
 }
 
-fn advance(edit search: Search) {
-  batch = work_out(() => search.next_batch())
-  search.add(batch)
+fn search_one_batch(edit search: Search) {
+  found = work_out(() => search.find_next())
+  search.add(found)
 }
 
 // ## Saving

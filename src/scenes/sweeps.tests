@@ -132,6 +132,16 @@ test "a PAIRS is silent until it's been through the records, and isn't taken for
   })
 }
 
+test "a shutdown lets a PAIRS finish, though it has sent nothing yet" {
+  with_slow_server(200ms, () => {
+    upload_conflicts(300)
+    expect write_bytes("ann", "p PAIRS\n", 1s).bytes() == ""
+    (_, replies) = tasks.all(send_sigterm, () => send_and_wait("ann", [], 3s))
+    expect lines_of("p", replies)
+      == ["p PAIR two OVER one changes=300 records=300 OPEN", "p OK revision=2 pairs=1"]
+  })
+}
+
 test "a long, silent scan doesn't use up the next request's time" {
   (first_piece, rest, answer) = each(
     ("o ORD", "ER", "o OK revision=2 order=one,two"),

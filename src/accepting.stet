@@ -8,8 +8,8 @@ import ./orders { Choice }
 import ./pairs { Found, Pairing }
 import ./ranking { Ranking }
 import ./refusal { Refusal }
-import ./rules { is_saved, Rules }
-import ./settling { Key }
+import ./rules { is_saved, ModPair, Rules }
+import ./settling
 import ./state { State }
 
 // Goes through the records as a PAIRS does, and keeps just the pairs that it would list as OPEN.
@@ -75,8 +75,8 @@ pub fn Search.add(edit self, found: Found) {
 // mod and then the maker.
 pub type Plan {
   pub readonly revision: Int,
-  pub readonly rules: List<Key>,
-  pub readonly skipped: List<Key>,
+  pub readonly rules: List<ModPair>,
+  pub readonly skipped: List<ModPair>,
   pack: ProofOnly<State>,
   mods: ProofOnly<List<Name>>,
 }
@@ -114,7 +114,7 @@ pub fn Search.plan(self) -> Plan {
   // Where there's a loop, the pairs that agree with the order are the ones to keep.
   in_turn = open.filter(pair => order.loads_after(pair.0, pair.1))
     + open.filter(pair => not order.loads_after(pair.0, pair.1))
-  prove every pair: Key { in_turn.has(pair) == open.has(pair) }
+  prove every pair: ModPair { in_turn.has(pair) == open.has(pair) }
 
   (rules, skipped) = settling.settle(ranking, in_turn)
   Plan {

@@ -198,7 +198,7 @@ spec fn Sweep.should_list(self, name: Name) -> Bool {
   }
 }
 
-// These statuses are true of the pack, under a scan's order. A comparison doesn't use any.
+// These absences are true of the pack, under a scan's order. A comparison doesn't use any.
 spec fn Question.can_rely_on(self, known: Known, state: State) -> Bool {
   opaque
   if self is :scan(order) | :triage(order, _) { known.is_true_of(state, order) }

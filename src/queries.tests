@@ -36,7 +36,7 @@ fn list_pairs(take tally: Tally, max_bytes: Size) -> Text {
 test "every reply matches the model, as mods are uploaded, replaced and dropped" (seed: u64) {
   var rng = random.new(seed), state = State(), pack = List<Line>(), uploaded = List<Text>()
 
-  // With these mods, which are never loaded, a scan remembers statuses.
+  // With these mods, which are never loaded, a scan remembers which records are absent.
   unloaded = rng.below(2) * 5
   for i in 0..unloaded {
     mod = "{pick(edit rng, ["Unloaded", "unloaded"])}{i}"

@@ -8,6 +8,7 @@ import ./pairs { Pair }
 import ./ranking { Ranking }
 import ./records { Record, Status, Step }
 import ./refusal { Refusal }
+import ./rules { ModPair }
 import ./sorting { Proposal }
 import ./state { State }
 
@@ -72,7 +73,7 @@ pub fn accepted(tag: Name, plan: Plan) -> Reply {
   reply
 }
 
-fn Reply.rule(edit self, key: (Name, Name)) { @line("RULE {key.0} OVER {key.1}") }
+fn Reply.rule(edit self, key: ModPair) { @line("RULE {key.0} OVER {key.1}") }
 
 pub fn proposal(tag: Name, revision: Int, proposed: Proposal) -> Reply {
   var reply = Reply(tag)

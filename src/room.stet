@@ -8,6 +8,7 @@ import ./memory
 import ./mods { Mod }
 import ./names { Name }
 import ./refusal { Refusal }
+import ./rules { ModPair }
 import ./snapshots
 import ./state { database, ModSummary, State }
 
@@ -53,8 +54,8 @@ pub fn for_reorder<E>(save: fn(Permit) -> Int fails E) -> Int { save(Permit { by
 
 // New rules have to leave the full reserve, which they add to, since dropping their winner removes
 // them. Rules that are saved already take no room, but only the write finds out which those are.
-pub fn for_prefer<E>(rules: Size, save: fn(Permit) -> Int fails E) -> Int {
-  saving = to_change_rules(rules)
+pub fn for_prefer<E>(count: Size, save: fn(Permit) -> Int fails E) -> Int {
+  saving = to_change_rules(count)
   memory.when_free(saving, () => {
     can_grow = fits(saving + full_reserve(to_drop_any(database.state()) + saving))
     save(Permit { bytes: saving, growth: if can_grow { :any } else { :no_new_rules } })
@@ -62,21 +63,21 @@ pub fn for_prefer<E>(rules: Size, save: fn(Permit) -> Int fails E) -> Int {
 }
 
 // An UNPREFER removes some of what a drop would, so the reserve covers it too.
-pub fn for_unprefer<E>(rules: Size, save: fn(Permit) -> Int fails E) -> Int {
-  saving = to_change_rules(rules)
+pub fn for_unprefer<E>(count: Size, save: fn(Permit) -> Int fails E) -> Int {
+  saving = to_change_rules(count)
   memory.when_free(saving, () => save(Permit { bytes: saving }))
 }
 
 // An ACCEPT's rules are all new. They have to fit while they're saved, and leave the full reserve
 // after that.
-pub fn for_accept<E>(rules: [(Name, Name)], save: fn(Permit) -> Int fails E) -> Int {
-  saving = to_add_rules(rules)
+pub fn for_accept<E>(added: [ModPair], save: fn(Permit) -> Int fails E) -> Int {
+  saving = to_add_rules(added)
   memory.when_free(saving, () => {
     // Any one mod gains at most a rule with each of the others.
     pack = database.state()
-    dropping = to_drop_any(pack) + to_change_rules(min(rules.size, pack.mods.size()))
+    dropping = to_drop_any(pack) + to_change_rules(min(added.size, pack.mods.size()))
     can_grow = fits(saving) and fits(kept_of_rules(saving) + full_reserve(dropping))
-    if not rules.is_empty() and not can_grow { fail no_room_for("these rules") }
+    if not added.is_empty() and not can_grow { fail no_room_for("these rules") }
 
     save(Permit { bytes: saving })
   })
@@ -208,8 +209,8 @@ fn to_drop_any(pack: State, removing_new: Size = 0) -> Size {
 fn to_change_rules(count: Size) -> Size { 4_600 * count }
 
 // An ACCEPT may save so many that it matters how long the names are.
-fn to_add_rules(rules: [(Name, Name)]) -> Size {
-  760 * rules.size + 15 * Size(rules.sum(((winner, loser)) => winner.size + loser.size))
+fn to_add_rules(added: [ModPair]) -> Size {
+  760 * added.size + 15 * Size(added.sum(((winner, loser)) => winner.size + loser.size))
 }
 
 // The pack keeps up to a quarter of that.

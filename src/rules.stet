@@ -3,13 +3,16 @@ import server/store
 import ./names { Name }
 import ./refusal { bad, parse_name }
 
-// A rule is all in its key, which is its winner and then its loser.
-pub type Rules = store.Table<(Name, Name), Rule, store.InMemory, RuleIndexes>
+// One mod over another: a rule's winner and its loser, or a lost change's blamed mod and its maker.
+pub type ModPair = (Name, Name)
+
+// A rule is all in its key.
+pub type Rules = store.Table<ModPair, Rule, store.InMemory, RuleIndexes>
 pub data Rule {}
 pub data RuleIndexes { loser: store.Index<Name> }
 
-pub RuleIndexes is store.Indexes<(Name, Name), Rule> {
-  fn add_keys(edit self, key: (Name, Name), _rule: Rule) { @loser.add(key.1) }
+pub RuleIndexes is store.Indexes<ModPair, Rule> {
+  fn add_keys(edit self, key: ModPair, _rule: Rule) { @loser.add(key.1) }
 }
 
 // The rules that a PREFER or an UNPREFER names, which are one for each loser.

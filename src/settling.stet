@@ -2,24 +2,21 @@
 import ./chains { has_no_cycle, is_chain, outranks }
 import ./names { Name }
 import ./ranking { Ranking }
-import ./rules { is_saved, Rules }
-
-// A blamed mod and a maker, or a rule's winner and its loser.
-pub type Key = (Name, Name)
+import ./rules { is_saved, ModPair, Rules }
 
 // Returns the pairs that get a rule and those that are skipped, each in byte order.
-pub fn settle(saved: Ranking, pairs: [Key]) -> (List<Key>, List<Key>) {
+pub fn settle(saved: Ranking, pairs: [ModPair]) -> (List<ModPair>, List<ModPair>) {
   proved require saved.is_true_of(saved.rules)
-  claim every pair: Key {
+  claim every pair: ModPair {
     pairs.has(pair) == (result.0.has(pair) or result.1.has(pair))
   }
 
   claim is_fair(saved.rules, result.0, result.1)
 
-  var ranking = copy saved, taken = List<Key>(), skipped = List<Key>()
+  var ranking = copy saved, taken = List<ModPair>(), skipped = List<ModPair>()
   proof saved_ranking_is_right(saved, saved.rules)
   for done, (blamed, maker) in pairs {
-    invariant every pair: Key {
+    invariant every pair: ModPair {
       pairs[..done].has(pair) == (taken.has(pair) or skipped.has(pair))
     }
 
@@ -43,7 +40,7 @@ pub fn settle(saved: Ranking, pairs: [Key]) -> (List<Key>, List<Key>) {
   spec skipped_in_turn = skipped
   taken.sort()
   skipped.sort()
-  prove every pair: Key {
+  prove every pair: ModPair {
     taken.has(pair) == in_turn.has(pair) and skipped.has(pair) == skipped_in_turn.has(pair)
   }
 
@@ -60,24 +57,24 @@ pub fn settle(saved: Ranking, pairs: [Key]) -> (List<Key>, List<Key>) {
 // ## What's proved
 
 // Saving the `taken` rules makes no cycle, and after that, any of the `skipped` ones would.
-pub spec fn is_fair(saved: Rules, taken: [Key], skipped: [Key]) -> Bool {
+pub spec fn is_fair(saved: Rules, taken: [ModPair], skipped: [ModPair]) -> Bool {
   every after: Rules {
     if adds(saved, after, taken) { has_just_cause(saved, after, skipped) }
   }
 }
 
-pub spec fn has_just_cause(saved: Rules, after: Rules, skipped: [Key]) -> Bool {
+pub spec fn has_just_cause(saved: Rules, after: Rules, skipped: [ModPair]) -> Bool {
   (if has_no_cycle(saved) { has_no_cycle(after) })
     and every pair in skipped { outranks(after, pair.1, pair.0) }
 }
 
-pub spec fn adds(saved: Rules, after: Rules, taken: [Key]) -> Bool {
+pub spec fn adds(saved: Rules, after: Rules, taken: [ModPair]) -> Bool {
   every winner: Name, loser: Name {
     is_saved(after, winner, loser) == (is_saved(saved, winner, loser) or taken.has((winner, loser)))
   }
 }
 
-spec fn includes(after: Rules, saved: Rules, taken: [Key]) -> Bool {
+spec fn includes(after: Rules, saved: Rules, taken: [ModPair]) -> Bool {
   every winner: Name, loser: Name {
     if is_saved(saved, winner, loser) or taken.has((winner, loser)) {
       is_saved(after, winner, loser)
@@ -86,7 +83,7 @@ spec fn includes(after: Rules, saved: Rules, taken: [Key]) -> Bool {
 }
 
 // The ranking has every rule of the mods that it covers, and every chain of those, yet no cycle.
-spec fn misses_nothing(ranking: Ranking, saved: Rules, taken: [Key]) -> Bool {
+spec fn misses_nothing(ranking: Ranking, saved: Rules, taken: [ModPair]) -> Bool {
   opaque
   (every winner: Name, loser: Name {
     if taken.has((winner, loser)) or (ranking.has(winner) and is_saved(saved, winner, loser)) {
@@ -104,7 +101,7 @@ spec fn misses_nothing(ranking: Ranking, saved: Rules, taken: [Key]) -> Bool {
 }
 
 // All that the ranking says follows from the rules.
-spec fn invents_nothing(ranking: Ranking, saved: Rules, taken: [Key]) -> Bool {
+spec fn invents_nothing(ranking: Ranking, saved: Rules, taken: [ModPair]) -> Bool {
   opaque
   every after: Rules, upper: Name, lower: Name {
     if includes(after, saved, taken) and ranking.is_over(upper, lower) {
@@ -140,7 +137,7 @@ proof fn one_more_rule(
   before: Ranking,
   ranking: Ranking,
   saved: Rules,
-  taken: [Key],
+  taken: [ModPair],
   winner: Name,
   loser: Name,
 ) {
@@ -169,7 +166,7 @@ proof fn one_more_rule(
   }
 }
 
-proof fn ranking_decides(ranking: Ranking, saved: Rules, after: Rules, taken: [Key]) {
+proof fn ranking_decides(ranking: Ranking, saved: Rules, after: Rules, taken: [ModPair]) {
   require misses_nothing(ranking, saved, taken), adds(saved, after, taken)
   claim if has_no_cycle(saved) { has_no_cycle(after) }
 
@@ -189,7 +186,7 @@ proof fn chains_are_known(
   ranking: Ranking,
   saved: Rules,
   after: Rules,
-  taken: [Key],
+  taken: [ModPair],
   mods: [Name],
   top: Name,
   bottom: Name,

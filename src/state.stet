@@ -10,7 +10,7 @@ import ./orders { Choice, has_no_repeats, mods_in, Order }
 import ./ranking
 import ./records { Status, Step }
 import ./refusal { Refusal }
-import ./rules { is_saved, Preference, Rule, Rules }
+import ./rules { is_saved, ModPair, Preference, Rule, Rules }
 
 part state_lemmas
 
@@ -294,7 +294,7 @@ pub fn State.prefer(edit self, preference: Preference) {
 }
 
 // Each key is a winner and a loser. Unlike a PREFER's, these rules may make a cycle by themselves.
-pub fn State.add_rules(edit self, keys: [(Name, Name)]) {
+pub fn State.add_rules(edit self, keys: [ModPair]) {
   claim if succeeds and (old self).has_sound_rules() { @has_sound_rules() }
 
   // It's only refused as a cycle if it would make one.
@@ -355,7 +355,7 @@ fn State.remove_rules_naming(edit self, mod: Name) {
 
   as_winner = @saved_rules.all().under(mod).keys()
   as_loser = @saved_rules.all_with_key(it => it.loser, mod).keys()
-  prove every key: (Name, Name) {
+  prove every key: ModPair {
     as_winner.has(key) == (key.0 == mod and @saved_rules.row(key) is not none)
   }
 
@@ -363,7 +363,7 @@ fn State.remove_rules_naming(edit self, mod: Name) {
   @remove_rules(as_loser)
 }
 
-fn State.remove_rules(edit self, keys: [(Name, Name)]) {
+fn State.remove_rules(edit self, keys: [ModPair]) {
   claim every winner: Name, loser: Name {
     is_saved(@saved_rules, winner, loser)
       == (is_saved(old @saved_rules, winner, loser) and not keys.has((winner, loser)))

@@ -18,7 +18,7 @@ pub fn Absence.mod(self) -> read Name {
 }
 
 // Why records are absent from one pack, under one order, or none for those that are there.
-pub type Known { statuses: Map<Name, Absence?> = Map() }
+pub type Known { absences: Map<Name, Absence?> = Map() }
 
 pub fn Known.new() -> Known {
   claim result.is_empty()
@@ -27,11 +27,11 @@ pub fn Known.new() -> Known {
 }
 
 pub fn Known.add_all(edit self, more: Known) {
-  claim every record, status in @statuses {
-    (old self).statuses.get(record) == some(status) or more.statuses.get(record) == some(status)
+  claim every record, absence in @absences {
+    (old self).absences.get(record) == some(absence) or more.absences.get(record) == some(absence)
   }
 
-  for record, status in more.statuses { @statuses[record] = status }
+  for record, absence in more.absences { @absences[record] = absence }
 }
 
 // What's learned is kept apart from what was known, so that a batch needn't copy all of that.
@@ -49,8 +49,8 @@ pub fn Finder.absence(edit self, state: State, order: Order, record: Name) -> Ab
   claim @fits(state, order)
   claim if state.is_valid() { is_right(result, state, order, record) }
 
-  if @known.statuses.get(record) is some(absence) { return absence }
-  if @learned.statuses.get(record) is some(absence) { return absence }
+  if @known.absences.get(record) is some(absence) { return absence }
+  if @learned.absences.get(record) is some(absence) { return absence }
 
   found = state.look_up(record, order)
   proof missing_is_original(state, order, record)
@@ -60,7 +60,7 @@ pub fn Finder.absence(edit self, state: State, order: Order, record: Name) -> Ab
     :original => found.first_to_add.map(mod => Absence.missing(mod))
   }
 
-  if found.rows_read > few_rows { @learned.statuses[record] = absence }
+  if found.rows_read > few_rows { @learned.absences[record] = absence }
   absence
 }
 
@@ -111,12 +111,12 @@ spec fn is_right(answer: Absence?, state: State, order: Order, record: Name) -> 
   }
 }
 
-pub spec fn Known.is_empty(self) -> Bool { @statuses.size == 0 }
+pub spec fn Known.is_empty(self) -> Bool { @absences.size == 0 }
 
 // This says nothing about a pack that isn't valid.
 pub spec fn Known.is_true_of(self, state: State, order: Order) -> Bool {
   if state.is_valid() {
-    every record, absence in @statuses { is_right(absence, state, order, record) }
+    every record, absence in @absences { is_right(absence, state, order, record) }
   }
 }
 

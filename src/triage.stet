@@ -24,7 +24,7 @@ pub fn Triage.inspect(
   claim every verdict: Verdict {
     result.0.verdicts.has(verdict)
       == (findings.is_verdict_on(state.history_under(name, order.mods()), verdict)
-        and is_open(state.saved_rules, verdict, @mod))
+        and is_unaccepted_loss(state.saved_rules, verdict, @mod))
   }
 
   // No rule hides an orphaned or a dangling value.
@@ -53,7 +53,8 @@ pub fn Triage.inspect(
 
   prove every verdict: Verdict {
     found.verdicts.has(verdict)
-      == (findings.is_verdict_on(history, verdict) and is_open(state.saved_rules, verdict, @mod))
+      == (findings.is_verdict_on(history, verdict)
+        and is_unaccepted_loss(state.saved_rules, verdict, @mod))
   } by {
     // Before they were narrowed, these were all of the verdicts on the record's history.
     findings.has_every_verdict(all, history, verdict)
@@ -84,7 +85,7 @@ fn Triage.narrow(self, edit found: Findings) -> Size {
   claim found.orphans == (old found).orphans.filter(orphan => orphan_names(orphan, @mod))
   claim found.dangling == (old found).dangling.filter(dangling => dangling_names(dangling, @mod))
   claim found.verdicts
-    == (old found).verdicts.filter(verdict => is_open(@ranking.rules, verdict, @mod))
+    == (old found).verdicts.filter(verdict => is_unaccepted_loss(@ranking.rules, verdict, @mod))
   claim result == (old found).verdicts.count(
     verdict => loss_names(verdict, @mod) and is_accepted(@ranking.rules, verdict)
   )
@@ -120,7 +121,7 @@ fn Triage.accepts(self, verdict: Verdict) -> Bool {
 pub spec fn is_unsettled(state: State, order: Order, name: Name, mod: Name?) -> Bool {
   history = state.history_under(name, order.mods())
   (any verdict: Verdict {
-    is_open(state.saved_rules, verdict, mod) and findings.is_verdict_on(history, verdict)
+    is_unaccepted_loss(state.saved_rules, verdict, mod) and findings.is_verdict_on(history, verdict)
   })
     or (any found: Orphan {
       findings.is_orphaned(state, order, name, found) and orphan_names(found, mod)
@@ -130,7 +131,7 @@ pub spec fn is_unsettled(state: State, order: Order, name: Name, mod: Name?) -> 
     }
 }
 
-spec fn is_open(rules: Rules, verdict: Verdict, mod: Name?) -> Bool {
+spec fn is_unaccepted_loss(rules: Rules, verdict: Verdict, mod: Name?) -> Bool {
   loss_names(verdict, mod) and not is_accepted(rules, verdict)
 }
 

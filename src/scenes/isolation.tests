@@ -97,8 +97,8 @@ fn plan_rule(edit rng: random.Rng, edit versions: List<Version>) -> Text {
   "w {if is_saved { "UNPREFER" } else { "PREFER" }} {rule.winner} {rule.loser}"
 }
 
-// These mods are never loaded. They make a scan remember every status, and end a batch at every
-// record.
+// These mods are never loaded. They make a scan remember whether each record is there, and end a
+// batch at every record.
 fn plan_unloaded_mods(edit versions: List<Version>) -> List<Text> {
   padding = record_names.map(record => Line {
     mod: "padding",

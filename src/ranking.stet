@@ -140,7 +140,7 @@ pub fn find_chain(rules: Rules, tops: [Name], bottom: Name) -> List<Name>? {
 }
 
 // Returns the mods of a chain that leads from a mod back to itself. Unlike a Ranking, this is for
-// rules that aren't saved yet, and so may have one.
+// rules that aren't saved yet, and so may have one. `State.add_rules` says why it's needed.
 pub fn find_cycle(rules: Rules) -> List<Name>? {
   claim (result is none) == has_no_cycle(rules)
   claim if result is some(chain) {

@@ -293,7 +293,7 @@ pub fn State.prefer(edit self, preference: Preference) {
   @revision += 1
 }
 
-// Each key is a winner and a loser. Unlike a PREFER's, these rules may make a cycle by themselves.
+// Saves an ACCEPT's rules.
 pub fn State.add_rules(edit self, keys: [ModPair]) {
   claim if succeeds and (old self).has_sound_rules() { @has_sound_rules() }
 
@@ -321,6 +321,10 @@ pub fn State.add_rules(edit self, keys: [ModPair]) {
   }
 
   @check_rule_limit()
+
+  // No client should see this refusal, since a plan is proved to make no cycle in the pack that it
+  // was made from. But only the revision says that this is that pack, and no proof can rely on it.
+  // Without this check, it couldn't be proved of every write that no mod outranks itself.
   if ranking.find_cycle(@saved_rules) is some(chain) {
     fail Refusal { code: :cycle, message: "the rules would put {chain.join(" OVER ")}" }
   }

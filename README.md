@@ -1,51 +1,99 @@
 # Mod Conflict Inspector
 
-A TCP server for organizers of a shared mod pack. Upload what each mod does to a game's records,
-and it works out which mod wins each field, finds the changes that later mods undo, and compares
-loading orders. Rules say which overrides are intended, and can sort an order. Findings stream back
-by record, and many calls can run at once.
+This is a server for the organizers of a shared pack of game mods. When several mods change the same
+record of a game, such as a sword, the ones that load later can silently undo the earlier ones.
 
-    stet build
-    tmp/main --listen 127.0.0.1:7400 --data data
+You upload what each mod does to the game's records. The server then tells you which mod wins each
+field, which changes are lost, and which references are left pointing at nothing. It can compare two
+loading orders, and you can save rules that say which overrides you intend. Several organizers can use
+it at once, over TCP.
 
-A server keeps one pack, in the folder that `--data` names. There's no sign-in, so listen only where
-everyone who can connect may change the pack.
+The way that it works out each record's findings is proved, and the server around that is tested.
+[The last section](#whats-proved-and-whats-tested) says exactly which is which.
 
-## An example
-Connect with any client that sends lines. Here, `>` marks what you send and `<` what comes back.
+## Scan your first pack
+Build the server in the project's folder, and start it. It keeps one pack, in the folder that `--data`
+names. It's ready when it prints `listening on 127.0.0.1:7400`, and Ctrl-C stops it.
 
-    > 1 UPLOAD sharp
-    > SET sword damage 9
-    > SET sword name Iron Sword
-    > APPEND sword effects @bleed
-    > END
-    < 1 OK revision=1
-    > 2 UPLOAD heavy
-    > SET sword damage 12
-    > SET sword name Iron Sword
-    > DELETE bleed
-    > END
-    < 2 OK revision=2
-    > 3 SCAN
-    < 3 RECORD sword
-    < 3 LOST sharp SET damage 9 OVERRIDDEN BY heavy
-    < 3 DANGLING ITEM effects @bleed FROM sharp DELETED BY heavy
-    < 3 OK revision=2 records=1
-    > 4 COMPARE * heavy,sharp
-    < 4 RECORD sword
-    < 4 FIRST FIELD damage 12 FROM heavy
-    < 4 SECOND FIELD damage 9 FROM sharp
-    < 4 OK revision=2 records=1
-    > 5 EXPLAIN sword heavy
-    < 5 RECORD sword
-    < 5 ORIGINAL
-    < 5 FIELD damage 12 FROM heavy
-    < 5 FIELD name "Iron Sword" FROM heavy
-    < 5 KEPT heavy SET damage 12
-    < 5 KEPT heavy SET name "Iron Sword"
-    < 5 OK revision=2
+```sh
+stet build
+tmp/main --listen 127.0.0.1:7400 --data data
+```
+
+The server reads and writes lines of text, so Bash is all the client that you need. In a second
+terminal, run `bash` and paste these functions. `call` sends a command and prints its reply, and
+`upload` does the same for a mod's name and its file.
+
+```bash
+send() (
+  exec 3<>/dev/tcp/127.0.0.1/7400
+  cat >&3
+  sed -E -e 's/^[^ ]+ //' -e '/^(OK|ERR|BYE) /q' <&3
+)
+call() { echo "1 $*" | send; }
+upload() { lines=$(cat "$2") && printf '1 UPLOAD %s\n%s\nEND\n' "$1" "$lines" | send; }
+```
+
+A mod's file has a line for each change that it makes. Write two mods, upload them, and scan the pack:
+
+```bash
+cd "$(mktemp -d)"
+
+cat > sharp.txt <<'EOF'
+SET sword damage 9
+SET sword name Iron Sword
+APPEND sword effects @bleed
+EOF
+
+cat > heavy.txt <<'EOF'
+SET sword damage 12
+SET sword name Iron Sword
+DELETE bleed
+EOF
+
+upload sharp sharp.txt
+upload heavy heavy.txt
+call SCAN
+```
+
+That prints:
+
+```text
+OK revision=1
+OK revision=2
+RECORD sword
+LOST sharp SET damage 9 OVERRIDDEN BY heavy
+DANGLING ITEM effects @bleed FROM sharp DELETED BY heavy
+OK revision=2 records=1
+```
+
+`heavy` was uploaded last, so it loads last, and its damage replaces that of `sharp`. It also deletes
+the effect that `sharp` gives the sword. The two mods agree on the sword's name, so that isn't reported.
+
+Next, see what would change if they swapped places, and what the sword is like with `heavy` alone. `*`
+stands for the saved order, and needs quotes in a shell.
+
+```bash
+call COMPARE '*' heavy,sharp
+call EXPLAIN sword heavy
+```
+
+```text
+RECORD sword
+FIRST FIELD damage 12 FROM heavy
+SECOND FIELD damage 9 FROM sharp
+OK revision=2 records=1
+RECORD sword
+ORIGINAL
+FIELD damage 12 FROM heavy
+FIELD name "Iron Sword" FROM heavy
+KEPT heavy SET damage 12
+KEPT heavy SET name "Iron Sword"
+OK revision=2
+```
 
 ## Before you rely on it
+- **There's no sign-in and no undo.** Listen only where everyone who can connect may change the pack.
 - **Stop the server before you restore a backup.** If the data folder is swapped while the server runs,
   writes are still confirmed, but they go to the folder that was moved away and are lost with it.
 - **After an `ACCEPT`, a chain of rules can accept a new conflict that nobody has read.** If it put `c`
@@ -56,11 +104,27 @@ Connect with any client that sends lines. Here, `>` marks what you send and `<` 
 - **A client's scans may run on after it has gone.** The server only notices when it has something to
   send, so `CANCEL` a long scan before you disconnect.
 
-## Calls
-A call is one line of UTF-8: a tag of your choice, a command and its arguments. Every line of the
-reply begins with that tag. The last is `OK revision=N`, or `ERR`, a code and a message. The revision
-counts the pack's writes, and says which version the whole reply describes. A reply with no `OK` line is
-incomplete.
+## A mod's lines
+| Line | What it does |
+|-|-|
+| `ADD record` | Creates the record. If it exists, it starts afresh, with nothing from earlier mods. |
+| `SET record field value` | Sets a field. |
+| `APPEND record list value` | Puts an item in a list. A list holds each item once, in no order. |
+| `REMOVE record list value` | Takes an item out of a list. |
+| `DELETE record` | Deletes the record. Later changes to it are lost, until a mod adds it again. |
+
+A **value** is `@record` for a reference, or a JSON string, or else the rest of the line as text.
+Blank lines and those that begin with `#` are skipped. A `#` after a value is part of it, so
+`SET x f 9 # note` sets `9 # note`. The lines' order doesn't matter, and a mod that contradicts itself
+is refused.
+
+Lines end in LF or CRLF. One that has a CR with text on both sides gets `ERR bad`, even if it's a
+comment. To put a CR in a value, write `\r` in a JSON string.
+
+## Commands
+The last line of a reply is `OK revision=N`, or else `ERR`, a code and a message. A reply with no `OK`
+line is incomplete. The revision counts the pack's writes, and says which version the whole reply
+describes.
 
 | Command | What it does |
 |-|-|
@@ -87,38 +151,13 @@ that's left out isn't loaded. `*` is the saved order, which is the default, and 
 A **name**, of a mod, a record, a field, a list or a call, is 1 to 128 ASCII letters, digits and
 `_-.:/`, and doesn't begin with `-`. Case matters in names, and not in commands.
 
-You needn't wait for a reply before the next call, as long as you keep reading. Calls begin in the
-order that you send them, except that a `CANCEL` goes ahead of waiting scans. Scans and comparisons then
-take turns, so their lines are interleaved, but one record's lines always stay together. Records come
-in the byte order of their names. `PAIRS` and `TRIAGE` run as scans do, and count as scans for `CANCEL`
-and the limits.
-
 The error codes are `bad`, `unknown` (no such mod, rule or call), `cycle`, `stale`, `limit`, `busy`,
-`canceled`, `unsaved` and `unconfirmed`.
-
-Only after `unconfirmed`, or no reply, may a failed write have been
-saved. The server sends `* BYE` and a reason before it closes a connection, as it does for a line
-that isn't a call, or one that reuses the tag of a call that's running or waiting.
-
-## A mod's lines
-| Line | What it does |
-|-|-|
-| `ADD record` | Creates the record. If it exists, it starts afresh, with nothing from earlier mods. |
-| `SET record field value` | Sets a field. |
-| `APPEND record list value` | Puts an item in a list. A list holds each item once, in no order. |
-| `REMOVE record list value` | Takes an item out of a list. |
-| `DELETE record` | Deletes the record. Later changes to it are lost, until a mod adds it again. |
-
-A **value** is `@record` for a reference, or a JSON string, or else the rest of the line as text.
-Blank lines and those that begin with `#` are skipped. A `#` after a value is part of it, so
-`SET x f 9 # note` sets `9 # note`. The lines' order doesn't matter, and a mod that contradicts itself
-is refused.
-
-Lines end in LF or CRLF. One that has a CR with text on both sides gets `ERR bad`, even if it's a
-comment. To put a CR in a value, write `\r` in a JSON string.
+`canceled`, `unsaved` and `unconfirmed`. A write that gets an error wasn't saved, unless that's
+`unconfirmed`. After that, or no reply, it may have been.
 
 ## Findings
-Each record's lines follow `RECORD name`. A value is written as one word or as a JSON string.
+Records come in the byte order of their names, and each one's lines follow `RECORD name`. A value is
+written as one word or as a JSON string.
 
 | Line | What it means |
 |-|-|
@@ -131,6 +170,8 @@ Each record's lines follow `RECORD name`. A value is written as one word or as a
 | `DANGLING … DELETED BY mod` | This final value refers to a deleted record. |
 | `DANGLING … UNLOADED mod` | This final value refers to a missing record, which that mod adds. |
 | `FIRST …`, `SECOND …` | In a comparison, a status or a value under that order. A side is left out where no mod's change applies. |
+
+A lost change is blamed on the mod that has the last word, and not on the first to undo it.
 
 Two orders differ in a record if its status or any of its values does. Which mod supplied them
 doesn't count.
@@ -148,22 +189,29 @@ two limits:
 - A game's record that an unloaded mod adds afresh is reported as missing.
 
 ## Rules
+A rule says that one mod should win over another, so that you needn't read their conflicts again.
+
 A mod **outranks** every mod that a chain of rules leads down to, even through mods that aren't
 loaded. A lost change is **accepted** if the mod that's blamed outranks the one that made it. Orphaned
 and dangling values never are. This goes on from the example above:
 
-    > 6 PREFER heavy sharp
-    < 6 OK revision=3
-    > 7 PAIRS
-    < 7 PAIR heavy OVER sharp changes=1 records=1 ACCEPTED
-    < 7 OK revision=3 pairs=1
-    > 8 TRIAGE
-    < 8 RECORD sword
-    < 8 DANGLING ITEM effects @bleed FROM sharp DELETED BY heavy
-    < 8 OK revision=3 records=1 accepted=1
-    > 9 SORT heavy,sharp
-    < 9 MOVED heavy AFTER sharp
-    < 9 OK revision=3 order=sharp,heavy
+```bash
+call PREFER heavy sharp
+call PAIRS
+call TRIAGE
+call SORT heavy,sharp
+```
+
+```text
+OK revision=3
+PAIR heavy OVER sharp changes=1 records=1 ACCEPTED
+OK revision=3 pairs=1
+RECORD sword
+DANGLING ITEM effects @bleed FROM sharp DELETED BY heavy
+OK revision=3 records=1 accepted=1
+MOVED heavy AFTER sharp
+OK revision=3 order=sharp,heavy
+```
 
 - `PREFER` and `UNPREFER` take losers with commas between them, and are saved whole or not at all.
   The first of these refusals applies: `bad` for a wrong form or a mod that's named twice, `unknown`,
@@ -178,15 +226,20 @@ and dangling values never are. This goes on from the example above:
 - `SORT` fills each place with the earliest unplaced mod that outranks no unplaced one. Each mod that
   was before one that it outranks gets a `MOVED` line, with the last that it outranks in the new order.
 
-A pack that an earlier release saved opens with no rules. That release can't open one that has rules.
-
 ### Accepting an order
 `ACCEPT` puts the blamed mod over the maker for each `OPEN` pair, even if the other new rules imply it.
-In place of the `PREFER` above, you could send:
+This removes the rule from above, and gets it back by accepting the saved order as it is at revision 4:
 
-    > 6 ACCEPT * 2
-    < 6 RULE heavy OVER sharp
-    < 6 OK revision=3 added=1
+```bash
+call UNPREFER heavy sharp
+call ACCEPT '*' 4
+```
+
+```text
+OK revision=4
+RULE heavy OVER sharp
+OK revision=5 added=1
+```
 
 - It's one write, of ordinary rules, and adds one to the revision even if no pair is open. The pairs
   are those of the pack just before that write, and the saved order stays as it is.
@@ -206,23 +259,48 @@ In place of the `PREFER` above, you could send:
 A pack has up to 4,000 mods and 50,000 rules, and a mod up to 100,000 lines and 16 MiB. All of the
 pack's lines about one record may add up to 1 MiB.
 
-The pack is held in memory, and saving the largest mod takes about
-500 MB more for a second or so, or 800 MB if it replaces another. A connection runs 32 scans and
-comparisons at once, and more wait. A `CANCEL` takes effect within a second if only scans, up to 200 of
-them, are waiting ahead of it, and you keep reading. It waits behind any other call. A request or an upload
-has 5 minutes to arrive, and an idle connection is closed after 10.
+## Writing your own client
+A call is one line of UTF-8, with a tag of your choice, a command and its arguments. Every line of the
+reply begins with that tag. So `a SCAN -` gets `a OK revision=5 records=0`. The functions above use the
+tag `1`, and take it off each line that they print.
 
+You needn't wait for a reply before the next call, as long as you keep reading. Calls begin in the
+order that you send them, except that a `CANCEL` goes ahead of waiting scans. Scans and comparisons then
+take turns, so their lines are interleaved, but one record's lines always stay together. `PAIRS` and
+`TRIAGE` run as scans do, and count as scans for `CANCEL` and the limits.
+
+A connection runs 32 scans and comparisons at once, and more wait. A `CANCEL` takes effect within a
+second if only scans, up to 200 of them, are waiting ahead of it, and you keep reading. It waits behind
+any other call. A request or an upload has 5 minutes to arrive, and an idle connection is closed after
+10.
+
+The server sends `* BYE` and a reason before it closes a connection, as it does for a line that isn't a
+call, or one that reuses the tag of a call that's running or waiting.
+
+## Running the server
+`--listen` is required, and the data folder is `data` unless you name another. The server exits with 2
+for a bad option, 3 if another server is using the folder, 4 if the data is damaged, and 1 for any other
+failure.
+
+A pack that was saved before there were rules opens with none. A release from that time can't open a
+pack that has rules.
+
+### Disk
 For the data folder, allow twelve times the pack's size, plus 500 MB, however often mods are replaced.
 The pack's size is about that of its mods' lines, with the mod's name and 10 bytes added to each, and
 an `ADD` or a `DELETE` counted three times. The server rewrites the folder once it's about four times
 the pack plus 64 MiB, which needs up to as much again for a moment. Writes wait meanwhile, for about a
 second for each 50 MB of the pack, and queries go on.
 
-The server may use the machine's memory, or as much as `STET_MEMORY` says. An upload or a rule gets
-`ERR unsaved` unless it leaves room to drop the pack's largest mod and to report on a large record,
-which is at most about 500 MB, with a margin of up to 120 MB. An upload of up to 64 KiB may use that
-margin and most of the room for reports, if the pack is then no larger than it has been since the
-server started. So it fits where mods were dropped. A larger one may need a restart first.
+### Memory
+The server may use the machine's memory, or as much as `STET_MEMORY` says. The pack is held in memory,
+and saving the largest mod takes about 500 MB more for a second or so, or 800 MB if it replaces another.
+
+An upload or a rule gets `ERR unsaved` unless it leaves room to drop the pack's largest mod and to
+report on a large record, which is at most about 500 MB, with a margin of up to 120 MB. An upload of up
+to 64 KiB may use that margin and most of the room for reports, if the pack is then no larger than it
+was before some mod was dropped or replaced, since the server started. So it fits where mods were
+dropped. A larger one may need a restart first.
 
 While a query that began before the latest write is running, a `DROP` or an `UNPREFER` needs room as an
 upload does, and any write but a `REORDER` may get `ERR unsaved`. That passes within seconds of the
@@ -233,6 +311,12 @@ don't fit at all. A `TRIAGE` or a `PAIRS` gets it at once if there's no room for
 These rules rest on estimates, so a server that is very short of memory may still reset a connection.
 
 ## What's proved, and what's tested
+A proof covers every input, and a test covers only those that it tries. In short, it's proved that each
+record's findings follow from the mods' changes, and that no mod ever outranks itself. Reading requests,
+writing replies, surviving a crash, and the use of time, memory and disk are only tested.
+
+`stet prove --thorough` checks the proofs, and `stet test --thorough --scripts` runs the tests.
+
 ### Where the proofs stop
 These gaps apply to everything that's called proved below.
 - Reading a request or a mod's line, handing it to the proved code, and writing the reply's lines are
@@ -274,7 +358,8 @@ These gaps apply to everything that's called proved below.
   revision. That calls affect each other's answers in no other way is only tested.
 
 ### Proved of the rules
-- No write makes a mod outrank itself, or leaves a rule that names a mod that isn't in the pack.
+- No write makes a mod outrank itself, or leaves a rule that names a mod that isn't in the pack. For an
+  `ACCEPT`, that rests on a search for a cycle, which runs on every call before its rules are saved.
 - A `PREFER` adds exactly its rules, an `UNPREFER` removes exactly its own, a `DROP` removes exactly
   those that name its mod, and an upload changes none.
 - A `PREFER` only gets `cycle` if it would make one, and an `ACCEPT` never does.
@@ -306,6 +391,7 @@ The saved order has only the pack's mods, once each.
   and the time limits during a long scan that has nothing to report.
 - Counts of steps check that a sweep's work is in proportion to the pack's lines, even if many
   unloaded mods add a record.
+- test/readme.sh runs this page's examples, and compares what they print.
 - test/run.stet runs the largest sizes through the built server, and test/memory.stet runs it short
   of memory. test/rules.stet and test/rules_memory.stet do the same for rules, and the first times
   each call with 50,000 rules in one chain. test/accept.stet accepts 49,770 pairs at once, settles

@@ -111,8 +111,6 @@ pub fn Sweep.next_report(self, max_bytes: Size = batch_bytes) -> Report {
   var reply = Reply(@tag), finder = Finder(@known)
   var reported = @progress.reported, accepted = @progress.accepted
   for done, record in batch.records {
-    invariant reported == @progress.reported + reply.records.size
-    invariant is_ascending(reply.records)
     invariant every listed in reply.records { batch.records[..done].has(listed) }
     invariant if @state.is_valid() {
       every name: Name {

@@ -16,6 +16,7 @@ pub fn settle(saved: Ranking, pairs: [ModPair]) -> (List<ModPair>, List<ModPair>
   var ranking = copy saved, taken = List<ModPair>(), skipped = List<ModPair>()
   proof saved_ranking_is_right(saved, saved.rules)
   for done, (blamed, maker) in pairs {
+    // Each pair so far has been taken or skipped.
     invariant every pair: ModPair {
       pairs[..done].has(pair) == (taken.has(pair) or skipped.has(pair))
     }

@@ -9,6 +9,9 @@ import tasks
 
 // ## Starting it
 
+// This is removed before each check, so it isn't the folder that a real server uses by default.
+const folder: Path = "test-data"
+
 // Runs `check` on a server that has an empty pack and that much memory, and then stops it.
 pub fn with_server<E>(megabytes: Int, check: fn() fails E) {
   remove_pack()
@@ -40,17 +43,20 @@ fn start_server(megabytes: Int) -> exec.Child {
 }
 
 pub fn server_command(arguments: [Text]) -> exec.Command {
-  exec.any_program(Env.get("PROGRAM") else panic("PROGRAM isn't set"), arguments)
+  exec.any_program(
+    Env.get("PROGRAM") else panic("PROGRAM isn't set"),
+    ["--data", "{folder}"] + arguments,
+  )
 }
 
 pub fn server_port() -> net.Port { settings.port("PORT") else panic("PORT isn't set") }
 
 fn remove_pack() {
-  if io.stat("data") is not none { io.remove_tree("data") }
+  if io.stat(folder) is not none { io.remove_tree(folder) }
 }
 
 pub fn folder_size() -> Int {
-  io.list_names("data").sum(name => io.stat("data/{name}")?.size else 0) catch e {
+  io.list_names(folder).sum(name => io.stat("{folder}/{name}")?.size else 0) catch e {
     panic("the data folder can't be read: {e}")
   }
 }
